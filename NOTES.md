@@ -1,0 +1,28 @@
+# Notes
+
+## Open questions
+SPEC.md is silent on these. Each has the answer that the program gives today.
+
+- **Does a rejected file stop its channel?** No. It's settled, so the next number goes ahead. A file
+  that mustn't go without it should name it as a prerequisite, which only acceptance meets.
+- **When does a file count as served?** From its pickup, which is saved before any byte can be
+  downloaded. So a recall between the pickup and the first byte needs the receiver's agreement too.
+- **Can an accepted file be recalled if the receiver agrees?** No. Other files may have gone ahead
+  because of that acceptance. The sender corrects it, and the correction follows as a reversal.
+- **Where does a reversal go in the order?** It keeps its original's number, so it goes ahead of
+  every higher number that hasn't been picked up yet.
+- **Is the correction of a rejected file a reversal?** No, since the receiver would undo something
+  that it never did. It follows as a resubmission.
+
+## Rules that must always hold
+1. No file is handed out before every lower number in its channel is settled and every file that it
+   waits for is accepted.
+2. Once the receiver may have seen a byte of a file, the sender can't take it back or swap it without
+   the receiver's agreement. A file that was taken back in time is never served.
+3. Nothing is processed twice. Sending the same bytes under the same number changes nothing, and a
+   file that's settled is never handed out again.
+4. Different bytes get in under a used number only as an explicit correction, and the receiver is
+   told when it has to reverse what it accepted.
+5. Only a channel's sender sends, only its receiver answers, and no other party sees its files.
+6. A channel that's stuck always has an explanation, and files never wait for each other in a circle.
+7. Whatever the service has confirmed survives a crash.
