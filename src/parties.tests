@@ -1,5 +1,5 @@
-import server/scenarios { anonymous, kill, start }
-import ./scenes { operator, with_server }
+import server/scenarios { anonymous, count_writes_containing, kill, start }
+import ./scenes { register, operator, with_server }
 
 test "an operator registers a party once, and it survives a crash" with scenarios {
   with_server(() => {
@@ -10,5 +10,28 @@ test "an operator registers a party once, and it survives a crash" with scenario
     kill()
     start([])
     expect operator().post("/parties", `{"name":"paylo"}`).text_at("error") == "taken"
+  })
+}
+
+test "a key signs its party in until it's revoked, and never as an operator" with scenarios {
+  with_server(() => {
+    namesake = register("ops")
+    expect namesake.get("/parties").status() == 403
+    expect namesake.post("/parties/ops/keys", "").status() == 403
+
+    id = operator().get("/parties").text_at("parties.0.keys.0.id")
+    expect operator().delete("/parties/ops/keys/{id}").status() == 204
+    expect operator().delete("/parties/ops/keys/{id}").status() == 404
+    expect namesake.get("/parties").status() == 401
+  })
+}
+
+test "a key is only for a registered party, and its token isn't stored" with scenarios {
+  with_server(() => {
+    expect operator().post("/parties/paylo/keys", "").status() == 404
+    _ = register("paylo")
+    issued = operator().post("/parties/paylo/keys", "")
+    expect count_writes_containing(issued.text_at("id")) > 0
+    expect count_writes_containing(issued.text_at("token")) == 0
   })
 }

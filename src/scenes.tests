@@ -1,4 +1,5 @@
 // Helpers for the tests that run the real server on a simulated network, disk and clock.
+import json
 import server/scenarios { TestClient, as_user }
 import ./main
 
@@ -10,4 +11,10 @@ pub fn with_server(scene: fn()) {
 
 pub fn operator() -> TestClient {
   as_user("ops").with_header("authorization", "Bearer {operator_token}")
+}
+
+// Registers a party, and returns a client that has its key.
+pub fn register(name: Str) -> TestClient {
+  expect operator().post("/parties", json.object().put("name", name).finish()).status() == 201
+  as_user(name).with_login(operator().post("/parties/{name}/keys", ""))
 }

@@ -1,4 +1,5 @@
 // The stored data, and the rules that every change to it has to keep.
+import error
 import server/saved_state { Tx }
 import server/store
 import ./access
@@ -7,19 +8,43 @@ import ./names { Name }
 // A company or a bank.
 pub data Party { added_at: Moment }
 
-pub type State { pub parties: store.Table<Name, Party> = store.Table() }
+// One of a party's API keys. Only its hash is kept.
+pub data ApiKey { hash: Text, issued_at: Moment }
+
+pub data KeyIndexes { hash: store.Index<Text> }
+
+pub KeyIndexes is store.Indexes<(Name, Text), ApiKey> {
+  fn add_keys(edit self, _id: (Name, Text), key: ApiKey) { @hash.add_unique(key.hash) }
+}
+
+pub type State {
+  pub parties: store.Table<Name, Party> = store.Table(),
+  // By party and the key's id.
+  pub keys: store.Table<(Name, Text), ApiKey, store.InMemory, KeyIndexes> = store.Table(),
+}
+
 pub State is store.Tables
 
 pub const database = saved_state.Database<State>.new()
 
-pub State is saved_state.Stored {
-  fn rules(before: State, after: State, edit tx: Tx) {
-    State { parties } = after
+pub fn State.key_holder(self, hash: Text) -> Name? {
+  ((party, _), _) = try @keys.find(it => it.hash, hash)
+  party
+}
 
-    parties_stay = parties.all_changes(
-      before.parties,
-      (_, was, _) => was is none and access.is_operator(tx.role),
-    )
-    tx.guard_rule("only operators add parties, and a party stays", parties_stay)
+pub State is saved_state.Stored {
+  // A key may be revoked while a request that used it is still running.
+  fn check_caller(self, user: saved_state.AppUser, _now: Moment) {
+    hash = user.key_hash else return
+    if @key_holder(hash) is none { fail error.new(401, code: "key_revoked") }
+  }
+
+  fn rules(before: State, after: State, edit tx: Tx) {
+    State { parties, keys } = after
+
+    is_set_up_by_operators = access.is_operator(tx.role)
+      or (parties.all_changes(before.parties, (_, _, _) => false)
+        and keys.all_changes(before.keys, (_, _, _) => false))
+    tx.guard_rule("only operators set up parties and keys", is_set_up_by_operators)
   }
 }
