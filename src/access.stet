@@ -1,10 +1,12 @@
 // Who may do what. Operators are the operations staff, whose tokens are in a setting. Parties are
 // the company and its banks, who sign in with keys that operators issue.
 import codec
+import error
 import server/auth
 import server/config
 import server/http
-import ./state { database }
+import ./names { Name }
+import ./state { Channel, database, State }
 
 const party_role = 0
 pub const operator_role = 1
@@ -23,4 +25,20 @@ pub fn sign_in(operators: config.Tokens, request: http.SignInRequest) -> auth.Si
     party = database.state().key_holder(codec.hex(hash)) else return :unknown
     :found(user_id_of(party), party_role)
   })
+}
+
+// What someone is to a channel.
+pub type Part = sender | receiver | operator
+
+pub fn part_in(channel: Channel, user_id: Str, role: Int) -> Part? {
+  if is_operator(role) { return :operator }
+  if user_id == user_id_of(channel.sender) { return :sender }
+  if user_id == user_id_of(channel.receiver) { return :receiver }
+  none
+}
+
+// Another party's channel gets 404, as if it didn't exist.
+pub fn admit(state: State, name: Name, caller: http.SignedIn<Text>) -> (Channel, Part) {
+  channel = error.found(state.channels.get(name))
+  (channel, error.found(part_in(channel, caller.id, caller.role)))
 }

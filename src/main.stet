@@ -8,11 +8,13 @@ import server/config
 import server/http
 import server/saved_state
 import ./access
+import ./channels
 import ./parties
 import ./state { database }
 
 fn add_routes(edit router: http.Router<Text>) {
   parties.add_routes(edit router)
+  channels.add_routes(edit router)
   router.health("/healthz", () => true)
 }
 

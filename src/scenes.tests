@@ -1,6 +1,6 @@
 // Helpers for the tests that run the real server on a simulated network, disk and clock.
 import json
-import server/scenarios { TestClient, as_user }
+import server/scenarios { Reply, TestClient, as_user }
 import ./main
 
 const operator_token = "an-operator-token-for-tests"
@@ -17,4 +17,18 @@ pub fn operator() -> TestClient {
 pub fn register(name: Str) -> TestClient {
   expect operator().post("/parties", json.object().put("name", name).finish()).status() == 201
   as_user(name).with_login(operator().post("/parties/{name}/keys", ""))
+}
+
+pub fn open_channel(name: Str, sender: Str, receiver: Str) -> Reply {
+  body = json.object().put("name", name).put("sender", sender).put("receiver", receiver)
+  operator().post("/channels", body.finish())
+}
+
+// Returns the company and its bank. The channel "payouts" goes to the bank, and "statements" comes
+// back.
+pub fn set_up() -> (TestClient, TestClient) {
+  clients = (register("paylo"), register("bank"))
+  expect open_channel("payouts", "paylo", "bank").status() == 201
+  expect open_channel("statements", "bank", "paylo").status() == 201
+  clients
 }

@@ -17,10 +17,23 @@ pub KeyIndexes is store.Indexes<(Name, Text), ApiKey> {
   fn add_keys(edit self, _id: (Name, Text), key: ApiKey) { @hash.add_unique(key.hash) }
 }
 
+// A one-way line from one party to another.
+pub data Channel { sender: Name, receiver: Name }
+
+pub data ChannelIndexes { user: store.Index<Text> }
+
+pub ChannelIndexes is store.Indexes<Name, Channel> {
+  fn add_keys(edit self, _name: Name, channel: Channel) {
+    @user.add(access.user_id_of(channel.sender))
+    @user.add(access.user_id_of(channel.receiver))
+  }
+}
+
 pub type State {
   pub parties: store.Table<Name, Party> = store.Table(),
   // By party and the key's id.
   pub keys: store.Table<(Name, Text), ApiKey, store.InMemory, KeyIndexes> = store.Table(),
+  pub channels: store.Table<Name, Channel, store.InMemory, ChannelIndexes> = store.Table(),
 }
 
 pub State is store.Tables
@@ -40,11 +53,19 @@ pub State is saved_state.Stored {
   }
 
   fn rules(before: State, after: State, edit tx: Tx) {
-    State { parties, keys } = after
+    State { parties, keys, channels } = after
 
     is_set_up_by_operators = access.is_operator(tx.role)
       or (parties.all_changes(before.parties, (_, _, _) => false)
-        and keys.all_changes(before.keys, (_, _, _) => false))
-    tx.guard_rule("only operators set up parties and keys", is_set_up_by_operators)
+        and keys.all_changes(before.keys, (_, _, _) => false)
+        and channels.all_changes(before.channels, (_, was, _) => was is not none))
+    tx.guard_rule("only operators set up parties, keys and channels", is_set_up_by_operators)
+
+    ends_are_fixed = channels.all_changes(before.channels, (_, was, now) => {
+      was is none or (now?.sender == was?.sender and now?.receiver == was?.receiver)
+    })
+
+    kept_ends = tx.keeps_rule("a channel keeps its sender and its receiver", ends_are_fixed)
+    proved require kept_ends
   }
 }
