@@ -5,6 +5,7 @@ import error
 import server/auth
 import server/config
 import server/http
+import server/saved_state { Tx }
 import ./names { Name }
 import ./state { Channel, database, State }
 
@@ -41,4 +42,15 @@ pub fn part_in(channel: Channel, user_id: Str, role: Int) -> Part? {
 pub fn admit(state: State, name: Name, caller: http.SignedIn<Text>) -> (Channel, Part) {
   channel = error.found(state.channels.get(name))
   (channel, error.found(part_in(channel, caller.id, caller.role)))
+}
+
+// What the author of a change is to a channel.
+pub fn part_for(state: State, tx: Tx, channel: Name) -> Part? {
+  part_in(try state.channels.get(channel), tx.user_id, tx.role)
+}
+
+pub fn require_part(state: State, tx: Tx, channel: Name, needed: Part) {
+  if error.found(part_for(state, tx, channel)) != needed {
+    fail error.forbidden("only the channel's {needed} may do that", code: "not_allowed")
+  }
 }

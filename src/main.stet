@@ -4,17 +4,23 @@
 import cores
 import settings
 import system
+import server/attachments
 import server/config
 import server/http
 import server/saved_state
 import ./access
 import ./channels
 import ./parties
+import ./sending
 import ./state { database }
+
+// What one sender may store.
+const quotas = attachments.Options { max_bytes_per_owner: 1 << 40, max_files_per_owner: 1_000_000 }
 
 fn add_routes(edit router: http.Router<Text>) {
   parties.add_routes(edit router)
   channels.add_routes(edit router)
+  sending.add_routes(edit router)
   router.health("/healthz", () => true)
 }
 
@@ -27,7 +33,7 @@ pub fn main() {
 
   // Check the settings first, since opening the data may upgrade it, and that can't be undone.
   http_config.validate(host)
-  with saved_state.Store = database.open() {
+  with saved_state.Store = database.open(saved_state.Options { files: quotas }) {
     cores.each(config.core_count(port), _ => {
       http.serve(
         host,

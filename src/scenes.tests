@@ -32,3 +32,8 @@ pub fn set_up() -> (TestClient, TestClient) {
   expect open_channel("statements", "bank", "paylo").status() == 201
   clients
 }
+
+// `path` is what follows /channels/.
+pub fn upload(sender: TestClient, path: Str, bytes: [u8]) -> Reply {
+  sender.call_with_bytes("PUT", "/channels/{path}", bytes)
+}

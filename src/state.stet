@@ -3,7 +3,8 @@ import error
 import server/saved_state { Tx }
 import server/store
 import ./access
-import ./names { Name }
+import ./file { File }
+import ./names { FileId, Name }
 
 // A company or a bank.
 pub data Party { added_at: Moment }
@@ -34,6 +35,7 @@ pub type State {
   // By party and the key's id.
   pub keys: store.Table<(Name, Text), ApiKey, store.InMemory, KeyIndexes> = store.Table(),
   pub channels: store.Table<Name, Channel, store.InMemory, ChannelIndexes> = store.Table(),
+  pub files: store.Table<FileId, File> = store.Table(),
 }
 
 pub State is store.Tables
@@ -45,7 +47,12 @@ pub fn State.key_holder(self, hash: Text) -> Name? {
   party
 }
 
+// For an id that's known to have a file. No file is ever removed.
+pub fn State.stored_file(self, id: FileId) -> File { @files.get(id) else panic("the file is gone") }
+
 pub State is saved_state.Stored {
+  keeps_files = true
+
   // A key may be revoked while a request that used it is still running.
   fn check_caller(self, user: saved_state.AppUser, _now: Moment) {
     hash = user.key_hash else return
@@ -53,7 +60,7 @@ pub State is saved_state.Stored {
   }
 
   fn rules(before: State, after: State, edit tx: Tx) {
-    State { parties, keys, channels } = after
+    State { parties, keys, channels, files } = after
 
     is_set_up_by_operators = access.is_operator(tx.role)
       or (parties.all_changes(before.parties, (_, _, _) => false)
@@ -67,5 +74,12 @@ pub State is saved_state.Stored {
 
     kept_ends = tx.keeps_rule("a channel keeps its sender and its receiver", ends_are_fixed)
     proved require kept_ends
+
+    sent_by_sender = files.all_changes(before.files, (id, was, _) => {
+      was is none and access.part_for(before, tx, id.channel) is some(:sender)
+    })
+
+    kept_sender = tx.keeps_rule("only its channel's sender deposits a file", sent_by_sender)
+    proved require kept_sender
   }
 }

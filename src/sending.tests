@@ -1,0 +1,38 @@
+import server/scenarios { count_files_containing, kill, start }
+import ./scenes { operator, register, set_up, upload, with_server }
+
+test "the same bytes under the same number change nothing, and others are refused" with scenarios {
+  with_server(() => {
+    (paylo, _) = set_up()
+    first = upload(paylo, "payouts/files/1", "abc")
+    expect first.status() == 201 and first.text_at("outcome") == "deposited"
+    expect first.text_at("file.sha256").starts_with("ba7816bf8f01cfea")
+
+    kill()
+    start([])
+    again = upload(paylo, "payouts/files/1", "abc")
+    expect again.status() == 200 and again.text_at("outcome") == "unchanged"
+    expect again.json_at("file") == first.json_at("file")
+    expect upload(paylo, "payouts/files/1", "abd").text_at("error") == "different_bytes"
+    expect count_files_containing("abd") == 0
+  })
+}
+
+test "a reused idempotency key doesn't hide that the bytes differ" with scenarios {
+  with_server(() => {
+    paylo = set_up().0.with_header("idempotency-key", "k")
+    expect upload(paylo, "payouts/files/1", "abc").status() == 201
+    expect upload(paylo, "payouts/files/1", "abd").text_at("error") == "different_bytes"
+  })
+}
+
+test "only a channel's sender deposits, and numbers start at 1" with scenarios {
+  with_server(() => {
+    (paylo, bank) = set_up()
+    expect upload(bank, "payouts/files/1", "a").status() == 403
+    expect upload(operator(), "payouts/files/1", "a").status() == 403
+    expect upload(register("rival"), "payouts/files/1", "a").status() == 404
+    expect upload(paylo, "payouts/files/0", "a").status() == 404
+    expect upload(paylo, "payouts/files/1", "").status() == 201
+  })
+}

@@ -1,0 +1,28 @@
+// How files are shown to callers.
+import json { Json }
+import ./file { File }
+import ./names { FileId, Number }
+import ./revision { Event, Status }
+
+pub data RevisionView is Json {
+  channel: Text,
+  number: Int,
+  revision: Int,
+  status: Status,
+  sha256: Text,
+  size: Int,
+  history: List<Event>,
+}
+
+pub fn revision_view(id: FileId, file: File, revision: Number) -> RevisionView {
+  shown = file.revisions[revision - 1]
+  RevisionView {
+    channel: id.channel,
+    number: id.number,
+    revision,
+    status: shown.status,
+    sha256: shown.content.sha256,
+    size: shown.content.blob.size,
+    history: shown.history,
+  }
+}
