@@ -7,6 +7,7 @@ import server/config
 import server/http
 import server/saved_state { Tx }
 import ./names { Name }
+import ./revisions { Status }
 import ./state { Channel, database, State }
 
 const party_role = 0
@@ -53,4 +54,10 @@ pub fn require_part(state: State, tx: Tx, channel: Name, needed: Part) {
   if error.found(part_for(state, tx, channel)) != needed {
     fail error.forbidden("only the channel's {needed} may do that", code: "not_allowed")
   }
+}
+
+// A receiver learns of a revision by picking it up, so one that's taken back in time leaves it
+// nothing to undo.
+pub fn may_know_of(part: Part, status: Status) -> Bool {
+  part is not :receiver or status.was_served
 }

@@ -1,8 +1,11 @@
 // What senders and receivers do to the stored files. Who may do each is up to access.stet.
 import error
 import server/attachments
-import ./file { File }
-import ./names { FileId, Number }
+import ./stored_files { File }
+import ./names { FileId, Name, Number }
+import ./access
+import ./revisions { Action, Event, Reason }
+import ./turns
 import ./state { State }
 
 pub type Outcome = deposited | unchanged
@@ -29,5 +32,56 @@ pub fn deposit(edit state: State, id: FileId, content: attachments.File, now: Mo
   }
 
   state.files.insert(id, File(content, now))
+  close_gap(edit state, id.channel)
   Receipt { outcome: :deposited, revision: 1 }
+}
+
+fn close_gap(edit state: State, name: Name) {
+  var channel = state.stored_channel(name)
+  while state.files.has(FileId { channel: name, number: channel.first_gap }) {
+    channel.first_gap += 1
+  }
+
+  state.channels.put(name, channel)
+}
+
+pub data Pickup { id: FileId, revision: Number, is_repeat: Bool }
+
+// Hands out the file whose turn it is. One that's already out is handed out again, since the reply
+// to its first pickup may have been lost.
+pub fn pick_up(edit state: State, channel: Name, now: Moment) -> Pickup? {
+  (id, is_repeat) = match turns.turn_in(state, channel) {
+    :due(id) => (id, false)
+    :out(id) => (id, true)
+    :idle | :gap(_) => return none
+  }
+
+  var file = state.stored_file(id)
+  revision = file.first_unsettled() else panic("a settled file has the turn")
+  if not is_repeat {
+    file.record(revision, Event { status: :collected, at: now })
+    state.files.put(id, file)
+  }
+
+  Pickup { id, revision, is_repeat }
+}
+
+// A refusal's code is the status that stands in the way.
+pub fn act(
+  edit state: State,
+  id: FileId,
+  revision: Number,
+  action: Action,
+  reason: Reason?,
+  now: Moment,
+) {
+  var file = error.found(state.files.get(id))
+  status = error.found(file.revisions.get(revision - 1)).status
+  if not access.may_know_of(action.by, status) { fail error.not_found() }
+  next = revisions.status_after(action, status)
+    else fail error.conflict("that can't be done while its status is {status}", code: "{status}")
+
+  if next == status { return }
+  file.record(revision, Event { status: next, at: now, reason })
+  state.files.put(id, file)
 }

@@ -9,8 +9,10 @@ import server/config
 import server/http
 import server/saved_state
 import ./access
+import ./actions
 import ./channels
 import ./parties
+import ./receiving
 import ./sending
 import ./state { database }
 
@@ -21,6 +23,8 @@ fn add_routes(edit router: http.Router<Text>) {
   parties.add_routes(edit router)
   channels.add_routes(edit router)
   sending.add_routes(edit router)
+  receiving.add_routes(edit router)
+  actions.add_routes(edit router)
   router.health("/healthz", () => true)
 }
 

@@ -37,3 +37,31 @@ pub fn set_up() -> (TestClient, TestClient) {
 pub fn upload(sender: TestClient, path: Str, bytes: [u8]) -> Reply {
   sender.call_with_bytes("PUT", "/channels/{path}", bytes)
 }
+
+// Deposits a file whose bytes are its channel and number.
+pub fn send(sender: TestClient, channel: Str, number: Int) {
+  expect upload(sender, "{channel}/files/{number}", "{channel} {number}").status() == 201
+}
+
+// Picks up a file that's due, and returns its number and revision.
+pub fn collect(receiver: TestClient, channel: Str) -> (Int, Int) {
+  reply = receiver.post("/channels/{channel}/pickup", "")
+  expect reply.json_at("is_repeat") == "false"
+  (reply.int_at("file.number"), reply.int_at("file.revision"))
+}
+
+pub fn has_nothing_due(receiver: TestClient, channel: Str) -> Bool {
+  receiver.post("/channels/{channel}/pickup", "").status() == 204
+}
+
+pub fn revision_path(channel: Str, number: Int, revision: Int = 1) -> Text {
+  "/channels/{channel}/files/{number}/revisions/{revision}"
+}
+
+pub fn accept(receiver: TestClient, channel: Str, number: Int, revision: Int = 1) -> Reply {
+  receiver.post("{revision_path(channel, number, revision)}/accept", "")
+}
+
+pub fn reject(receiver: TestClient, channel: Str, number: Int, revision: Int = 1) -> Reply {
+  receiver.post("{revision_path(channel, number, revision)}/reject", `{"reason":"bad totals"}`)
+}

@@ -3,8 +3,9 @@ import error
 import server/saved_state { Tx }
 import server/store
 import ./access
-import ./file { File }
-import ./names { FileId, Name }
+import ./stored_files { File }
+import ./names { FileId, Name, Number }
+import ./turns
 
 // A company or a bank.
 pub data Party { added_at: Moment }
@@ -18,8 +19,8 @@ pub KeyIndexes is store.Indexes<(Name, Text), ApiKey> {
   fn add_keys(edit self, _id: (Name, Text), key: ApiKey) { @hash.add_unique(key.hash) }
 }
 
-// A one-way line from one party to another.
-pub data Channel { sender: Name, receiver: Name }
+// A one-way line from one party to another. `first_gap` is the lowest number that has no file.
+pub data Channel { sender: Name, receiver: Name, first_gap: Number = 1 }
 
 pub data ChannelIndexes { user: store.Index<Text> }
 
@@ -30,12 +31,22 @@ pub ChannelIndexes is store.Indexes<Name, Channel> {
   }
 }
 
+// Each of these finds files by their channel, so that no request walks a channel's whole past.
+pub data FileIndexes { pending: store.Index<Name>, out: store.Index<Name> }
+
+pub FileIndexes is store.Indexes<FileId, File> {
+  fn add_keys(edit self, id: FileId, file: File) {
+    if not file.is_settled() { @pending.add(id.channel) }
+    if file.is_out() { @out.add_unique(id.channel) }
+  }
+}
+
 pub type State {
   pub parties: store.Table<Name, Party> = store.Table(),
   // By party and the key's id.
   pub keys: store.Table<(Name, Text), ApiKey, store.InMemory, KeyIndexes> = store.Table(),
   pub channels: store.Table<Name, Channel, store.InMemory, ChannelIndexes> = store.Table(),
-  pub files: store.Table<FileId, File> = store.Table(),
+  pub files: store.Table<FileId, File, store.InMemory, FileIndexes> = store.Table(),
 }
 
 pub State is store.Tables
@@ -47,7 +58,11 @@ pub fn State.key_holder(self, hash: Text) -> Name? {
   party
 }
 
-// For an id that's known to have a file. No file is ever removed.
+// These two are for a row that's known to exist. No channel or file is ever removed.
+pub fn State.stored_channel(self, name: Name) -> Channel {
+  @channels.get(name) else panic("the channel is gone")
+}
+
 pub fn State.stored_file(self, id: FileId) -> File { @files.get(id) else panic("the file is gone") }
 
 pub State is saved_state.Stored {
@@ -75,11 +90,22 @@ pub State is saved_state.Stored {
     kept_ends = tx.keeps_rule("a channel keeps its sender and its receiver", ends_are_fixed)
     proved require kept_ends
 
-    sent_by_sender = files.all_changes(before.files, (id, was, _) => {
-      was is none and access.part_for(before, tx, id.channel) is some(:sender)
+    moves_are_allowed = files.all_changes(before.files, (id, was, now) => {
+      part = access.part_for(before, tx, id.channel) else return false
+      file = now else return false
+      stored_files.may_change(was, file, part)
     })
 
-    kept_sender = tx.keeps_rule("only its channel's sender deposits a file", sent_by_sender)
-    proved require kept_sender
+    kept_moves = tx.keeps_rule("a file changes only as its channel's ends may", moves_are_allowed)
+    proved require kept_moves
+
+    in_turn = files.all_changes(before.files, (id, was, now) => {
+      was?.is_out() == true
+        or now?.is_out() != true
+        or turns.turn_in(before, id.channel) == :due(id)
+    })
+
+    kept_turns = tx.keeps_rule("a file goes out only in its turn", in_turn)
+    proved require kept_turns
   }
 }

@@ -1,8 +1,8 @@
 // How files are shown to callers.
 import json { Json }
-import ./file { File }
+import ./stored_files { File }
 import ./names { FileId, Number }
-import ./revision { Event, Status }
+import ./revisions { Event, Status }
 
 pub data RevisionView is Json {
   channel: Text,

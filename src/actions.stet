@@ -1,0 +1,53 @@
+// The routes that act on one revision. They name it, so that a late retry can't land on another.
+import json { Json }
+import server/http { Request, Response, SignedIn }
+import server/verbs { Verbs }
+import ./access
+import ./mailbox
+import ./names { FileId, Name, Number }
+import ./revisions { Action, Reason }
+import ./state { database }
+import ./views
+
+pub fn add_routes(edit router: http.Router<Text>) {
+  router.write("POST /channels/:channel/files/:number/revisions/:revision/accept", accept_file)
+  router.write("POST /channels/:channel/files/:number/revisions/:revision/reject", reject_file)
+}
+
+data Explained is Json { reason: Reason }
+
+fn accept_file(
+  caller: SignedIn<Text>,
+  request: Request,
+  channel: Name,
+  number: Number,
+  revision: Number,
+) -> Response {
+  act(caller, request, FileId { channel, number }, revision, :accept)
+}
+
+fn reject_file(
+  caller: SignedIn<Text>,
+  request: Request,
+  channel: Name,
+  number: Number,
+  revision: Number,
+  body: Explained,
+) -> Response {
+  act(caller, request, FileId { channel, number }, revision, :reject, body.reason)
+}
+
+fn act(
+  caller: SignedIn<Text>,
+  request: Request,
+  id: FileId,
+  revision: Number,
+  action: Action,
+  reason: Reason? = none,
+) -> Response {
+  database.write(request, caller, (state, tx) => {
+    access.require_part(state, tx, id.channel, action.by)
+    mailbox.act(edit state, id, revision, action, reason, tx.now)
+    http.json_of(200, views.revision_view(id, state.stored_file(id), revision))
+  })
+}

@@ -1,0 +1,25 @@
+// The routes that a channel's receiver uses.
+import json { Json }
+import server/http { Request, Response, SignedIn }
+import server/verbs { Verbs }
+import ./access
+import ./mailbox
+import ./names { Name }
+import ./state { database }
+import ./views { RevisionView }
+
+pub fn add_routes(edit router: http.Router<Text>) {
+  router.write("POST /channels/:channel/pickup", pick_up)
+}
+
+data PickupView is Json { is_repeat: Bool, file: RevisionView }
+
+// The receiver doesn't name a file, so it can't ask for one out of turn.
+fn pick_up(caller: SignedIn<Text>, request: Request, channel: Name) -> Response {
+  database.write(request, caller, (state, tx) => {
+    access.require_part(state, tx, channel, :receiver)
+    pickup = mailbox.pick_up(edit state, channel, tx.now) else return http.empty(204)
+    file = views.revision_view(pickup.id, state.stored_file(pickup.id), pickup.revision)
+    http.json_of(200, PickupView { is_repeat: pickup.is_repeat, file })
+  })
+}
