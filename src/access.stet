@@ -2,11 +2,12 @@
 // the company and its banks, who sign in with keys that operators issue.
 import codec
 import error
+import server/attachments
 import server/auth
 import server/config
 import server/http
 import server/saved_state { Tx }
-import ./names { Name }
+import ./names { FileId, Name, Number }
 import ./revisions { Status }
 import ./state { Channel, database, State }
 
@@ -60,4 +61,33 @@ pub fn require_part(state: State, tx: Tx, channel: Name, needed: Part) {
 // nothing to undo.
 pub fn may_know_of(part: Part, status: Status) -> Bool {
   part is not :receiver or status.was_served
+}
+
+// Returns the bytes that the caller asks to download. Operators see what becomes of a file, but not
+// what's in it.
+pub fn content(
+  state: State,
+  caller: http.SignedIn<Text>,
+  id: FileId,
+  revision: Number,
+) -> attachments.File {
+  // Bytes go only back to their sender, or to their receiver once they're recorded as served.
+  claim if succeeds {
+    state.channels.row(id.channel) is some(ends)
+      and state.files.row(id) is some(stored)
+      and stored.revisions.get(revision - 1) is some(asked)
+      and result == asked.content
+      and (caller.id == user_id_of(ends.sender)
+        or (caller.id == user_id_of(ends.receiver) and asked.status.was_served))
+  }
+
+  (_, part) = admit(state, id.channel, caller)
+  if part is :operator {
+    fail error.forbidden("operators can't read files", code: "not_allowed")
+  }
+
+  file = error.found(state.files.get(id))
+  found = error.found(file.revisions.get(revision - 1))
+  if not may_know_of(part, found.status) { fail error.not_found() }
+  found.content
 }

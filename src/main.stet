@@ -12,9 +12,13 @@ import ./access
 import ./actions
 import ./channels
 import ./parties
+import ./reading
 import ./receiving
 import ./sending
 import ./state { database }
+
+// A file's bytes leave by one route only, which asks `access.content` for them.
+claim never uses attachments.send except [reading.download]
 
 // What one sender may store.
 const quotas = attachments.Options { max_bytes_per_owner: 1 << 40, max_files_per_owner: 1_000_000 }
@@ -25,6 +29,7 @@ fn add_routes(edit router: http.Router<Text>) {
   sending.add_routes(edit router)
   receiving.add_routes(edit router)
   actions.add_routes(edit router)
+  reading.add_routes(edit router)
   router.health("/healthz", () => true)
 }
 

@@ -65,3 +65,7 @@ pub fn accept(receiver: TestClient, channel: Str, number: Int, revision: Int = 1
 pub fn reject(receiver: TestClient, channel: Str, number: Int, revision: Int = 1) -> Reply {
   receiver.post("{revision_path(channel, number, revision)}/reject", `{"reason":"bad totals"}`)
 }
+
+pub fn fetch(client: TestClient, channel: Str, number: Int, revision: Int = 1) -> Reply {
+  client.get("{revision_path(channel, number, revision)}/content")
+}

@@ -21,6 +21,14 @@ pub fn File.find_bytes(self, sha256: Str) -> Number? {
 
 pub fn File.is_settled(self) -> Bool { @revisions.all(revision => revision.status.is_settled) }
 
+// A settled file is void if none of its revisions was accepted.
+pub type Progress = pending | accepted | void
+
+pub fn File.progress(self) -> Progress {
+  if not @is_settled() { return :pending }
+  if @revisions.any(revision => revision.status is :accepted) { :accepted } else { :void }
+}
+
 pub fn File.is_out(self) -> Bool { @revisions.any(revision => revision.status.is_out) }
 
 // Returns the revision that the receiver has, or else gets next.

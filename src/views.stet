@@ -1,6 +1,7 @@
 // How files are shown to callers.
 import json { Json }
-import ./stored_files { File }
+import ./stored_files { File, Progress }
+import ./access { Part }
 import ./names { FileId, Number }
 import ./revisions { Event, Status }
 
@@ -25,4 +26,15 @@ pub fn revision_view(id: FileId, file: File, revision: Number) -> RevisionView {
     size: shown.content.blob.size,
     history: shown.history,
   }
+}
+
+pub data FileView is Json { number: Int, progress: Progress, revisions: List<RevisionView> }
+
+pub fn file_view(id: FileId, file: File, part: Part) -> FileView {
+  var revisions = List<RevisionView>()
+  for at, revision in file.revisions {
+    if access.may_know_of(part, revision.status) { revisions.push(revision_view(id, file, at + 1)) }
+  }
+
+  FileView { number: id.number, progress: file.progress(), revisions }
 }

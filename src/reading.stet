@@ -1,0 +1,60 @@
+// The routes that show a channel's files and serve their bytes.
+import error
+import json { Json }
+import server/attachments
+import server/http { Request, SignedIn }
+import server/verbs { Verbs }
+import ./access
+import ./names { FileId, Name, Number }
+import ./paging { Paging }
+import ./state { database }
+import ./views { FileView }
+
+pub fn add_routes(edit router: http.Router<Text>) {
+  router.read("GET /channels/:channel/files", list_files)
+  router.read("GET /channels/:channel/files/:number", show_file)
+  router.stream("GET /channels/:channel/files/:number/revisions/:revision/content", download)
+}
+
+data FilePage is Json { files: List<FileView>, next: Text? }
+
+// The highest numbers come first.
+fn list_files(caller: SignedIn<Text>, request: Request, channel: Name, paging: Paging) -> FilePage {
+  database.read(request, state => {
+    (_, part) = access.admit(state, channel, caller)
+    (first, last) = (FileId { channel, number: 1 }, FileId { channel, number: Int.max_value() })
+    rows = state.files.all().from(first).through(last).reversed()
+    page = rows.page(paging.from, paging.limit, (id, file) => some(views.file_view(id, file, part)))
+    FilePage { files: page.items, next: page.next }
+  })
+}
+
+fn show_file(caller: SignedIn<Text>, request: Request, channel: Name, number: Number) -> FileView {
+  id = FileId { channel, number }
+  database.read(request, state => {
+    (_, part) = access.admit(state, channel, caller)
+    views.file_view(id, error.found(state.files.get(id)), part)
+  })
+}
+
+// A read sees only what's on disk, so no byte leaves before its pickup would survive a crash.
+pub fn download(
+  caller: SignedIn<Text>,
+  edit out: http.Stream,
+  request: Request,
+  channel: Name,
+  number: Number,
+  revision: Number,
+) {
+  id = FileId { channel, number }
+  content = database.read(request, state => access.content(state, caller, id, revision))
+  name = "{channel}-{number}-{revision}"
+  attachments.send(
+    request,
+    database.upload_folder(),
+    content,
+    "application/octet-stream",
+    name,
+    edit out,
+  )
+}
