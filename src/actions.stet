@@ -12,6 +12,15 @@ import ./views
 pub fn add_routes(edit router: http.Router<Text>) {
   router.write("POST /channels/:channel/files/:number/revisions/:revision/accept", accept_file)
   router.write("POST /channels/:channel/files/:number/revisions/:revision/reject", reject_file)
+  router.write("POST /channels/:channel/files/:number/revisions/:revision/recall", recall_file)
+  router.write(
+    "POST /channels/:channel/files/:number/revisions/:revision/agree-recall",
+    agree_recall,
+  )
+  router.write(
+    "POST /channels/:channel/files/:number/revisions/:revision/refuse-recall",
+    refuse_recall,
+  )
 }
 
 data Explained is Json { reason: Reason }
@@ -37,6 +46,37 @@ fn reject_file(
   act(caller, request, FileId { channel, number }, revision, :reject, body.reason)
 }
 
+fn recall_file(
+  caller: SignedIn<Text>,
+  request: Request,
+  channel: Name,
+  number: Number,
+  revision: Number,
+  body: Explained,
+) -> Response {
+  act(caller, request, FileId { channel, number }, revision, :recall, body.reason)
+}
+
+fn agree_recall(
+  caller: SignedIn<Text>,
+  request: Request,
+  channel: Name,
+  number: Number,
+  revision: Number,
+) -> Response {
+  act(caller, request, FileId { channel, number }, revision, :agree_recall)
+}
+
+fn refuse_recall(
+  caller: SignedIn<Text>,
+  request: Request,
+  channel: Name,
+  number: Number,
+  revision: Number,
+) -> Response {
+  act(caller, request, FileId { channel, number }, revision, :refuse_recall)
+}
+
 fn act(
   caller: SignedIn<Text>,
   request: Request,
@@ -48,6 +88,9 @@ fn act(
   database.write(request, caller, (state, tx) => {
     access.require_part(state, tx, id.channel, action.by)
     mailbox.act(edit state, id, revision, action, reason, tx.now)
-    http.json_of(200, views.revision_view(id, state.stored_file(id), revision))
+    view = views.revision_view(id, state.stored_file(id), revision)
+
+    // A recall that still needs the receiver's agreement mustn't look like one that worked.
+    http.json_of(if view.status is :recall_requested { 202 } else { 200 }, view)
   })
 }

@@ -4,38 +4,59 @@ import ./access { Part }
 
 // A revision is out from its pickup until it's settled. Once it's served, the receiver may have
 // seen its bytes.
-pub table Status | is_out: Bool | is_settled: Bool | was_served: Bool {
-  waiting        | false        | false            | false
-  collected      | true         | false            | true
-  accepted       | false        | true             | true
-  rejected       | false        | true             | true
+pub table Status   | is_out: Bool | is_settled: Bool | was_served: Bool {
+  waiting          | false        | false            | false
+  withdrawn        | false        | true             | false  // It was recalled before its pickup.
+  collected        | true         | false            | true
+  recall_requested | true         | false            | true
+  recall_refused   | true         | false            | true
+  recalled         | false        | true             | true  // The receiver agreed to its recall.
+  accepted         | false        | true             | true
+  rejected         | false        | true             | true
 }
 
 // Every way in which a status may change, and who may change it. `State.rules` holds each change
 // to this.
 pub table may_move(from: Status, to: Status, by: Part) -> Bool {
-  :waiting   | :collected             | :receiver => true
-  :collected | :accepted or :rejected | :receiver => true
-  _          | _                      | _         => false
+  :waiting          | :withdrawn                   | :sender   => true
+  :waiting          | :collected                   | :receiver => true
+  :collected        | :recall_requested            | :sender   => true
+  :recall_requested | :recalled or :recall_refused | :receiver => true
+  _                 | :accepted or :rejected       | :receiver => from.is_out
+  _                 | _                            | _         => false
 }
 
-// What's settled is final, so it's never handed out again.
 claim every from: Status, to: Status, by: Part {
-  if may_move(from, to, by) { not from.is_settled }
+  if may_move(from, to, by) {
+    // What's settled is final, so it's never handed out again.
+    not from.is_settled
+      // What was served is never forgotten to be, and only its receiver settles it.
+      and (if from.was_served { to.was_served and (by is :receiver or to.is_out) })
+  }
 }
 
 // What may be asked of a revision that's named in a request.
 pub table Action | by: Part {
   accept         | :receiver
   reject         | :receiver
+  recall         | :sender
+  agree_recall   | :receiver
+  refuse_recall  | :receiver
 }
 
 // Returns the status that an action leads to, or none if it's refused. A retry finds its action
 // done, and leaves the status as it is.
+//
+// An answer overtakes a request to recall, since the receiver may have moved the money already.
 pub table status_after(action: Action, status: Status) -> Status? {
-  :accept | :collected or :accepted => :accepted
-  :reject | :collected or :rejected => :rejected
-  _       | _                       => none
+  :accept        | :collected or :recall_requested or :recall_refused or :accepted => :accepted
+  :reject        | :collected or :recall_requested or :recall_refused or :rejected => :rejected
+  :recall        | :waiting or :withdrawn               => :withdrawn
+  :recall        | :collected or :recall_requested      => :recall_requested
+  :recall        | :recalled                            => :recalled
+  :agree_recall  | :recall_requested or :recalled       => :recalled
+  :refuse_recall | :recall_requested or :recall_refused => :recall_refused
+  _              | _                                    => none
 }
 
 pub type Reason = Text where 1 <= it.size <= 1_000

@@ -69,3 +69,7 @@ pub fn reject(receiver: TestClient, channel: Str, number: Int, revision: Int = 1
 pub fn fetch(client: TestClient, channel: Str, number: Int, revision: Int = 1) -> Reply {
   client.get("{revision_path(channel, number, revision)}/content")
 }
+
+pub fn recall(sender: TestClient, channel: Str, number: Int, revision: Int = 1) -> Reply {
+  sender.post("{revision_path(channel, number, revision)}/recall", `{"reason":"wrong day"}`)
+}
