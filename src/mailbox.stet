@@ -8,7 +8,7 @@ import ./revisions { Action, Event, Reason }
 import ./turns
 import ./state { State }
 
-pub type Outcome = deposited | unchanged
+pub type Outcome = deposited | unchanged | replaced | reversal | resubmission
 
 pub data Receipt { outcome: Outcome, revision: Number }
 
@@ -43,6 +43,49 @@ fn close_gap(edit state: State, name: Name) {
   }
 
   state.channels.put(name, channel)
+}
+
+const max_revisions = 100
+
+// The sender names the revision that it's adding, so it can't overwrite a correction that it hasn't
+// seen, and a late retry can't undo a newer one.
+pub fn correct(
+  edit state: State,
+  id: FileId,
+  revision: Number,
+  content: attachments.File,
+  now: Moment,
+) -> Receipt {
+  // Bytes that are already under this number change nothing.
+  claim if (old state).files.row(id) is some(was)
+      and was.revisions.any(each => each.content.sha256 == content.sha256) {
+    identical(state, old state)
+  }
+
+  var file = error.found(state.files.get(id))
+  if file.find_bytes(content.sha256) is some(same) {
+    if same == revision { return Receipt { outcome: :unchanged, revision } }
+    fail error.conflict("those bytes were already sent as revision {same}", code: "same_bytes")
+  }
+
+  next = file.revisions.size + 1
+  if revision != next {
+    fail error.conflict("the next revision is {next}", code: "wrong_revision")
+  }
+
+  if revision > max_revisions {
+    fail error.conflict("a file has at most {max_revisions} revisions", code: "too_many_revisions")
+  }
+
+  file.correct(content, now)
+  outcome: Outcome = match file.kind_of(revision) {
+    :original => :replaced
+    :reversal(_) => :reversal
+    :resubmission => :resubmission
+  }
+
+  state.files.put(id, file)
+  Receipt { outcome, revision }
 }
 
 pub data Pickup { id: FileId, revision: Number, is_repeat: Bool }

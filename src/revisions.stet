@@ -7,6 +7,7 @@ import ./access { Part }
 pub table Status   | is_out: Bool | is_settled: Bool | was_served: Bool {
   waiting          | false        | false            | false
   withdrawn        | false        | true             | false  // It was recalled before its pickup.
+  replaced         | false        | true             | false  // It was corrected before its pickup.
   collected        | true         | false            | true
   recall_requested | true         | false            | true
   recall_refused   | true         | false            | true
@@ -18,7 +19,7 @@ pub table Status   | is_out: Bool | is_settled: Bool | was_served: Bool {
 // Every way in which a status may change, and who may change it. `State.rules` holds each change
 // to this.
 pub table may_move(from: Status, to: Status, by: Part) -> Bool {
-  :waiting          | :withdrawn                   | :sender   => true
+  :waiting          | :withdrawn or :replaced      | :sender   => true
   :waiting          | :collected                   | :receiver => true
   :collected        | :recall_requested            | :sender   => true
   :recall_requested | :recalled or :recall_refused | :receiver => true

@@ -73,3 +73,9 @@ pub fn fetch(client: TestClient, channel: Str, number: Int, revision: Int = 1) -
 pub fn recall(sender: TestClient, channel: Str, number: Int, revision: Int = 1) -> Reply {
   sender.post("{revision_path(channel, number, revision)}/recall", `{"reason":"wrong day"}`)
 }
+
+// Sends a correction whose bytes are its channel, number and revision.
+pub fn correct(sender: TestClient, channel: Str, number: Int, revision: Int) -> Reply {
+  path = "{channel}/files/{number}/revisions/{revision}"
+  upload(sender, path, "{channel} {number} revision {revision}")
+}

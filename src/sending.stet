@@ -16,6 +16,7 @@ const max_file_bytes = 256 << 20
 pub fn add_routes(edit router: http.Router<Text>) {
   router.with(http.Options { max_body: max_file_bytes, stream_body: true }, group => {
     group.write_stream("PUT /channels/:channel/files/:number", deposit)
+    group.write_stream("PUT /channels/:channel/files/:number/revisions/:revision", correct)
   })
 }
 
@@ -26,7 +27,29 @@ fn deposit(
   channel: Name,
   number: Number,
 ) {
-  id = FileId { channel, number }
+  receive(caller, edit out, request, FileId { channel, number }, :deposit)
+}
+
+fn correct(
+  caller: SignedIn<Text>,
+  edit out: http.Stream,
+  request: Request,
+  channel: Name,
+  number: Number,
+  revision: Number,
+) {
+  receive(caller, edit out, request, FileId { channel, number }, :correction(revision))
+}
+
+type Purpose = deposit | correction(Number)
+
+fn receive(
+  caller: SignedIn<Text>,
+  edit out: http.Stream,
+  request: Request,
+  id: FileId,
+  purpose: Purpose,
+) {
   attachments.receive(
     request,
     // The number and the bytes identify a repeat. A reused key mustn't hide that the bytes differ.
@@ -35,10 +58,14 @@ fn deposit(
     max_file_bytes,
     edit out,
     database,
-    (state, tx) => quota_owner(state, tx, channel),
+    (state, tx) => quota_owner(state, tx, id.channel),
     (state, tx, content) => {
-      access.require_part(state, tx, channel, :sender)
-      receipt = mailbox.deposit(edit state, id, content, tx.now)
+      access.require_part(state, tx, id.channel, :sender)
+      receipt = match purpose {
+        :deposit => mailbox.deposit(edit state, id, content, tx.now)
+        :correction(revision) => mailbox.correct(edit state, id, revision, content, tx.now)
+      }
+
       respond(state, id, receipt)
     },
   )

@@ -100,9 +100,8 @@ pub State is saved_state.Stored {
     proved require kept_moves
 
     in_turn = files.all_changes(before.files, (id, was, now) => {
-      was?.is_out() == true
-        or now?.is_out() != true
-        or turns.turn_in(before, id.channel) == :due(id)
+      (some(earlier), some(file)) = (was, now) else return true
+      not stored_files.is_pickup(earlier, file) or turns.turn_in(before, id.channel) == :due(id)
     })
 
     kept_turns = tx.keeps_rule("a file goes out only in its turn", in_turn)

@@ -7,6 +7,13 @@ import ./revisions { Event, Revision }
 
 pub type File { pub readonly revisions: List<Revision> }
   claim @revisions.size >= 1
+  // Only the latest revision can be waiting, so the receiver is never handed a stale one.
+  claim every at in 0..@revisions.size - 1 { @revisions[at].status is not :waiting }
+  // The same bytes are never sent twice under one number.
+  // allow(slow-guard): `mailbox.correct` keeps a file to 100 revisions.
+  claim every later in 0..@revisions.size, at in 0..later {
+    @revisions[at].content.sha256 != @revisions[later].content.sha256
+  }
 
 pub File is store.Row
 
@@ -37,9 +44,61 @@ pub fn File.first_unsettled(self) -> Number? {
 }
 
 pub fn File.record(edit self, revision: Number, event: Event) {
-  require revision <= @revisions.size
+  require revision <= @revisions.size, event.status is not :waiting
 
   @revisions[revision - 1].record(event)
+}
+
+// Adds a revision, in place of one that's still waiting.
+pub fn File.correct(edit self, content: attachments.File, now: Moment) {
+  require @find_bytes(content.sha256) is none
+
+  latest = @revisions.size - 1
+  if @revisions[latest].status is :waiting {
+    @revisions[latest].record(Event { status: :replaced, at: now })
+  }
+
+  @revisions.push(Revision(content, now))
+}
+
+// What a revision is to the receiver. An original is the first that it sees under that number. A
+// reversal takes the place of the revision that it holds. A resubmission follows ones that it saw,
+// but has nothing to undo for.
+pub type Kind = original | reversal(Number) | resubmission
+
+// A revision that's out may yet be accepted, so what follows it counts as a reversal. That's final
+// by its own pickup, since all before it are settled then.
+pub fn File.kind_of(self, revision: Number) -> Kind {
+  require revision <= @revisions.size
+
+  // A correction is silent exactly when nothing before it was served.
+  claim (result is :original)
+    == every at in 0..revision - 1 { not @revisions[at].status.was_served }
+
+  // Whatever was accepted is reversed, or else was reversed by a later one.
+  claim every at in 0..revision - 1 {
+    if @revisions[at].status is :accepted { result is :reversal(undone) and undone > at }
+  }
+
+  // Nobody is told to undo what they rejected, gave back or never saw.
+  claim if result is :reversal(undone) {
+    undone < revision
+      and (@revisions[undone - 1].status is :accepted or @revisions[undone - 1].status.is_out)
+  }
+
+  earlier = @revisions[..revision - 1]
+  if earlier.find_last_where(each => each.status is :accepted or each.status.is_out) is some(at) {
+    return :reversal(at + 1)
+  }
+
+  if earlier.any(each => each.status.was_served) { :resubmission } else { :original }
+}
+
+// Returns whether the change from `was` to `now` serves a revision for the first time.
+pub fn is_pickup(was: File, now: File) -> Bool {
+  any at in 0..was.revisions.size {
+    not was.revisions[at].status.was_served and now.revisions.get(at)?.status.was_served == true
+  }
 }
 
 // Returns whether `part` may turn `was` into `now`. No revision is lost or has its bytes changed,

@@ -10,6 +10,8 @@ pub data RevisionView is Json {
   number: Int,
   revision: Int,
   status: Status,
+  kind: Text,
+  reverses: Int?,
   sha256: Text,
   size: Int,
   history: List<Event>,
@@ -17,11 +19,19 @@ pub data RevisionView is Json {
 
 pub fn revision_view(id: FileId, file: File, revision: Number) -> RevisionView {
   shown = file.revisions[revision - 1]
+  (kind, reverses): (Str, Int?) = match file.kind_of(revision) {
+    :original => ("original", none)
+    :reversal(undone) => ("reversal", undone)
+    :resubmission => ("resubmission", none)
+  }
+
   RevisionView {
     channel: id.channel,
     number: id.number,
     revision,
     status: shown.status,
+    kind,
+    reverses,
     sha256: shown.content.sha256,
     size: shown.content.blob.size,
     history: shown.history,
