@@ -57,6 +57,16 @@ pub fn require_part(state: State, tx: Tx, channel: Name, needed: Part) {
   }
 }
 
+// A file may wait only for files that its sender sends or receives, or its turn would tell the
+// sender about someone else's.
+pub fn require_own_channels(state: State, tx: Tx, prerequisites: [FileId]) {
+  are_own = prerequisites.all(id => part_for(state, tx, id.channel) is not none)
+  error.check(are_own, "a prerequisite isn't in one of your channels", code: "unknown_channel")
+}
+
+// They may name the sender's channels with other banks.
+pub fn may_see_prerequisites(part: Part) -> Bool { part is not :receiver }
+
 // A receiver learns of a revision by picking it up, so one that's taken back in time leaves it
 // nothing to undo.
 pub fn may_know_of(part: Part, status: Status) -> Bool {

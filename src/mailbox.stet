@@ -12,7 +12,13 @@ pub type Outcome = deposited | unchanged | replaced | reversal | resubmission
 
 pub data Receipt { outcome: Outcome, revision: Number }
 
-pub fn deposit(edit state: State, id: FileId, content: attachments.File, now: Moment) -> Receipt {
+pub fn deposit(
+  edit state: State,
+  id: FileId,
+  content: attachments.File,
+  prerequisites: [FileId],
+  now: Moment,
+) -> Receipt {
   // A deposit under a used number changes nothing, and succeeds only if its bytes are already
   // there.
   claim if (old state).files.row(id) is some(file) {
@@ -28,10 +34,15 @@ pub fn deposit(edit state: State, id: FileId, content: attachments.File, now: Mo
       code: "different_bytes",
     )
 
+    // Otherwise the sender would believe that the file waits for something that it doesn't.
+    if file.prerequisites != prerequisites {
+      fail error.conflict("that file has other prerequisites", code: "different_prerequisites")
+    }
+
     return Receipt { outcome: :unchanged, revision }
   }
 
-  state.files.insert(id, File(content, now))
+  state.files.insert(id, File(content, prerequisites, now))
   close_gap(edit state, id.channel)
   Receipt { outcome: :deposited, revision: 1 }
 }
@@ -96,7 +107,7 @@ pub fn pick_up(edit state: State, channel: Name, now: Moment) -> Pickup? {
   (id, is_repeat) = match turns.turn_in(state, channel) {
     :due(id) => (id, false)
     :out(id) => (id, true)
-    :idle | :gap(_) => return none
+    :idle | :gap(_) | :held(_, _) => return none
   }
 
   var file = state.stored_file(id)

@@ -11,3 +11,11 @@ pub type Number = Int where it >= 1
 
 pub data FileId { channel: Name, number: Number }
 pub FileId is Ordered
+
+pub fn FileId.text(self) -> Text { "{@channel}:{@number}" }
+
+// Reads what `text` writes, such as "payouts:7".
+pub fn FileId.parse(text: Str) -> FileId? {
+  (channel, digits) = text.cut(':')
+  FileId { channel: try Name.of(channel), number: try Number.of(try (try digits).to_int()) }
+}

@@ -79,3 +79,8 @@ pub fn correct(sender: TestClient, channel: Str, number: Int, revision: Int) -> 
   path = "{channel}/files/{number}/revisions/{revision}"
   upload(sender, path, "{channel} {number} revision {revision}")
 }
+
+// Like `send`, for a file that waits for another, such as "statements:1".
+pub fn send_after(sender: TestClient, channel: Str, number: Int, prerequisite: Str) -> Reply {
+  upload(sender, "{channel}/files/{number}?after={prerequisite}", "{channel} {number}")
+}

@@ -1,5 +1,7 @@
 // The routes that a channel's sender uses.
+import error
 import json { Json }
+import url
 import server/attachments
 import server/http { Request, Response, SignedIn }
 import server/rules
@@ -12,6 +14,7 @@ import ./state { database, State }
 import ./views { RevisionView }
 
 const max_file_bytes = 256 << 20
+const max_prerequisites = 32
 
 pub fn add_routes(edit router: http.Router<Text>) {
   router.with(http.Options { max_body: max_file_bytes, stream_body: true }, group => {
@@ -27,7 +30,13 @@ fn deposit(
   channel: Name,
   number: Number,
 ) {
-  receive(caller, edit out, request, FileId { channel, number }, :deposit)
+  receive(
+    caller,
+    edit out,
+    request,
+    FileId { channel, number },
+    :deposit(prerequisites_in(request)),
+  )
 }
 
 fn correct(
@@ -38,10 +47,39 @@ fn correct(
   number: Number,
   revision: Number,
 ) {
+  error.check(
+    query_of(request).is_empty(),
+    "a correction keeps its file's prerequisites",
+    code: "bad_query",
+  )
   receive(caller, edit out, request, FileId { channel, number }, :correction(revision))
 }
 
-type Purpose = deposit | correction(Number)
+fn query_of(request: Request) -> List<url.Param> {
+  query = request.target().cut('?').1 else return []
+  url.parse_query(query)
+}
+
+// A typed query would ignore a misspelled name, and the file would then go out too early. The list
+// is sorted, so that a resend may name them in any order.
+fn prerequisites_in(request: Request) -> List<FileId> {
+  var ids = List<FileId>()
+  for parameter in query_of(request) {
+    error.check(parameter.name == "after", "the only parameter is after", code: "bad_query")
+    ids.push(error.check_field("after", FileId.parse(parameter.value), "must be CHANNEL:NUMBER"))
+  }
+
+  error.check(
+    ids.size <= max_prerequisites,
+    "a file has at most {max_prerequisites} prerequisites",
+    code: "bad_query",
+  )
+  ids.sort()
+  ids.dedup()
+  ids
+}
+
+type Purpose = deposit(List<FileId>) | correction(Number)
 
 fn receive(
   caller: SignedIn<Text>,
@@ -62,7 +100,10 @@ fn receive(
     (state, tx, content) => {
       access.require_part(state, tx, id.channel, :sender)
       receipt = match purpose {
-        :deposit => mailbox.deposit(edit state, id, content, tx.now)
+        :deposit(prerequisites) => {
+          access.require_own_channels(state, tx, prerequisites)
+          mailbox.deposit(edit state, id, content, prerequisites, tx.now)
+        }
         :correction(revision) => mailbox.correct(edit state, id, revision, content, tx.now)
       }
 

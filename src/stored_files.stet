@@ -2,10 +2,11 @@
 import server/attachments
 import server/store
 import ./access { Part }
-import ./names { Number }
+import ./names { FileId, Number }
 import ./revisions { Event, Revision }
 
-pub type File { pub readonly revisions: List<Revision> }
+// Its prerequisites have to be accepted before any of its revisions is handed out.
+pub type File { pub readonly prerequisites: List<FileId>, pub readonly revisions: List<Revision> }
   claim @revisions.size >= 1
   // Only the latest revision can be waiting, so the receiver is never handed a stale one.
   claim every at in 0..@revisions.size - 1 { @revisions[at].status is not :waiting }
@@ -17,8 +18,8 @@ pub type File { pub readonly revisions: List<Revision> }
 
 pub File is store.Row
 
-pub fn File.new(content: attachments.File, now: Moment) -> File {
-  File { revisions: [Revision(content, now)] }
+pub fn File.new(content: attachments.File, prerequisites: [FileId], now: Moment) -> File {
+  File { prerequisites, revisions: [Revision(content, now)] }
 }
 
 // Returns the revision that has these bytes.
@@ -101,9 +102,11 @@ pub fn is_pickup(was: File, now: File) -> Bool {
   }
 }
 
-// Returns whether `part` may turn `was` into `now`. No revision is lost or has its bytes changed,
-// each status moves as `may_move` allows, and only the sender adds a revision.
+// Returns whether `part` may turn `was` into `now`. The prerequisites stay, no revision is lost or
+// has its bytes changed, each status moves as `may_move` allows, and only the sender adds a
+// revision.
 pub fn may_change(was: File?, now: File, part: Part) -> Bool {
+  if was is some(file) and file.prerequisites != now.prerequisites { return false }
   earlier: [Revision] = if was is some(file) { file.revisions } else { [] }
   earlier.size <= now.revisions.size and every at in 0..now.revisions.size {
     if at < earlier.size {

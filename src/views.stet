@@ -38,7 +38,12 @@ pub fn revision_view(id: FileId, file: File, revision: Number) -> RevisionView {
   }
 }
 
-pub data FileView is Json { number: Int, progress: Progress, revisions: List<RevisionView> }
+pub data FileView is Json {
+  number: Int,
+  progress: Progress,
+  after: List<Text>?,
+  revisions: List<RevisionView>,
+}
 
 pub fn file_view(id: FileId, file: File, part: Part) -> FileView {
   var revisions = List<RevisionView>()
@@ -46,5 +51,11 @@ pub fn file_view(id: FileId, file: File, part: Part) -> FileView {
     if access.may_know_of(part, revision.status) { revisions.push(revision_view(id, file, at + 1)) }
   }
 
-  FileView { number: id.number, progress: file.progress(), revisions }
+  after = if access.may_see_prerequisites(part) {
+    some(file.prerequisites.map(each => each.text()))
+  } else {
+    none
+  }
+
+  FileView { number: id.number, progress: file.progress(), after, revisions }
 }
