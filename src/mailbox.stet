@@ -4,6 +4,7 @@ import server/attachments
 import ./stored_files { File }
 import ./names { FileId, Name, Number }
 import ./access
+import ./circles
 import ./revisions { Action, Event, Reason }
 import ./turns
 import ./state { State }
@@ -42,9 +43,16 @@ pub fn deposit(
     return Receipt { outcome: :unchanged, revision }
   }
 
+  refuse_circle(state, id, prerequisites)
   state.files.insert(id, File(content, prerequisites, now))
   close_gap(edit state, id.channel)
   Receipt { outcome: :deposited, revision: 1 }
+}
+
+fn refuse_circle(state: State, id: FileId, prerequisites: [FileId]) {
+  if circles.would_wait_for_itself(state, id, prerequisites) {
+    fail error.conflict("that file would end up waiting for itself", code: "circular_wait")
+  }
 }
 
 fn close_gap(edit state: State, name: Name) {
@@ -88,6 +96,7 @@ pub fn correct(
     fail error.conflict("a file has at most {max_revisions} revisions", code: "too_many_revisions")
   }
 
+  refuse_circle(state, id, file.prerequisites)
   file.correct(content, now)
   outcome: Outcome = match file.kind_of(revision) {
     :original => :replaced

@@ -32,12 +32,17 @@ pub ChannelIndexes is store.Indexes<Name, Channel> {
 }
 
 // Each of these finds files by their channel, so that no request walks a channel's whole past.
-pub data FileIndexes { pending: store.Index<Name>, out: store.Index<Name> }
+pub data FileIndexes {
+  pending: store.Index<Name>,
+  out: store.Index<Name>,
+  dependent: store.Index<Name>,
+}
 
 pub FileIndexes is store.Indexes<FileId, File> {
   fn add_keys(edit self, id: FileId, file: File) {
     if not file.is_settled() { @pending.add(id.channel) }
     if file.is_out() { @out.add_unique(id.channel) }
+    if file.is_waiting() and not file.prerequisites.is_empty() { @dependent.add(id.channel) }
   }
 }
 

@@ -37,6 +37,8 @@ pub fn File.progress(self) -> Progress {
   if @revisions.any(revision => revision.status is :accepted) { :accepted } else { :void }
 }
 
+pub fn File.is_waiting(self) -> Bool { @revisions.any(revision => revision.status is :waiting) }
+
 pub fn File.is_out(self) -> Bool { @revisions.any(revision => revision.status.is_out) }
 
 // Returns the revision that the receiver has, or else gets next.

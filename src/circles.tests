@@ -1,0 +1,56 @@
+import tasks
+import server/scenarios
+import ./scenes { collect, correct, recall, send, send_after, set_up, with_server }
+
+test "a file can't wait for itself, or for one behind it" with scenarios {
+  with_server(() => {
+    (paylo, _) = set_up()
+    for prerequisite in ["payouts:2", "payouts:3"] {
+      expect send_after(paylo, "payouts", 2, prerequisite).text_at("error") == "circular_wait"
+    }
+
+    expect send_after(paylo, "payouts", 2, "payouts:1").status() == 201
+  })
+}
+
+test "a circle is found through the order of files that aren't there yet" with scenarios {
+  with_server(() => {
+    (paylo, bank) = set_up()
+    expect send_after(paylo, "payouts", 2, "statements:5").status() == 201
+    expect send_after(bank, "statements", 3, "payouts:7").text_at("error") == "circular_wait"
+    expect send_after(bank, "statements", 3, "payouts:1").status() == 201
+    expect send_after(bank, "statements", 6, "payouts:7").status() == 201
+  })
+}
+
+test "a recall breaks a wait, and a correction can't close a circle by restoring it"
+    with scenarios {
+  with_server(() => {
+    (paylo, bank) = set_up()
+    expect send_after(paylo, "payouts", 1, "statements:1").status() == 201
+    send(paylo, "payouts", 2)
+    expect recall(paylo, "payouts", 1).status() == 200
+    expect send_after(bank, "statements", 1, "payouts:2").status() == 201
+    expect correct(paylo, "payouts", 1, 2).text_at("error") == "circular_wait"
+
+    // Once file 2 is out, it no longer waits for file 1.
+    expect collect(bank, "payouts") == (2, 1)
+    expect correct(paylo, "payouts", 1, 2).status() == 201
+    expect correct(paylo, "payouts", 2, 2).text_at("error") == "circular_wait"
+  })
+}
+
+test "of two deposits at once that would wait for each other, one is refused" with scenarios {
+  with_server(() => {
+    (paylo, bank) = set_up()
+    (one, other) = simulate(
+      only: [],
+      () => tasks.all(
+        () => send_after(paylo, "payouts", 1, "statements:1").status(),
+        () => send_after(bank, "statements", 1, "payouts:1").status(),
+      ),
+    )
+
+    expect [one, other].sorted() == [201, 409]
+  })
+}
