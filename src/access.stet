@@ -7,6 +7,7 @@ import server/auth
 import server/config
 import server/http
 import server/saved_state { Tx }
+import ./explanations { Explanation }
 import ./names { FileId, Name, Number }
 import ./revisions { Status }
 import ./state { Channel, database, State }
@@ -66,6 +67,13 @@ pub fn require_own_channels(state: State, tx: Tx, prerequisites: [FileId]) {
 
 // They may name the sender's channels with other banks.
 pub fn may_see_prerequisites(part: Part) -> Bool { part is not :receiver }
+
+// Past its first step, an explanation is about other channels, which may not be the party's.
+pub fn explanations_for(part: Part, chain: [Explanation]) -> List<Explanation> {
+  if part is :operator { return chain }
+  chain.first_items(1)
+    .filter(each => may_see_prerequisites(part) or not each.cause.is_about_prerequisite)
+}
 
 // A receiver learns of a revision by picking it up, so one that's taken back in time leaves it
 // nothing to undo.

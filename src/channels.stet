@@ -1,12 +1,13 @@
-// The routes that open channels and show them.
+// The routes that open channels and show how they stand.
 import error
 import json { Json }
 import server/http { Created, Reply, Request, Response, SignedIn, Staff }
 import server/verbs { Verbs }
 import ./access
+import ./explanations { Explanation }
 import ./names { Name }
-import ./paging { Paging }
-import ./state { Channel, database }
+import ./paging { PageSize }
+import ./state { Channel, database, State }
 
 pub fn add_routes(edit router: http.Router<Text>) {
   router.write("POST /channels", add_channel)
@@ -27,21 +28,56 @@ fn add_channel(operator: Staff<Text>, request: Request, new: NewChannel) -> Resp
   })
 }
 
-data ChannelView is Json { name: Text, sender: Text, receiver: Text }
-data ChannelPage is Json { channels: List<ChannelView>, next: Text? }
+// A channel is ready if a pickup would get a new file, and blocked if it has unsettled files but
+// none to hand out.
+type ChannelState = idle | ready | blocked
 
-fn view_of(name: Name, channel: Channel) -> ChannelView {
-  ChannelView { name, sender: channel.sender, receiver: channel.receiver }
+data ChannelView is Json {
+  name: Text,
+  sender: Text,
+  receiver: Text,
+  state: ChannelState,
+  why: List<Explanation>,
 }
 
-fn list_channels(caller: SignedIn<Text>, request: Request, paging: Paging) -> ChannelPage {
+data ChannelPage is Json { channels: List<ChannelView>, next: Text? }
+
+fn view_of(state: State, name: Name, caller: SignedIn<Text>) -> ChannelView {
+  (channel, part) = access.admit(state, name, caller)
+  chain = explanations.explain(state, name)
+  ChannelView {
+    name,
+    sender: channel.sender,
+    receiver: channel.receiver,
+    state: match chain.first()?.cause {
+      none => :idle
+      some(:awaiting_pickup) => :ready
+      some(_) => :blocked
+    },
+    why: access.explanations_for(part, chain),
+  }
+}
+
+data Filter is http.Query { state: ChannelState? = none, from: Text = "", limit: PageSize = 50 }
+
+fn view_if_wanted(
+  state: State,
+  name: Name,
+  caller: SignedIn<Text>,
+  filter: Filter,
+) -> ChannelView? {
+  view = view_of(state, name, caller)
+  if filter.state is some(wanted) and wanted != view.state { none } else { view }
+}
+
+fn list_channels(caller: SignedIn<Text>, request: Request, filter: Filter) -> ChannelPage {
   database.read(request, state => {
     page = if access.is_operator(caller.role) {
-      state.channels.all()
-        .page(paging.from, paging.limit, (name, channel) => { some(view_of(name, channel)) })
+      all = state.channels.all()
+      all.page(filter.from, filter.limit, (name, _) => view_if_wanted(state, name, caller, filter))
     } else {
       own = state.channels.all_with_key(it => it.user, caller.id)
-      own.page(paging.from, paging.limit, (name, channel) => some(view_of(name, channel)))
+      own.page(filter.from, filter.limit, (name, _) => view_if_wanted(state, name, caller, filter))
     }
 
     ChannelPage { channels: page.items, next: page.next }
@@ -49,8 +85,5 @@ fn list_channels(caller: SignedIn<Text>, request: Request, paging: Paging) -> Ch
 }
 
 fn show_channel(caller: SignedIn<Text>, request: Request, channel: Name) -> ChannelView {
-  database.read(request, state => {
-    (found, _) = access.admit(state, channel, caller)
-    view_of(channel, found)
-  })
+  database.read(request, state => view_of(state, channel, caller))
 }

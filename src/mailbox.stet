@@ -116,7 +116,7 @@ pub fn pick_up(edit state: State, channel: Name, now: Moment) -> Pickup? {
   (id, is_repeat) = match turns.turn_in(state, channel) {
     :due(id) => (id, false)
     :out(id) => (id, true)
-    :idle | :gap(_) | :held(_, _) => return none
+    :idle | :gap(_, _) | :held(_, _) => return none
   }
 
   var file = state.stored_file(id)
