@@ -1,13 +1,13 @@
 // What senders and receivers do to the stored files. Who may do each is up to access.stet.
 import error
 import server/attachments
-import ./stored_files { File }
-import ./names { FileId, Name, Number }
 import ./access
 import ./circles
+import ./names { FileId, Name, Number }
 import ./revisions { Action, Event, Reason }
-import ./turns
 import ./state { State }
+import ./stored_files { File }
+import ./turns
 
 pub type Outcome = deposited | unchanged | replaced | reversal | resubmission
 
@@ -57,11 +57,28 @@ fn refuse_circle(state: State, id: FileId, prerequisites: [FileId]) {
 
 fn close_gap(edit state: State, name: Name) {
   var channel = state.stored_channel(name)
-  while state.files.has(FileId { channel: name, number: channel.first_gap }) {
-    channel.first_gap += 1
+  channel.first_gap = next_gap(state, name, channel.first_gap)
+  state.channels.put(name, channel)
+}
+
+// Returns the lowest number from `start` on that has no file.
+fn next_gap(state: State, channel: Name, start: Number) -> Number {
+  claim result >= start and state.files.row(FileId { channel, number: result }) is none
+  claim every id: FileId {
+    if id.channel == channel and start <= id.number < result { state.files.row(id) is not none }
   }
 
-  state.channels.put(name, channel)
+  var number = start
+  while state.files.has(FileId { channel, number }) {
+    invariant number >= start
+    invariant every id: FileId {
+      if id.channel == channel and start <= id.number < number { state.files.row(id) is not none }
+    }
+
+    number += 1
+  }
+
+  number
 }
 
 const max_revisions = 100
@@ -113,6 +130,16 @@ pub data Pickup { id: FileId, revision: Number, is_repeat: Bool }
 // Hands out the file whose turn it is. One that's already out is handed out again, since the reply
 // to its first pickup may have been lost.
 pub fn pick_up(edit state: State, channel: Name, now: Moment) -> Pickup? {
+  // What's handed out wasn't settled, is recorded as out, and is a repeat exactly if it was served
+  // before.
+  claim if result is some(pickup) {
+    (old state).files.row(pickup.id)?.revisions.get(pickup.revision - 1) is some(was)
+      and not was.status.is_settled
+      and pickup.is_repeat == was.status.was_served
+      and state.files.row(pickup.id)?.revisions.get(pickup.revision - 1) is some(sent)
+      and sent.status.is_out
+  }
+
   (id, is_repeat) = match turns.turn_in(state, channel) {
     :due(id) => (id, false)
     :out(id) => (id, true)

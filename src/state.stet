@@ -70,6 +70,21 @@ pub fn State.stored_channel(self, name: Name) -> Channel {
 
 pub fn State.stored_file(self, id: FileId) -> File { @files.get(id) else panic("the file is gone") }
 
+// Each channel's `first_gap` is what it says it is. Nothing tests that as the server runs, but a
+// new State has it, and `rules` proves that every change keeps it.
+pub spec fn State.has_true_gaps(self) -> Bool {
+  every id: FileId {
+    if @channels.row(id.channel) is some(channel) {
+      (if id.number < channel.first_gap { @files.row(id) is not none })
+        and (if id.number == channel.first_gap { @files.row(id) is none })
+    } else {
+      @files.row(id) is none
+    }
+  }
+}
+
+pub proof fn new_state_has_true_gaps() { claim State {}.has_true_gaps() }
+
 pub State is saved_state.Stored {
   keeps_files = true
 
@@ -111,5 +126,9 @@ pub State is saved_state.Stored {
 
     kept_turns = tx.keeps_rule("a file goes out only in its turn", in_turn)
     proved require kept_turns
+
+    if not tx.skips_proof {
+      proved require if before.has_true_gaps() { after.has_true_gaps() }
+    }
   }
 }

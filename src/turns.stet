@@ -9,7 +9,56 @@ pub type Turn =
   | gap(FileId, FileId)   // The first is waiting, but the second, before it, hasn't been deposited.
   | held(FileId, FileId)  // The first is next, but its prerequisite, the second, isn't accepted.
 
+// These two are for claims, and don't share the code's own tests.
+spec fn is_settled(state: State, id: FileId) -> Bool {
+  state.files.row(id) is some(file) and every each in file.revisions {
+    each.status is :accepted | :rejected | :withdrawn | :recalled | :replaced
+  }
+}
+
+spec fn is_accepted(state: State, id: FileId) -> Bool {
+  is_settled(state, id)
+    and state.files.row(id) is some(file)
+    and any each in file.revisions { each.status is :accepted }
+}
+
 pub fn turn_in(state: State, channel: Name) -> Turn {
+  // A file is due only once every lower number is settled, and its prerequisites are accepted.
+  claim if result is :due(id) and state.has_true_gaps() {
+    every earlier: FileId {
+      if earlier.channel == channel and earlier.number < id.number { is_settled(state, earlier) }
+    }
+  }
+
+  claim if result is :due(id) {
+    id.channel == channel
+      and state.files.row(id) is some(file)
+      and not is_settled(state, id)
+      and every needed in file.prerequisites { is_accepted(state, needed) }
+  }
+
+  // The receiver never has two files at once.
+  claim if result is not :out(_) {
+    every id: FileId {
+      if id.channel == channel and state.files.row(id) is some(file) { not file.is_out() }
+    }
+  }
+
+  // Nothing is held back without a true reason.
+  claim match result {
+    :idle => every id: FileId {
+      if id.channel == channel and state.files.row(id) is not none { is_settled(state, id) }
+    }
+    :due(_) => true
+    :out(id) => id.channel == channel and state.files.row(id) is some(file) and file.is_out()
+    :gap(id, missing) => missing.channel == channel
+      and missing.number < id.number
+      and (if state.has_true_gaps() { state.files.row(missing) is none })
+    :held(id, needed) => state.files.row(id) is some(file)
+      and file.prerequisites.has(needed)
+      and not is_accepted(state, needed)
+  }
+
   if state.files.find(it => it.out, channel) is some((id, _)) { return :out(id) }
   [next] = state.files.all_with_key(it => it.pending, channel).limit(1).keys() else return :idle
   first_gap = state.stored_channel(channel).first_gap
