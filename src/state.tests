@@ -1,0 +1,77 @@
+// These tests break each rule in `State.rules` on purpose. The routes never do, so nothing else
+// would notice if a rule were weakened or removed.
+import server/attachments { fake_file }
+import ./mailbox
+import ./revisions { Event, Status }
+
+const sender = "party:paylo"
+const receiver = "party:bank"
+
+fn payout(number: Number) -> FileId { FileId { channel: "payouts", number } }
+
+// Files 1 and 2 are waiting in "payouts".
+fn two_waiting() -> State {
+  var state = State {}
+  state.channels.insert("payouts", Channel { sender: "paylo", receiver: "bank" })
+  for number in [1, 2] {
+    _ = mailbox.deposit(edit state, payout(number), fake_file("{number}"), [], Moment.epoch())
+  }
+
+  state
+}
+
+fn is_allowed(before: State, user_id: Str, make_edit: fn(edit State)) -> Bool {
+  role = if user_id == "ops" { access.operator_role } else { 0 }
+  var after = copy before, tx = saved_state.fake_tx(user_id, Moment.epoch(), role)
+  make_edit(edit after)
+  saved_state.run_rules(before, after, edit tx)
+  tx.broken_rule is none
+}
+
+fn set_status(edit state: State, number: Number, status: Status) {
+  expect state.files.update(payout(number), file => file.record(1, Event {
+    status,
+    at: Moment.epoch(),
+  }))
+}
+
+fn put_file(edit state: State, number: Number, bytes: Str, prerequisites: [FileId] = []) {
+  state.files.put(payout(number), File(fake_file(bytes), prerequisites, Moment.epoch()))
+}
+
+test "only operators set up parties, keys and channels" {
+  (user_id, now) = (each("ops", sender), Moment.epoch())
+  expect (user_id == "ops") == is_allowed(State {}, user_id, state => match each(0..3) {
+    0 => state.parties.put("bank", Party { added_at: now })
+    1 => state.keys.put(("bank", "1"), ApiKey { hash: "00", issued_at: now })
+    else => state.channels.put("fees", Channel { sender: "paylo", receiver: "bank" })
+  })
+}
+
+test "a channel keeps its sender and its receiver" {
+  expect not is_allowed(two_waiting(), "ops", state => state.channels.remove("payouts"))
+  expect not is_allowed(two_waiting(), "ops", state => {
+    state.channels.put("payouts", Channel { sender: "paylo", receiver: "rival" })
+  })
+}
+
+test "only the sender adds a file, and nobody swaps or removes one" {
+  user_id = each(sender, receiver, "party:rival", "ops", "")
+  expect is_allowed(two_waiting(), user_id, state => put_file(edit state, 3, "3"))
+    == (user_id == sender)
+  expect not is_allowed(two_waiting(), user_id, state => put_file(edit state, 1, "other bytes"))
+  expect not is_allowed(two_waiting(), user_id, state => put_file(edit state, 2, "2", [payout(1)]))
+  expect not is_allowed(two_waiting(), user_id, state => state.files.remove(payout(1)))
+}
+
+test "the sender can't settle a file that was picked up" {
+  var out = two_waiting()
+  set_status(edit out, 1, :collected)
+  status: Status = each(:withdrawn, :replaced, :recalled, :accepted, :rejected)
+  expect not is_allowed(out, sender, state => set_status(edit state, 1, status))
+}
+
+test "a file goes out only in its turn" {
+  expect is_allowed(two_waiting(), receiver, state => set_status(edit state, 1, :collected))
+  expect not is_allowed(two_waiting(), receiver, state => set_status(edit state, 2, :collected))
+}
