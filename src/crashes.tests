@@ -1,0 +1,54 @@
+// Each of these runs many times, with a crash, a power loss, a full disk or a failed sync at each
+// write in turn.
+import tasks
+import server/scenarios { power_loss, start }
+import ./scenes { accept, collect, correct, fetch, recall, send, set_up, upload, with_server }
+
+test "whatever fails, a confirmed deposit is kept whole, and a retry doesn't add to it"
+    with scenarios {
+  with_server(() => {
+    (paylo, bank) = set_up()
+    first = simulate(() => upload(paylo, "payouts/files/1", "the bytes"))
+    retry = upload(paylo, "payouts/files/1", "the bytes")
+    expect retry.int_at("file.revision") == 1
+    if first.end is :status(201) { expect retry.text_at("outcome") == "unchanged" }
+
+    power_loss()
+    start([])
+    expect collect(bank, "payouts") == (1, 1) and fetch(bank, "payouts", 1).body == "the bytes"
+  })
+}
+
+test "whatever fails, a file that was served is never withdrawn, or the reverse" with scenarios {
+  with_server(() => {
+    (paylo, bank) = set_up()
+    send(paylo, "payouts", 1)
+    (first_recall, was_served) = simulate(
+      () => tasks.all(
+        () => recall(paylo, "payouts", 1),
+        () => {
+          pickup = bank.post("/channels/payouts/pickup", "")
+          download = fetch(bank, "payouts", 1)
+          pickup.end is :status(200) or download.end is :status(200)
+        },
+      )
+    )
+
+    status = recall(paylo, "payouts", 1).text_at("status")
+    if was_served or first_recall.end is :status(202) { expect status == "recall_requested" }
+    if first_recall.end is :status(200) { expect status == "withdrawn" }
+  })
+}
+
+test "whatever fails, an accepted file isn't handed out again, and is reversed once"
+    with scenarios {
+  with_server(() => {
+    (paylo, bank) = set_up()
+    send(paylo, "payouts", 1)
+    expect collect(bank, "payouts") == (1, 1)
+    (answer, _) = simulate(() => (accept(bank, "payouts", 1), correct(paylo, "payouts", 1, 2)))
+    if answer.end is not :status(200) { expect accept(bank, "payouts", 1).status() == 200 }
+    expect correct(paylo, "payouts", 1, 2).int_at("file.reverses") == 1
+    expect collect(bank, "payouts") == (1, 2)
+  })
+}

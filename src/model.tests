@@ -1,0 +1,220 @@
+// Compares the mailbox with a slow, plain model, which is written from SPEC.md and NOTES.md and
+// calls none of the mailbox's code.
+import error
+import random
+import server/attachments { fake_file }
+import ./explanations
+import ./mailbox
+import ./names { FileId, Number }
+import ./revisions { Action }
+import ./state { Channel, State }
+import ./views
+
+const channels: List<Text> = ["a", "b", "c"]
+const highest = 5
+
+// One revision. The model is a list of these, in the order that they were sent.
+data Sent { id: FileId, bytes: Int, after: List<FileId>, status: Text = "waiting" }
+
+fn Sent.is_out(self) -> Bool {
+  @status is "collected" | "recall_requested" | "recall_refused"
+}
+
+fn Sent.is_open(self) -> Bool { @status == "waiting" or @is_out() }
+fn Sent.was_seen(self) -> Bool { @status is not "waiting" | "withdrawn" | "replaced" }
+
+fn under(model: [Sent], id: FileId) -> List<Sent> { model.filter(sent => sent.id == id) }
+
+fn lower_than(id: FileId) -> List<FileId> {
+  List.filled_by(id.number - 1, at => FileId { channel: id.channel, number: at + 1 })
+}
+
+fn is_settled(model: [Sent], id: FileId) -> Bool {
+  not under(model, id).is_empty() and not under(model, id).any(sent => sent.is_open())
+}
+
+fn is_accepted(model: [Sent], id: FileId) -> Bool {
+  is_settled(model, id) and under(model, id).any(sent => sent.status == "accepted")
+}
+
+fn find_out(model: [Sent], channel: Str) -> Int? {
+  model.find_where(sent => sent.id.channel == channel and sent.is_out())
+}
+
+fn find_due(model: [Sent], channel: Str) -> Int? {
+  if find_out(model, channel) is not none { return none }
+  model.find_where(
+    sent => sent.id.channel == channel
+      and sent.status == "waiting"
+      and lower_than(sent.id).all(id => is_settled(model, id))
+      and sent.after.all(id => is_accepted(model, id))
+  )
+}
+
+// Plays the future in which every missing file arrives and every file that can go does, and returns
+// whether any is left waiting.
+fn is_deadlocked(model: [Sent]) -> Bool {
+  var left = List<Sent>()
+  for channel in channels {
+    for number in 1..=highest {
+      id = FileId { channel, number }
+      latest = under(model, id).last() else Sent { id, bytes: 0, after: [] }
+      if latest.status == "waiting" { left.push(latest) }
+    }
+  }
+
+  while left.find_where(
+    sent => (lower_than(sent.id) + sent.after).all(id => under(left, id).is_empty())
+  ) is some(at) {
+    left.remove(at)
+  }
+
+  not left.is_empty()
+}
+
+fn add_unless_deadlocked(edit model: List<Sent>, sent: Sent, outcome: Str) -> Text {
+  var added = model
+  for edit earlier in added {
+    if earlier.id == sent.id and earlier.status == "waiting" { earlier.status = "replaced" }
+  }
+
+  added.push(sent)
+  if is_deadlocked(added) { return "circular_wait" }
+  model = added
+  outcome
+}
+
+fn model_deposit(edit model: List<Sent>, sent: Sent) -> Text {
+  earlier = under(model, sent.id)
+  if earlier.is_empty() { return add_unless_deadlocked(edit model, sent, "deposited") }
+  if not earlier.any(each => each.bytes == sent.bytes) { return "different_bytes" }
+  if earlier[0].after == sent.after { "unchanged" } else { "different_prerequisites" }
+}
+
+fn model_correct(edit model: List<Sent>, id: FileId, revision: Int, bytes: Int) -> Text {
+  earlier = under(model, id)
+  if earlier.is_empty() { return "404" }
+  if earlier.get(revision - 1)?.bytes == bytes { return "unchanged" }
+  if earlier.any(each => each.bytes == bytes) { return "same_bytes" }
+  if revision != earlier.size + 1 { return "wrong_revision" }
+  outcome = if earlier.any(each => each.status == "accepted" or each.is_out()) {
+    "reversal"
+  } else if earlier.any(each => each.was_seen()) {
+    "resubmission"
+  } else {
+    "replaced"
+  }
+
+  add_unless_deadlocked(edit model, Sent { id, bytes, after: earlier[0].after }, outcome)
+}
+
+// Returns "done", or else why not.
+fn model_act(edit sent: Sent, action: Action) -> Text {
+  if action is not :recall and not sent.was_seen() { return "404" }
+  (may_change, result) = match action {
+    :accept => (sent.is_out(), "accepted")
+    :reject => (sent.is_out(), "rejected")
+    :recall if not sent.was_seen() => (sent.status == "waiting", "withdrawn")
+    :recall if sent.status == "recalled" => (false, "recalled")
+    :recall => (sent.status == "collected", "recall_requested")
+    :agree_recall => (sent.status == "recall_requested", "recalled")
+    :refuse_recall => (sent.status == "recall_requested", "recall_refused")
+  }
+
+  if may_change { sent.status = result }
+  if sent.status == result { "done" } else { sent.status }
+}
+
+fn revision_of(model: [Sent], at: Int) -> Number { under(model[..=at], model[at].id).size }
+
+fn refusal(e: error.Error) -> Text {
+  if e.status == 404 { "404" } else { e.code }
+}
+
+fn draw_id(edit rng: random.Rng) -> FileId {
+  FileId { channel: channels[rng.below(channels.size)], number: 1 + rng.below(highest) }
+}
+
+fn step_pickup(edit state: State, edit model: List<Sent>, channel: Text) {
+  pickup = mailbox.pick_up(edit state, channel, Moment.epoch())
+  at = find_out(model, channel) else find_due(model, channel) else {
+    expect pickup is none
+    return
+  }
+
+  (id, revision) = (model[at].id, revision_of(model, at))
+  expect pickup == mailbox.Pickup { id, revision, is_repeat: model[at].is_out() }
+  if not model[at].is_out() { model[at].status = "collected" }
+
+  // The receiver undoes the last thing that it accepted under this number, and nothing else.
+  booked = under(model, id).find_last_where(sent => sent.status == "accepted")
+  expect views.revision_view(id, state.stored_file(id), revision).reverses
+    == booked.map(found => found + 1)
+}
+
+fn step(edit state: State, edit model: List<Sent>, edit rng: random.Rng) {
+  (id, bytes, now) = (draw_id(edit rng), rng.below(6), Moment.epoch())
+  content = fake_file("{bytes}")
+  match rng.below(10) {
+    0 | 1 => {
+      after = List.filled_by(rng.below(3), _ => draw_id(edit rng))
+      outcome = "{mailbox.deposit(edit state, id, content, after, now).outcome}" catch e {
+        refusal(e)
+      }
+
+      expect outcome == model_deposit(edit model, Sent { id, bytes, after })
+    }
+    2 => {
+      revision = max(1, under(model, id).size + [1, 1, 1, 0, 2][rng.below(5)])
+      outcome = "{mailbox.correct(edit state, id, revision, content, now).outcome}" catch e {
+        refusal(e)
+      }
+
+      expect outcome == model_correct(edit model, id, revision, bytes)
+    }
+    3 | 4 | 5 => step_pickup(edit state, edit model, id.channel)
+    else => {
+      if model.is_empty() { return }
+      at = find_out(model, id.channel) else rng.below(model.size)
+      action = Action.all[rng.below(Action.all.size)]
+      outcome = {
+        mailbox.act(edit state, model[at].id, revision_of(model, at), action, none, now)
+        "done"
+      } catch e {
+        refusal(e)
+      }
+
+      expect outcome == model_act(edit model[at], action)
+    }
+  }
+}
+
+// Every channel with an unsettled file is explained, down to a party that can act.
+fn expect_explained(state: State, model: [Sent], channel: Text) {
+  chain = explanations.explain(state, channel)
+  expect chain.is_empty() == not model.any(sent => sent.id.channel == channel and sent.is_open())
+  expect (chain.first()?.cause == some(:awaiting_pickup)) == (find_due(model, channel) is not none)
+  for at, each in chain {
+    expect (each.waiting_on is not none) == (at == chain.size - 1)
+    needed = under(model, FileId.parse(each.needs else continue) else panic("it isn't a file's id"))
+    expect needed.is_empty() == (each.cause is :missing_file | :prerequisite_missing)
+    expect needed.any(sent => sent.is_open()) == (each.cause is :prerequisite_pending)
+  }
+}
+
+test "the mailbox agrees with a plain list of what was sent" (seed: Int) {
+  var rng = random.new(seed), state = State {}, model = List<Sent>()
+  for name in channels {
+    state.channels.insert(name, Channel { sender: "from", receiver: "to" })
+  }
+
+  for _ in 0..300 {
+    step(edit state, edit model, edit rng)
+    for channel in channels { expect_explained(state, model, channel) }
+  }
+
+  for at, sent in model {
+    expect state.stored_file(sent.id).revisions[revision_of(model, at) - 1].status.name
+      == sent.status
+  }
+}
