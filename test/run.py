@@ -1,0 +1,110 @@
+#!/usr/bin/env python3
+"""Tries the built server on real sockets and files, with the largest inputs that it takes."""
+import hashlib
+import http.client
+import json
+import os
+import subprocess
+from concurrent.futures import ThreadPoolExecutor
+
+OPERATOR = "an-operator-token-for-this-script"
+LARGEST_FILE = 256 << 20
+PORT = int(os.environ["PORT"])
+
+
+def start():
+    settings = dict(os.environ, OPERATOR_TOKENS=f"ops:{OPERATOR}")
+    server = subprocess.Popen([os.environ["PROGRAM"]], env=settings, stdout=subprocess.PIPE)
+    assert server.stdout.readline(), "the server didn't start"
+    return server
+
+
+def call(token, method, path, body=None):
+    """Returns the status and the body, which is parsed if it's JSON."""
+    headers = {"Authorization": f"Bearer {token}"}
+    if isinstance(body, dict):
+        body, headers["Content-Type"] = json.dumps(body), "application/json"
+    connection = http.client.HTTPConnection("127.0.0.1", PORT, timeout=120)
+    connection.request(method, path, body, headers)
+    response = connection.getresponse()
+    content = response.read()
+    connection.close()
+    is_json = "json" in response.getheader("Content-Type", "")
+    return response.status, json.loads(content) if is_json else content
+
+
+def begin_upload(token, path, size):
+    connection = http.client.HTTPConnection("127.0.0.1", PORT, timeout=120)
+    connection.request("PUT", path, b"the start", {"Authorization": f"Bearer {token}", "Content-Length": size})
+    return connection
+
+
+def register(name):
+    assert call(OPERATOR, "POST", "/parties", {"name": name})[0] == 201
+    return call(OPERATOR, "POST", f"/parties/{name}/keys")[1]["token"]
+
+
+def open_channel(name):
+    assert call(OPERATOR, "POST", "/channels", {"name": name, "sender": "paylo", "receiver": "bank"})[0] == 201
+    return f"/channels/{name}"
+
+
+def check_broken_uploads(paylo):
+    file = open_channel("broken") + "/files/1"
+    begin_upload(paylo, file, 1000).close()
+    assert begin_upload(paylo, file, LARGEST_FILE + 1).getresponse().status == 413
+    assert call(paylo, "PUT", file, b"whole")[0] == 201
+
+
+def check_races(paylo, bank):
+    channel = open_channel("races")
+    with ThreadPoolExecutor(2) as pool:
+        for number in range(1, 51):
+            assert call(paylo, "PUT", f"{channel}/files/{number}", b"bytes")[0] == 201
+            revision = f"{channel}/files/{number}/revisions/1"
+            recall = pool.submit(call, paylo, "POST", f"{revision}/recall", {"reason": "x" * 1000})
+            pickup = pool.submit(call, bank, "POST", f"{channel}/pickup")
+            statuses = (recall.result()[0], pickup.result()[0], call(bank, "GET", f"{revision}/content")[0])
+            assert statuses in [(200, 204, 404), (202, 200, 200)], statuses
+            if statuses[0] == 202:
+                assert call(bank, "POST", f"{revision}/agree-recall")[0] == 200
+
+
+def check_most_prerequisites_and_revisions(paylo):
+    channel = open_channel("c" * 64)
+    after = "&".join(f"after={'c' * 64}:{2**63 - 1 - gap}" for gap in range(1, 33))
+    file = f"{channel}/files/{2**63 - 1}"
+    assert call(paylo, "PUT", f"{file}?{after}", b"1")[0] == 201
+    for revision in range(2, 101):
+        assert call(paylo, "PUT", f"{file}/revisions/{revision}", str(revision))[0] == 201
+    [listed] = call(OPERATOR, "GET", f"{channel}/files")[1]["files"]
+    assert (len(listed["after"]), len(listed["revisions"])) == (32, 100)
+    assert call(OPERATOR, "GET", channel)[1]["why"][0]["cause"] == "missing_file"
+
+
+def main():
+    server = start()
+    try:
+        paylo, bank = register("paylo"), register("bank")
+        check_broken_uploads(paylo)
+        check_races(paylo, bank)
+        check_most_prerequisites_and_revisions(paylo)
+
+        channel = open_channel("payouts")
+        largest = os.urandom(1 << 20) * (LARGEST_FILE >> 20)
+        assert call(paylo, "PUT", f"{channel}/files/1", largest)[0] == 201
+
+        server.kill()
+        server.wait()
+        server = start()
+        offered = call(bank, "POST", f"{channel}/pickup")[1]["file"]
+        assert offered["sha256"] == hashlib.sha256(largest).hexdigest()
+        assert call(bank, "GET", f"{channel}/files/1/revisions/1/content") == (200, largest)
+
+        server.terminate()
+        assert server.wait(30) == 0, "the server didn't stop cleanly"
+    finally:
+        server.kill()
+
+
+main()
