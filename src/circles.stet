@@ -9,7 +9,10 @@ import ./state { State }
 // look at the files there that have prerequisites of their own.
 pub fn would_wait_for_itself(state: State, id: FileId, prerequisites: [FileId]) -> Bool {
   var reached = Map<Name, Int>(), to_follow: List<FileId> = copy prerequisites
-  reach(state, id, edit reached, edit to_follow)
+
+  // Earlier searches took a missing or waiting file to wait for those before it, so that's only
+  // news for one that was out or settled.
+  if not needs_its_turn(state, id) { reach(state, id, edit reached, edit to_follow) }
   while to_follow.pop() is some(needed) {
     if needed == id { return true }
     if not needs_its_turn(state, needed) { continue }
