@@ -53,6 +53,18 @@ test "the receiver isn't told to reverse a file that it rejected" with scenarios
   })
 }
 
+test "a withdrawn number that comes back after later ones doesn't pass for an original"
+    with scenarios {
+  with_server(() => {
+    (paylo, bank) = set_up()
+    for number in [1, 2] { send(paylo, "payouts", number) }
+    expect recall(paylo, "payouts", 1).status() == 200
+    expect collect(bank, "payouts") == (2, 1) and accept(bank, "payouts", 2).status() == 200
+    expect correct(paylo, "payouts", 1, 2).text_at("outcome") == "resubmission"
+    expect bank.post("/channels/payouts/pickup", "").text_at("file.kind") == "resubmission"
+  })
+}
+
 test "late retries and stale corrections change nothing" with scenarios {
   with_server(() => {
     (paylo, bank) = set_up()

@@ -99,7 +99,7 @@ fn model_correct(edit model: List<Sent>, id: FileId, revision: Int, bytes: Int) 
   if revision != earlier.size + 1 { return "wrong_revision" }
   outcome = if earlier.any(each => each.status == "accepted" or each.is_out()) {
     "reversal"
-  } else if earlier.any(each => each.was_seen()) {
+  } else if earlier.any(each => each.status is "rejected" | "recalled" | "withdrawn") {
     "resubmission"
   } else {
     "replaced"
@@ -147,9 +147,14 @@ fn step_pickup(edit state: State, edit model: List<Sent>, channel: Text) {
   if not model[at].is_out() { model[at].status = "collected" }
 
   // The receiver undoes the last thing that it accepted under this number, and nothing else.
+  view = views.revision_view(id, state.stored_file(id), revision)
   booked = under(model, id).find_last_where(sent => sent.status == "accepted")
-  expect views.revision_view(id, state.stored_file(id), revision).reverses
-    == booked.map(found => found + 1)
+  expect view.reverses == booked.map(found => found + 1)
+
+  // A file that comes after a higher number never passes for an original.
+  is_late =
+    model.any(sent => sent.id.channel == channel and sent.id.number > id.number and sent.was_seen())
+  if is_late { expect view.kind != "original" }
 }
 
 fn step(edit state: State, edit model: List<Sent>, edit rng: random.Rng) {

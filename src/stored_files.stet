@@ -64,9 +64,9 @@ pub fn File.correct(edit self, content: attachments.File, now: Moment) {
   @revisions.push(Revision(content, now))
 }
 
-// What a revision is to the receiver. An original is the first that it sees under that number. A
-// reversal takes the place of the revision that it holds. A resubmission follows ones that it saw,
-// but has nothing to undo for.
+// What a revision is to the receiver. An original comes in its number's first turn. A reversal
+// takes the place of the revision that it holds. A resubmission reopens a number that was rejected
+// or recalled, so there's nothing to undo, but higher numbers may have gone ahead of it.
 pub type Kind = original | reversal(Number) | resubmission
 
 // A revision that's out may yet be accepted, so what follows it counts as a reversal. That's final
@@ -74,9 +74,8 @@ pub type Kind = original | reversal(Number) | resubmission
 pub fn File.kind_of(self, revision: Number) -> Kind {
   require revision <= @revisions.size
 
-  // A correction is silent exactly when nothing before it was served.
-  claim (result is :original)
-    == every at in 0..revision - 1 { not @revisions[at].status.was_served }
+  // A correction is silent exactly when nothing before it was served or recalled.
+  claim (result is :original) == every at in 0..revision - 1 { @revisions[at].status is :replaced }
 
   // Whatever was accepted is reversed, or else was reversed by a later one.
   claim every at in 0..revision - 1 {
@@ -94,7 +93,7 @@ pub fn File.kind_of(self, revision: Number) -> Kind {
     return :reversal(at + 1)
   }
 
-  if earlier.any(each => each.status.was_served) { :resubmission } else { :original }
+  if earlier.all(each => each.status is :replaced) { :original } else { :resubmission }
 }
 
 // Returns whether the change from `was` to `now` serves a revision for the first time.
