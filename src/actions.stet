@@ -1,6 +1,7 @@
 // The routes that act on one revision. They name it, so that a late retry can't land on another.
 import json { Json }
 import server/http { Request, Response, SignedIn }
+import server/rules
 import server/verbs { Verbs }
 import ./access
 import ./mailbox
@@ -85,7 +86,8 @@ fn act(
   action: Action,
   reason: Reason? = none,
 ) -> Response {
-  database.write(request, caller, (state, tx) => {
+  // Each action is safe to repeat, and a stored reply could hide how a recall has ended since.
+  database.write(request, rules.caller(caller).ignore_idempotency_key(), (state, tx) => {
     access.require_part(state, tx, id.channel, action.by)
     mailbox.act(edit state, id, revision, action, reason, tx.now)
     view = views.revision_view(id, state.stored_file(id), revision)

@@ -63,10 +63,11 @@ test "a refused recall can't be asked for again, and the file still needs its an
 test "an acceptance overtakes a request to recall" with scenarios {
   with_server(() => {
     (paylo, bank) = with_two_files()
+    retrying = paylo.with_header("idempotency-key", "k")
     expect collect(bank, "payouts") == (1, 1)
-    expect recall(paylo, "payouts", 1).status() == 202
+    expect recall(retrying, "payouts", 1).status() == 202
     expect accept(bank, "payouts", 1).status() == 200
-    expect recall(paylo, "payouts", 1).text_at("error") == "accepted"
+    expect recall(retrying, "payouts", 1).text_at("error") == "accepted"
   })
 }
 

@@ -1,6 +1,7 @@
 // The routes that a channel's receiver uses.
 import json { Json }
 import server/http { Request, Response, SignedIn }
+import server/rules
 import server/verbs { Verbs }
 import ./access
 import ./mailbox
@@ -16,7 +17,8 @@ data PickupView is Json { is_repeat: Bool, file: RevisionView }
 
 // The receiver doesn't name a file, so it can't ask for one out of turn.
 fn pick_up(caller: SignedIn<Text>, request: Request, channel: Name) -> Response {
-  database.write(request, caller, (state, tx) => {
+  // A stored reply could offer a file that has been settled since.
+  database.write(request, rules.caller(caller).ignore_idempotency_key(), (state, tx) => {
     access.require_part(state, tx, channel, :receiver)
     pickup = mailbox.pick_up(edit state, channel, tx.now) else return http.empty(204)
     file = views.revision_view(pickup.id, state.stored_file(pickup.id), pickup.revision)

@@ -47,3 +47,13 @@ test "an answer needs a pickup, may be repeated, and can't be changed" with scen
     expect reject(bank, "payouts", 1).text_at("error") == "accepted"
   })
 }
+
+test "a reused idempotency key doesn't hand out a settled file again" with scenarios {
+  with_server(() => {
+    (paylo, bank) = set_up()
+    send(paylo, "payouts", 1)
+    retrying = bank.with_header("idempotency-key", "k")
+    expect collect(retrying, "payouts") == (1, 1) and accept(bank, "payouts", 1).status() == 200
+    expect has_nothing_due(retrying, "payouts")
+  })
+}
