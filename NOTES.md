@@ -12,7 +12,11 @@ SPEC.md is silent on these. Each has the answer that the program gives today.
 - **Where does a reversal go in the order?** It keeps its original's number, so it goes ahead of
   every higher number that hasn't been picked up yet.
 - **Is the correction of a rejected file a reversal?** No, since the receiver would undo something
-  that it never did. It follows as a resubmission.
+  that it never did. It follows as a resubmission. So does the correction of a recalled file, since
+  higher numbers may have gone ahead of it.
+- **Can bytes that were rejected, recalled or replaced be sent again?** Not under the same number,
+  since identical bytes change nothing. They need a new one.
+- **How long are files kept?** Forever. Nothing deletes a file, a channel or a party.
 
 ## Rules that must always hold
 1. No file is handed out before every lower number in its channel is settled and every file that it
@@ -26,3 +30,16 @@ SPEC.md is silent on these. Each has the answer that the program gives today.
 5. Only a channel's sender sends, only its receiver answers, and no other party sees its files.
 6. A channel that's stuck always has an explanation, and files never wait for each other in a circle.
 7. Whatever the service has confirmed survives a crash.
+
+## Other rules
+- The same bytes under two numbers are two files, since two days' files may well be equal.
+- A file may be empty.
+- A number that's skipped by mistake blocks its channel until a file is deposited under it.
+- A file's prerequisites can't be changed. To drop one, recall the file and use a new number.
+- A recall is about one revision. A correction that's waiting behind it still goes out.
+- A recall that the receiver has refused can't be asked for again.
+- Both ends of a channel can see that a number is pending, but its receiver is never shown the
+  file's prerequisites, or a revision that it didn't pick up.
+- The `idempotency-key` header counts only on the operators' routes. The others are safe to repeat,
+  and always answer as things stand.
+- A channel's sender and receiver are different parties, and never change.

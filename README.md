@@ -1,3 +1,120 @@
 # Bank file exchange mailbox
 
-An HTTP mailbox that passes settlement files between a payments company and its banks, in order.
+An HTTP mailbox that passes settlement files between a payments company and its banks. Each channel
+goes one way, and hands out its files one at a time in the order of their numbers. A recall that
+races a pickup has one winner, a correction is either silent or marked as a reversal, and every
+blocked channel says why. NOTES.md has the rules, and the choices that SPEC.md left open.
+
+## Running it
+
+    stet build
+    OPERATOR_TOKENS=ada:a-long-random-operator-token tmp/main
+
+`OPERATOR_TOKENS` lists the operations staff, as `name:token,name:token`. It listens on `HOST`
+(127.0.0.1) and `PORT` (8080), and keeps everything in the folder `DATA` (data). It speaks plain HTTP,
+so put it behind a proxy that has TLS, and list its public names in `HOSTS`.
+
+In another shell:
+
+    api() { token=$1 path=$2; shift 2; curl -s "127.0.0.1:8080$path" -H "Authorization: Bearer $token" "$@"; echo; }
+    ops=a-long-random-operator-token
+    new_key() { api $ops /parties/$1/keys -X POST | sed 's/.*"token":"\([^"]*\)".*/\1/'; }
+
+    api $ops /parties --json '{"name": "paylo"}'
+    api $ops /parties --json '{"name": "zenith"}'
+    api $ops /channels --json '{"name": "payouts", "sender": "paylo", "receiver": "zenith"}'
+    paylo=$(new_key paylo) zenith=$(new_key zenith)
+
+    echo Tuesday | api $paylo '/channels/payouts/files/2?after=payouts:1' -T -
+    api $ops '/channels?state=blocked'   # payouts:2 comes after payouts:1, which paylo hasn't deposited.
+    echo Monday | api $paylo /channels/payouts/files/1 -T -
+
+    api $zenith /channels/payouts/pickup -X POST                # file 1, revision 1
+    api $zenith /channels/payouts/files/1/revisions/1/content   # Monday
+    api $zenith /channels/payouts/files/1/revisions/1/accept -X POST
+
+    echo Monday, mended | api $paylo /channels/payouts/files/1/revisions/2 -T -    # reversal
+    echo Tuesday, mended | api $paylo /channels/payouts/files/2/revisions/2 -T -   # replaced
+
+## Routes
+
+FILE stands for `/channels/:channel/files/:number`, and REVISION for `FILE/revisions/:revision`. Both
+count from 1. A refusal is `{"error": CODE, "message": …}`. A list takes `limit`, and `from`, which is
+the `next` of the page before.
+
+| Who | Route | What it does |
+|-|-|-|
+| Operator | `POST /parties` `{name}`, `GET /parties` | Registers and lists companies and banks |
+| Operator | `POST /parties/:party/keys`, `DELETE /parties/:party/keys/:id` | Issues a key, whose `token` is shown once, or revokes one |
+| Operator | `POST /channels` `{name, sender, receiver}` | Opens a channel |
+| Sender | `PUT FILE?after=CHANNEL:NUMBER` | Deposits the body. `after` is optional, and may be repeated |
+| Sender | `PUT REVISION` | Corrects a file, by sending its next revision |
+| Sender | `POST REVISION/recall` `{reason}` | Recalls it |
+| Receiver | `POST /channels/:channel/pickup` | Takes the file whose turn it is, or gets 204 |
+| Receiver | `POST REVISION/accept`, `POST REVISION/reject` `{reason}` | Settles it |
+| Receiver | `POST REVISION/agree-recall`, `POST REVISION/refuse-recall` | Answers a request to recall it |
+| Either end | `GET REVISION/content` | Downloads it. The receiver has to have picked it up |
+| All three | `GET /channels/:channel/files`, `GET FILE` | Shows files, with each revision's history |
+| All three | `GET /channels?state=blocked`, `GET /channels/:channel` | Shows channels as `idle`, `ready` or `blocked`, and `why` |
+| Anyone | `GET /healthz` | Says that the server is up |
+
+**Deposits.** A new file gets 201, and a resend 200 `unchanged`. Other bytes under a used number get
+409 `different_bytes`. A prerequisite may be in any channel that the sender is an end of, and needn't
+exist yet. It's met while it has an accepted revision and no unsettled one. A file that would end up
+waiting for itself gets 409 `circular_wait`.
+
+**Pickups.** Until the receiver settles a file, each pickup returns it again with `is_repeat` true. So
+record a file's channel, number and revision when you process it, and on a repeat, look there first.
+
+**Recalls.** An action that comes too late gets 409, whose code is the revision's status.
+
+| The revision is | A recall gets |
+|-|-|
+| `waiting` | 200 `withdrawn`. The receiver never gets it |
+| `collected` | 202 `recall_requested`, which the receiver sees on a pickup or in `GET FILE`. It agrees (`recalled`), refuses (`recall_refused`), or accepts or rejects the file anyway |
+| `accepted`, `rejected`, `replaced` or `recall_refused` | 409 |
+
+**Corrections.** The reply's `outcome` says what the service decided.
+
+| Earlier revisions | `outcome` | The `kind` that the receiver sees |
+|-|-|-|
+| None was picked up or recalled | `replaced` | `original` |
+| One is accepted, or picked up and unanswered | `reversal` | `reversal`: undo the revision in `reverses`, and then process this one |
+| Otherwise, one was rejected or recalled | `resubmission` | `resubmission`: there's nothing to undo |
+
+If the unanswered revision is then rejected or recalled, it's no longer reversed.
+
+**Explanations.** Each step of `why` has a `cause`, a `message`, the `file` at the front and `since`
+when, any file that it `needs`, and the party that it's `waiting_on`. The causes are `awaiting_pickup`,
+`awaiting_answer`, `awaiting_recall_answer`, `missing_file`, `prerequisite_missing`,
+`prerequisite_void` and `prerequisite_pending`. After the last of those, operators also get the
+prerequisite's own channel, and so on down to the party that has to act.
+
+**Limits.** A file may have 256 MiB, 32 prerequisites and 100 revisions, and a reason 1,000 bytes. A
+sender may store 1 TiB in a million revisions. A name is 1 to 64 of `a-z`, `0-9` and `-`.
+
+## What's proved and what's tested
+
+These are proved for every route, taking the server library's word for storage and sign-in:
+
+- A revision is first picked up only when every lower number is settled, its stored prerequisites are
+  accepted, and no other file of its channel is out. A settled revision is never picked up.
+- Only the sender adds or recalls a revision, and only the receiver picks one up. From then on, only
+  the receiver can settle it. What's settled stays so, and no file is removed or has its bytes changed.
+- No two revisions of a file have the same SHA-256.
+
+These are proved of the function that decides. That the routes pass on its answer is only tested.
+
+- A deposit under a used number changes nothing, and is refused if its bytes are new.
+- A download is allowed only to the sender, or to the receiver once its pickup is recorded.
+- A correction is silent exactly when nothing before it was picked up or recalled. It reverses the
+  latest revision that's accepted or still out, and never any other.
+- A channel has no file to offer only if all are settled, or its first unsettled file has a missing
+  number before it or a prerequisite that isn't accepted.
+
+That only operators set up parties, keys and channels is checked on every change.
+
+The rest is only tested: reading `after`, refusing circles, the wording and chain of explanations, who
+sees which channels and lists, and what survives a crash. The tests compare random histories with a
+plain model, race recalls and corrections against pickups, crash the server at each write, and send
+the largest file through the built program.

@@ -3,8 +3,8 @@ import error
 import server/saved_state { Tx }
 import server/store
 import ./access
-import ./stored_files { File }
 import ./names { FileId, Name, Number }
+import ./stored_files { File }
 import ./turns
 
 // A company or a bank.
@@ -32,6 +32,7 @@ pub ChannelIndexes is store.Indexes<Name, Channel> {
 }
 
 // Each of these finds files by their channel, so that no request walks a channel's whole past.
+// `dependent` has those that are waiting and have prerequisites.
 pub data FileIndexes {
   pending: store.Index<Name>,
   out: store.Index<Name>,

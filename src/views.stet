@@ -1,9 +1,9 @@
 // How files are shown to callers.
 import json { Json }
-import ./stored_files { File, Progress }
 import ./access { Part }
 import ./names { FileId, Number }
 import ./revisions { Event, Status }
+import ./stored_files { File, Progress }
 
 pub data RevisionView is Json {
   channel: Text,
