@@ -9,7 +9,7 @@ pub type Turn =
   | gap(FileId, FileId)   // The first is waiting, but the second, before it, hasn't been deposited.
   | held(FileId, FileId)  // The first is next, but its prerequisite, the second, isn't accepted.
 
-// These two are for claims, and don't share the code's own tests.
+// These are for claims, and don't share the code's own tests.
 spec fn is_settled(state: State, id: FileId) -> Bool {
   state.files.row(id) is some(file) and every each in file.revisions {
     each.status is :accepted | :rejected | :withdrawn | :recalled | :replaced
@@ -20,6 +20,17 @@ spec fn is_accepted(state: State, id: FileId) -> Bool {
   is_settled(state, id)
     and state.files.row(id) is some(file)
     and any each in file.revisions { each.status is :accepted }
+}
+
+spec fn is_first_unsettled(state: State, channel: Name, id: FileId) -> Bool {
+  id.channel == channel
+    and state.files.row(id) is not none
+    and not is_settled(state, id)
+    and every earlier: FileId {
+      if earlier.channel == channel and earlier.number < id.number {
+        state.files.row(earlier) is none or is_settled(state, earlier)
+      }
+    }
 }
 
 pub fn turn_in(state: State, channel: Name) -> Turn {
@@ -51,10 +62,12 @@ pub fn turn_in(state: State, channel: Name) -> Turn {
     }
     :due(_) => true
     :out(id) => id.channel == channel and state.files.row(id) is some(file) and file.is_out()
-    :gap(id, missing) => missing.channel == channel
+    :gap(id, missing) => is_first_unsettled(state, channel, id)
+      and missing.channel == channel
       and missing.number < id.number
       and (if state.has_true_gaps() { state.files.row(missing) is none })
-    :held(id, needed) => state.files.row(id) is some(file)
+    :held(id, needed) => is_first_unsettled(state, channel, id)
+      and state.files.row(id) is some(file)
       and file.prerequisites.has(needed)
       and not is_accepted(state, needed)
   }
