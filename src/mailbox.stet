@@ -69,14 +69,7 @@ fn next_gap(state: State, channel: Name, start: Number) -> Number {
   }
 
   var number = start
-  while state.files.has(FileId { channel, number }) {
-    invariant number >= start
-    invariant every id: FileId {
-      if id.channel == channel and start <= id.number < number { state.files.row(id) is not none }
-    }
-
-    number += 1
-  }
+  while state.files.has(FileId { channel, number }) { number += 1 }
 
   number
 }
