@@ -1,5 +1,6 @@
 // One set of bytes under a file's number, and what becomes of it.
 import server/attachments
+import server/store
 import ./access { Part }
 
 // A revision is out from its pickup until it's settled. Once it's served, the receiver may have
@@ -64,7 +65,16 @@ pub type Reason = Text where 1 <= it.size <= 1_000
 
 pub data Event { status: Status, at: Moment, reason: Reason? = none }
 
-pub data Revision { content: attachments.File, status: Status, history: List<Event> }
+pub type Revision {
+  pub readonly content: attachments.File,
+  pub readonly status: Status,
+  pub readonly history: List<Event>,
+}
+  // The history starts with the revision's arrival, and ends with the status that it has now.
+  claim @history.size >= 1 and @history[0].status is :waiting
+  claim @history[@history.size - 1].status == @status
+
+pub Revision is store.Row
 
 pub fn Revision.new(content: attachments.File, now: Moment) -> Revision {
   Revision { content, status: :waiting, history: [Event { status: :waiting, at: now }] }
@@ -75,6 +85,22 @@ pub fn Revision.record(edit self, event: Event) {
   @history.push(event)
 }
 
-pub fn Revision.may_become(self, next: Revision, by: Part) -> Bool {
-  next == self or (next.content == @content and may_move(@status, next.status, by))
+// Returns whether a change that's made at `now` may turn this into `next`. A move adds one event to
+// the history, with the time of the change.
+pub fn Revision.may_become(self, next: Revision, by: Part, now: Moment) -> Bool {
+  // Both sides rely on the history in a dispute, so nobody rewrites it or backdates an event.
+  claim if result { @history.is_prefix_of(next.history) }
+  claim if result {
+    every at in @history.size..next.history.size { next.history[at].at == now }
+  }
+
+  if next == self { return true }
+  next.content == @content
+    and may_move(@status, next.status, by)
+    and next.history.size == @history.size + 1
+    and next.history[..@history.size] == @history
+    and next.history[@history.size].at == now
 }
+
+// Returns whether nothing has happened to it but its arrival, at `now`.
+pub fn Revision.is_new(self, now: Moment) -> Bool { @history.size == 1 and @history[0].at == now }

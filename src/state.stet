@@ -114,7 +114,7 @@ pub State is saved_state.Stored {
     moves_are_allowed = files.all_changes(before.files, (id, was, now) => {
       part = access.part_for(before, tx, id.channel) else return false
       file = now else return false
-      stored_files.may_change(was, file, part)
+      stored_files.may_change(was, file, part, tx.now)
     })
 
     kept_moves = tx.keeps_rule("a file changes only as its channel's ends may", moves_are_allowed)

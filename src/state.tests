@@ -28,11 +28,12 @@ fn is_allowed(before: State, user_id: Str, make_edit: fn(edit State)) -> Bool {
   tx.broken_rule is none
 }
 
+fn record(edit state: State, number: Number, event: Event) {
+  expect state.files.update(payout(number), file => file.record(1, event))
+}
+
 fn set_status(edit state: State, number: Number, status: Status) {
-  expect state.files.update(payout(number), file => file.record(1, Event {
-    status,
-    at: Moment.epoch(),
-  }))
+  record(edit state, number, Event { status, at: Moment.epoch() })
 }
 
 fn put_file(edit state: State, number: Number, bytes: Str, prerequisites: [FileId] = []) {
@@ -67,11 +68,48 @@ test "only the sender adds a file, and nobody swaps or removes one" {
 test "the sender can't settle a file that was picked up" {
   var out = two_waiting()
   set_status(edit out, 1, :collected)
-  status: Status = each(:withdrawn, :replaced, :recalled, :accepted, :rejected)
+  status: Status = each(:withdrawn, :recalled, :accepted, :rejected)
   expect not is_allowed(out, sender, state => set_status(edit state, 1, status))
+
+  var replaced = two_waiting().stored_file(payout(1))
+  replaced.correct(fake_file("other bytes"), Moment.epoch())
+  expect not is_allowed(out, sender, state => state.files.put(payout(1), replaced))
 }
 
 test "a file goes out only in its turn" {
   expect is_allowed(two_waiting(), receiver, state => set_status(edit state, 1, :collected))
   expect not is_allowed(two_waiting(), receiver, state => set_status(edit state, 2, :collected))
+}
+
+test "an event has the time of its change" {
+  at = Moment.epoch() + each(-1s, 0s, 1s)
+  is_on_time = at == Moment.epoch()
+  expect is_on_time == is_allowed(two_waiting(), sender, state => {
+    record(edit state, 1, Event { status: :withdrawn, at })
+  })
+
+  expect is_on_time == is_allowed(two_waiting(), sender, state => {
+    state.files.put(payout(3), File(fake_file("3"), [], at))
+  })
+}
+
+test "an answer adds one event to the history, and leaves the rest as it was" {
+  at = Moment.epoch()
+  collected = Event { status: :collected, at }
+  requested = Event { status: :recall_requested, at, reason: "wrong day" }
+  accepted = Event { status: :accepted, at }
+  var disputed = two_waiting()
+  for event in [collected, requested] { record(edit disputed, 1, event) }
+
+  in_between: List<Event> = each(
+    [requested],
+    [],
+    [Event { ..requested, reason: "never mind" }],
+    [requested, Event { status: :recall_refused, at }],
+  )
+
+  expect (in_between == [requested]) == is_allowed(disputed, receiver, state => {
+    put_file(edit state, 1, "1")
+    for event in [collected] + in_between + [accepted] { record(edit state, 1, event) }
+  })
 }

@@ -10,6 +10,8 @@ pub type File { pub readonly prerequisites: List<FileId>, pub readonly revisions
   claim @revisions.size >= 1
   // Only the latest revision can be waiting, so the receiver is never handed a stale one.
   claim every at in 0..@revisions.size - 1 { @revisions[at].status is not :waiting }
+  // What's replaced has a replacement, so a silent correction never settles its number.
+  claim @revisions[@revisions.size - 1].status is not :replaced
   // The same bytes are never sent twice under one number.
   // allow(slow-guard): `mailbox.correct` keeps a file to 100 revisions.
   claim every later in 0..@revisions.size, at in 0..later {
@@ -47,7 +49,7 @@ pub fn File.first_unsettled(self) -> Number? {
 }
 
 pub fn File.record(edit self, revision: Number, event: Event) {
-  require revision <= @revisions.size, event.status is not :waiting
+  require revision <= @revisions.size, event.status is not :waiting | :replaced
 
   @revisions[revision - 1].record(event)
 }
@@ -55,6 +57,9 @@ pub fn File.record(edit self, revision: Number, event: Event) {
 // Adds a revision, in place of one that's still waiting.
 pub fn File.correct(edit self, content: attachments.File, now: Moment) {
   require @find_bytes(content.sha256) is none
+
+  // Higher numbers may have gone ahead of a settled file, so its correction is never an original.
+  claim if (old self).is_settled() { @kind_of(@revisions.size) is not :original }
 
   latest = @revisions.size - 1
   if @revisions[latest].status is :waiting {
@@ -103,17 +108,16 @@ pub fn is_pickup(was: File, now: File) -> Bool {
   }
 }
 
-// Returns whether `part` may turn `was` into `now`. The prerequisites stay, no revision is lost or
-// has its bytes changed, each status moves as `may_move` allows, and only the sender adds a
-// revision.
-pub fn may_change(was: File?, now: File, part: Part) -> Bool {
-  if was is some(file) and file.prerequisites != now.prerequisites { return false }
+// Returns whether `part` may turn `was` into `next` at `now`. The prerequisites stay, no revision
+// is lost, each changes only as `may_become` allows, and only the sender adds one.
+pub fn may_change(was: File?, next: File, part: Part, now: Moment) -> Bool {
+  if was is some(file) and file.prerequisites != next.prerequisites { return false }
   earlier: [Revision] = if was is some(file) { file.revisions } else { [] }
-  earlier.size <= now.revisions.size and every at in 0..now.revisions.size {
+  earlier.size <= next.revisions.size and every at in 0..next.revisions.size {
     if at < earlier.size {
-      earlier[at].may_become(now.revisions[at], part)
+      earlier[at].may_become(next.revisions[at], part, now)
     } else {
-      part is :sender and now.revisions[at].status is :waiting
+      part is :sender and next.revisions[at].is_new(now)
     }
   }
 }
