@@ -8,12 +8,16 @@ import ./state { State }
 // the search reaches a file, it has reached a whole stretch of that channel, and it only has to
 // look at the files there that have prerequisites of their own.
 pub fn would_wait_for_itself(state: State, id: FileId, prerequisites: [FileId]) -> Bool {
+  claim if state.files.row(id) is none and prerequisites.is_empty() { not result }
+
   var reached = Map<Name, Int>(), to_follow: List<FileId> = copy prerequisites
 
   // Earlier searches took a missing or waiting file to wait for those before it, so that's only
   // news for one that was out or settled.
   if not needs_its_turn(state, id) { reach(state, id, edit reached, edit to_follow) }
   while to_follow.pop() is some(needed) {
+    invariant if state.files.row(id) is none and prerequisites.is_empty() { to_follow.is_empty() }
+
     if needed == id { return true }
     if not needs_its_turn(state, needed) { continue }
     if needed.channel == id.channel and needed.number > id.number { return true }

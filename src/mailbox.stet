@@ -4,7 +4,7 @@ import server/attachments
 import ./access
 import ./circles
 import ./names { FileId, Name, Number }
-import ./revisions { Action, Event, Reason }
+import ./revisions { Action, Event, Reason, Revision }
 import ./state { State }
 import ./stored_files { File }
 import ./turns
@@ -13,6 +13,14 @@ pub type Outcome = deposited | unchanged | replaced | reversal | resubmission
 
 pub data Receipt { outcome: Outcome, revision: Number }
 
+pub spec fn revision_at(state: State, id: FileId, revision: Int) -> Revision? {
+  state.files.row(id)?.revisions.get(revision - 1)
+}
+
+spec fn has_bytes(file: File, content: attachments.File) -> Bool {
+  any each in file.revisions { each.content.sha256 == content.sha256 }
+}
+
 pub fn deposit(
   edit state: State,
   id: FileId,
@@ -20,14 +28,30 @@ pub fn deposit(
   prerequisites: [FileId],
   now: Moment,
 ) -> Receipt {
-  // A deposit under a used number changes nothing, and succeeds only if its bytes are already
-  // there.
+  // A deposit under a used number changes nothing, and succeeds exactly if it's a resend.
   claim if (old state).files.row(id) is some(file) {
     identical(state, old state)
+      and succeeds == (has_bytes(file, content) and file.prerequisites == prerequisites)
       and if succeeds {
-        any revision in file.revisions { revision.content.sha256 == content.sha256 }
+        result.outcome is :unchanged
+          and revision_at(state, id, result.revision)?.content.sha256 == content.sha256
       }
   }
+
+  // A new file has the bytes and all the prerequisites that it was given.
+  claim if succeeds and (old state).files.row(id) is none {
+    result == Receipt { outcome: :deposited, revision: 1 }
+      and state.files.row(id) is some(file)
+      and file.prerequisites == prerequisites
+      and file.revisions is [only]
+      and only.content == content
+      and only.status is :waiting
+  }
+
+  // Only its prerequisites can get a new file refused.
+  claim if (old state).files.row(id) is none and prerequisites.is_empty() { succeeds }
+  claim state.files.differs_only_at(old state.files, id)
+  claim if fails { identical(state, old state) }
 
   if state.files.get(id) is some(file) {
     revision = file.find_bytes(content.sha256) else fail error.conflict(
@@ -76,6 +100,15 @@ fn next_gap(state: State, channel: Name, start: Number) -> Number {
 
 const max_revisions = 100
 
+spec fn outcome_of_correcting(file: File) -> Outcome {
+  if every each in file.revisions { each.status is :waiting | :replaced } { return :replaced }
+  may_be_booked = any each in file.revisions {
+    each.status is :accepted | :collected | :recall_requested | :recall_refused
+  }
+
+  if may_be_booked { :reversal } else { :resubmission }
+}
+
 // The sender names the revision that it's adding, so it can't overwrite a correction that it hasn't
 // seen, and a late retry can't undo a newer one.
 pub fn correct(
@@ -85,11 +118,35 @@ pub fn correct(
   content: attachments.File,
   now: Moment,
 ) -> Receipt {
-  // Bytes that are already under this number change nothing.
-  claim if (old state).files.row(id) is some(was)
-      and was.revisions.any(each => each.content.sha256 == content.sha256) {
+  // Bytes that are already under this number change nothing, and succeed exactly if it's a retry.
+  claim if (old state).files.row(id) is some(was) and has_bytes(was, content) {
     identical(state, old state)
+      and succeeds == (revision_at(state, id, revision)?.content.sha256 == content.sha256)
+      and if succeeds { result == Receipt { outcome: :unchanged, revision } }
   }
+
+  // Other bytes are stored as the next revision, and the outcome says what that means for the
+  // receiver.
+  claim if succeeds and (old state).files.row(id) is some(was) and not has_bytes(was, content) {
+    result == Receipt { outcome: outcome_of_correcting(was), revision }
+      and revision == was.revisions.size + 1
+      and state.files.row(id)?.revisions.size == revision
+      and revision_at(state, id, revision) is some(added)
+      and added.content == content
+      and added.status is :waiting
+  }
+
+  // New bytes for the next revision are refused only at the limit, or for a circle.
+  claim if (old state).files.row(id) is some(was) and not has_bytes(was, content) {
+    succeeds
+      == (revision == was.revisions.size + 1
+        and revision <= 100
+        and not circles.would_wait_for_itself(old state, id, was.prerequisites))
+  }
+
+  claim if (old state).files.row(id) is none { fails }
+  claim state.files.differs_only_at(old state.files, id)
+  claim if fails { identical(state, old state) }
 
   var file = error.found(state.files.get(id))
   if file.find_bytes(content.sha256) is some(same) {
@@ -126,12 +183,17 @@ pub fn pick_up(edit state: State, channel: Name, now: Moment) -> Pickup? {
   // What's handed out wasn't settled, is recorded as out, and is a repeat exactly if it was served
   // before.
   claim if result is some(pickup) {
-    (old state).files.row(pickup.id)?.revisions.get(pickup.revision - 1) is some(was)
+    pickup.id.channel == channel
+      and revision_at(old state, pickup.id, pickup.revision) is some(was)
       and not was.status.is_settled
       and pickup.is_repeat == was.status.was_served
-      and state.files.row(pickup.id)?.revisions.get(pickup.revision - 1) is some(sent)
+      and revision_at(state, pickup.id, pickup.revision) is some(sent)
       and sent.status.is_out
   }
+
+  // A file whose turn it is does go out, and only a first pickup changes anything.
+  claim (result is not none) == (turns.turn_in(old state, channel) is :due(_) | :out(_))
+  claim if result?.is_repeat != false { identical(state, old state) }
 
   (id, is_repeat) = match turns.turn_in(state, channel) {
     :due(id) => (id, false)
@@ -158,6 +220,49 @@ pub fn act(
   reason: Reason?,
   now: Moment,
 ) {
+  // A recall withdraws a revision exactly if that hadn't been picked up. Otherwise it only asks.
+  claim if succeeds {
+    revision_at(old state, id, revision) is some(was)
+      and revision_at(state, id, revision) is some(done)
+      and match action {
+        :recall if was.status is :waiting | :withdrawn => done.status is :withdrawn
+        :recall if was.status is :recalled => done.status is :recalled
+        :recall => done.status is :recall_requested
+        :accept => done.status is :accepted
+        :reject => done.status is :rejected
+        :agree_recall => done.status is :recalled
+        :refuse_recall => done.status is :recall_refused
+      }
+  }
+
+  // An action succeeds exactly if it comes in time, or is a retry.
+  claim succeeds
+    == (revision_at(old state, id, revision) is some(was) and match action {
+      :recall => was.status is not :accepted | :rejected | :replaced | :recall_refused
+      :accept => was.status.is_out or was.status is :accepted
+      :reject => was.status.is_out or was.status is :rejected
+      :agree_recall => was.status is :recall_requested | :recalled
+      :refuse_recall => was.status is :recall_requested | :recall_refused
+    })
+
+  // A move is recorded with its reason, and a retry changes nothing.
+  claim if revision_at(old state, id, revision) is some(was)
+      and revision_at(state, id, revision) is some(done) {
+    if done.status == was.status {
+      identical(state, old state)
+    } else {
+      done.history == was.history + [Event { status: done.status, at: now, reason }]
+    }
+  }
+
+  // It's about one revision, so a correction that's waiting behind it still goes out.
+  claim every other: Number {
+    other == revision or revision_at(state, id, other) == revision_at(old state, id, other)
+  }
+
+  claim state.files.differs_only_at(old state.files, id)
+  claim if fails { identical(state, old state) }
+
   var file = error.found(state.files.get(id))
   status = error.found(file.revisions.get(revision - 1)).status
   if not access.may_know_of(action.by, status) { fail error.not_found() }

@@ -17,6 +17,13 @@ pub table Status   | is_out: Bool | is_settled: Bool | was_served: Bool {
   rejected         | false        | true             | true
 }
 
+// The rules and the code both read those columns, so a slip in one would pass every other claim.
+claim every status: Status {
+  status.was_served == (status is not :waiting | :withdrawn | :replaced)
+    and status.is_out == (status is :collected | :recall_requested | :recall_refused)
+    and status.is_settled == (status is not :waiting and not status.is_out)
+}
+
 // Every way in which a status may change, and who may change it. `State.rules` holds each change
 // to this.
 pub table may_move(from: Status, to: Status, by: Part) -> Bool {
@@ -34,6 +41,12 @@ claim every from: Status, to: Status, by: Part {
     not from.is_settled
       // What was served is never forgotten to be, and only its receiver settles it.
       and (if from.was_served { to.was_served and (by is :receiver or to.is_out) })
+      // Nothing is answered before its pickup, and only the receiver picks up.
+      and (if to.was_served and not from.was_served { to is :collected and by is :receiver })
+      // Only the sender takes a revision back, and it asks only once.
+      and (if not to.was_served { by is :sender })
+      and (if to is :recall_requested { from is :collected and by is :sender })
+      and (if to is :recalled { from is :recall_requested })
   }
 }
 
