@@ -2,12 +2,13 @@
 import json { Json }
 import server/http { Request, Response, SignedIn }
 import server/rules
+import server/saved_state { Tx }
 import server/verbs { Verbs }
 import ./access
 import ./mailbox
 import ./names { FileId, Name, Number }
 import ./revisions { Action, Reason }
-import ./state { database }
+import ./state { database, State }
 import ./views
 
 pub fn add_routes(edit router: http.Router<Text>) {
@@ -88,11 +89,33 @@ fn act(
 ) -> Response {
   // Each action is safe to repeat, and a stored reply could hide how a recall has ended since.
   database.write(request, rules.caller(caller).ignore_idempotency_key(), (state, tx) => {
-    access.require_part(state, tx, id.channel, action.by)
-    mailbox.act(edit state, id, revision, action, reason, tx.now)
-    view = views.revision_view(id, state.stored_file(id), revision)
-
-    // A recall that still needs the receiver's agreement mustn't look like one that worked.
-    http.json_of(if view.status is :recall_requested { 202 } else { 200 }, view)
+    act_and_reply(edit state, tx, id, revision, action, reason)
   })
+}
+
+fn act_and_reply(
+  edit state: State,
+  tx: Tx,
+  id: FileId,
+  revision: Number,
+  action: Action,
+  reason: Reason?,
+) -> Response {
+  // The reply shows the revision as it's stored.
+  claim if succeeds {
+    state.files.row(id) is some(file)
+      and result.status is 200 | 202
+      and identical(result, http.json_of(result.status, views.revision_view(id, file, revision)))
+  }
+
+  // A recall gets 200 exactly if it has worked, and 202 while it needs the receiver's agreement.
+  claim if succeeds and action is :recall {
+    mailbox.revision_at(state, id, revision) is some(stored)
+      and (result.status == 200) == (stored.status is :withdrawn | :recalled)
+  }
+
+  access.require_part(state, tx, id.channel, action.by)
+  mailbox.act(edit state, id, revision, action, reason, tx.now)
+  view = views.revision_view(id, state.stored_file(id), revision)
+  http.json_of(if view.status is :recall_requested { 202 } else { 200 }, view)
 }

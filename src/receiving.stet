@@ -2,11 +2,12 @@
 import json { Json }
 import server/http { Request, Response, SignedIn }
 import server/rules
+import server/saved_state { Tx }
 import server/verbs { Verbs }
 import ./access
 import ./mailbox
 import ./names { Name }
-import ./state { database }
+import ./state { database, State }
 import ./views { RevisionView }
 
 pub fn add_routes(edit router: http.Router<Text>) {
@@ -19,9 +20,29 @@ data PickupView is Json { is_repeat: Bool, file: RevisionView }
 fn pick_up(caller: SignedIn<Text>, request: Request, channel: Name) -> Response {
   // A stored reply could offer a file that has been settled since.
   database.write(request, rules.caller(caller).ignore_idempotency_key(), (state, tx) => {
-    access.require_part(state, tx, channel, :receiver)
-    pickup = mailbox.pick_up(edit state, channel, tx.now) else return http.empty(204)
-    file = views.revision_view(pickup.id, state.stored_file(pickup.id), pickup.revision)
-    http.json_of(200, PickupView { is_repeat: pickup.is_repeat, file })
+    pick_up_and_reply(edit state, tx, channel)
   })
+}
+
+fn pick_up_and_reply(edit state: State, tx: Tx, channel: Name) -> Response {
+  // The reply shows what was picked up, as it's stored.
+  claim if succeeds {
+    any mailbox.pick_up(_, asked, _) returned picked {
+      asked == channel
+        and if picked is some(pickup) {
+          state.files.row(pickup.id) is some(file)
+            and identical(result, http.json_of(200, PickupView {
+              is_repeat: pickup.is_repeat,
+              file: views.revision_view(pickup.id, file, pickup.revision),
+            }))
+        } else {
+          result.status == 204
+        }
+    }
+  }
+
+  access.require_part(state, tx, channel, :receiver)
+  pickup = mailbox.pick_up(edit state, channel, tx.now) else return http.empty(204)
+  file = views.revision_view(pickup.id, state.stored_file(pickup.id), pickup.revision)
+  http.json_of(200, PickupView { is_repeat: pickup.is_repeat, file })
 }

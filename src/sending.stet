@@ -30,12 +30,17 @@ fn deposit(
   channel: Name,
   number: Number,
 ) {
+  // What's deposited has the path's number, and waits for each file that the query names.
+  claim before mailbox.deposit(_, id, _, prerequisites, _) {
+    id == FileId { channel, number } and are_named_in(query_of(request), prerequisites)
+  }
+
   receive(
     caller,
     edit out,
     request,
     FileId { channel, number },
-    :deposit(prerequisites_in(request)),
+    :deposit(prerequisites_in(query_of(request))),
   )
 }
 
@@ -47,6 +52,10 @@ fn correct(
   number: Number,
   revision: Number,
 ) {
+  claim before mailbox.correct(_, id, added, _, _) {
+    id == FileId { channel, number } and added == revision
+  }
+
   error.check(
     query_of(request).is_empty(),
     "a correction keeps its file's prerequisites",
@@ -60,11 +69,22 @@ fn query_of(request: Request) -> List<url.Param> {
   url.parse_query(query)
 }
 
+spec fn are_named_in(query: [url.Param], ids: [FileId]) -> Bool {
+  (every parameter in query {
+    parameter.name == "after" and FileId.parse(parameter.value) is some(id) and ids.has(id)
+  })
+    and every id in ids {
+      any parameter in query { FileId.parse(parameter.value) == id }
+    }
+}
+
 // A typed query would ignore a misspelled name, and the file would then go out too early. The list
 // is sorted, so that a resend may name them in any order.
-fn prerequisites_in(request: Request) -> List<FileId> {
+fn prerequisites_in(query: [url.Param]) -> List<FileId> {
+  claim if succeeds { are_named_in(query, result) }
+
   var ids = List<FileId>()
-  for parameter in query_of(request) {
+  for parameter in query {
     error.check(parameter.name == "after", "the only parameter is after", code: "bad_query")
     ids.push(error.check_field("after", FileId.parse(parameter.value), "must be CHANNEL:NUMBER"))
   }
@@ -97,18 +117,7 @@ fn receive(
     edit out,
     database,
     (state, tx) => quota_owner(state, tx, id.channel),
-    (state, tx, content) => {
-      access.require_part(state, tx, id.channel, :sender)
-      receipt = match purpose {
-        :deposit(prerequisites) => {
-          access.require_own_channels(state, tx, prerequisites)
-          mailbox.deposit(edit state, id, content, prerequisites, tx.now)
-        }
-        :correction(revision) => mailbox.correct(edit state, id, revision, content, tx.now)
-      }
-
-      respond(state, id, receipt)
-    },
+    (state, tx, content) => store_and_reply(edit state, tx, id, purpose, content),
   )
 }
 
@@ -120,8 +129,52 @@ fn quota_owner(state: State, tx: Tx, channel: Name) -> Text {
 
 data ReceiptView is Json { outcome: Outcome, file: RevisionView }
 
-fn respond(state: State, id: FileId, receipt: Receipt) -> Response {
+fn store_and_reply(
+  edit state: State,
+  tx: Tx,
+  id: FileId,
+  purpose: Purpose,
+  content: attachments.File,
+) -> Response {
+  // The reply has the mailbox's outcome, and shows the revision that holds the uploaded bytes.
+  claim if succeeds {
+    match purpose {
+      :deposit(_) => any mailbox.deposit(_, _, _, _, _) returned receipt {
+        confirms(result, receipt, state, id, content)
+      }
+      :correction(revision) => any mailbox.correct(_, _, _, _, _) returned receipt {
+        receipt.revision == revision and confirms(result, receipt, state, id, content)
+      }
+    }
+  }
+
+  access.require_part(state, tx, id.channel, :sender)
+  receipt = match purpose {
+    :deposit(prerequisites) => {
+      access.require_own_channels(state, tx, prerequisites)
+      mailbox.deposit(edit state, id, content, prerequisites, tx.now)
+    }
+    :correction(revision) => mailbox.correct(edit state, id, revision, content, tx.now)
+  }
+
   file = views.revision_view(id, state.stored_file(id), receipt.revision)
   status: u16 = if receipt.outcome is :unchanged { 200 } else { 201 }
   http.json_of(status, ReceiptView { outcome: receipt.outcome, file })
+}
+
+spec fn confirms(
+  reply: Response,
+  receipt: Receipt,
+  state: State,
+  id: FileId,
+  content: attachments.File,
+) -> Bool {
+  stored = state.files.row(id) else return false
+  if stored.revisions.get(receipt.revision - 1)?.content.sha256 != content.sha256 { return false }
+  view = ReceiptView {
+    outcome: receipt.outcome,
+    file: views.revision_view(id, stored, receipt.revision),
+  }
+
+  identical(reply, http.json_of(if receipt.outcome is :unchanged { 200 } else { 201 }, view))
 }

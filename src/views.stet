@@ -18,6 +18,20 @@ pub data RevisionView is Json {
 }
 
 pub fn revision_view(id: FileId, file: File, revision: Number) -> RevisionView {
+  // It's a true account of the revision that it names.
+  claim result.channel == id.channel and result.number == id.number and result.revision == revision
+  claim file.revisions.get(revision - 1) is some(stored)
+    and result.status == stored.status
+    and result.history == stored.history
+    and result.sha256 == stored.content.sha256
+    and result.size == stored.content.blob.size
+
+  claim match file.kind_of(revision) {
+    :original => result.kind == "original" and result.reverses is none
+    :reversal(undone) => result.kind == "reversal" and result.reverses == undone
+    :resubmission => result.kind == "resubmission" and result.reverses is none
+  }
+
   shown = file.revisions[revision - 1]
   (kind, reverses): (Str, Int?) = match file.kind_of(revision) {
     :original => ("original", none)
