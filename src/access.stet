@@ -35,6 +35,15 @@ pub fn sign_in(operators: config.Tokens, request: http.SignInRequest) -> auth.Si
 pub type Part = sender | receiver | operator
 
 pub fn part_in(channel: Channel, user_id: Str, role: Int) -> Part? {
+  // The routes and the stored rules both ask this, so they'd share a slip in it.
+  claim match result {
+    some(:operator) => role >= 1
+    some(:sender) => role < 1 and user_id == "party:{channel.sender}"
+    some(:receiver) => role < 1 and user_id == "party:{channel.receiver}"
+    none =>
+      role < 1 and user_id != "party:{channel.sender}" and user_id != "party:{channel.receiver}"
+  }
+
   if is_operator(role) { return :operator }
   if user_id == user_id_of(channel.sender) { return :sender }
   if user_id == user_id_of(channel.receiver) { return :receiver }

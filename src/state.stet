@@ -102,7 +102,9 @@ pub State is saved_state.Stored {
       or (parties.all_changes(before.parties, (_, _, _) => false)
         and keys.all_changes(before.keys, (_, _, _) => false)
         and channels.all_changes(before.channels, (_, was, _) => was is not none))
-    tx.guard_rule("only operators set up parties, keys and channels", is_set_up_by_operators)
+    kept_set_up =
+      tx.keeps_rule("only operators set up parties, keys and channels", is_set_up_by_operators)
+    proved require kept_set_up
 
     ends_are_fixed = channels.all_changes(before.channels, (_, was, now) => {
       was is none or (now?.sender == was?.sender and now?.receiver == was?.receiver)
@@ -110,6 +112,13 @@ pub State is saved_state.Stored {
 
     kept_ends = tx.keeps_rule("a channel keeps its sender and its receiver", ends_are_fixed)
     proved require kept_ends
+
+    ends_differ = channels.all_changes(before.channels, (_, was, now) => {
+      was is not none or now?.sender != now?.receiver
+    })
+
+    kept_ends_apart = tx.keeps_rule("nobody sends to itself", ends_differ)
+    proved require kept_ends_apart
 
     moves_are_allowed = files.all_changes(before.files, (id, was, now) => {
       part = access.part_for(before, tx, id.channel) else return false
@@ -119,6 +128,14 @@ pub State is saved_state.Stored {
 
     kept_moves = tx.keeps_rule("a file changes only as its channel's ends may", moves_are_allowed)
     proved require kept_moves
+
+    waits_are_own = files.all_changes(before.files, (_, was, now) => {
+      (none, some(file)) = (was, now) else return true
+      file.prerequisites.all(needed => access.part_for(before, tx, needed.channel) is not none)
+    })
+
+    kept_waits = tx.keeps_rule("a file waits only in its sender's channels", waits_are_own)
+    proved require kept_waits
 
     in_turn = files.all_changes(before.files, (id, was, now) => {
       (some(earlier), some(file)) = (was, now) else return true

@@ -56,6 +56,23 @@ test "a channel keeps its sender and its receiver" {
   })
 }
 
+test "nobody sends to itself" {
+  to = each("bank", "paylo")
+  expect (to == "bank") == is_allowed(State {}, "ops", state => {
+    state.channels.put("fees", Channel { sender: "paylo", receiver: to })
+  })
+}
+
+test "a file waits only in its sender's channels" {
+  var before = two_waiting()
+  before.channels.insert("statements", Channel { sender: "bank", receiver: "paylo" })
+  before.channels.insert("interbank", Channel { sender: "bank", receiver: "rival" })
+  channel = each("statements", "interbank", "nowhere")
+  expect (channel == "statements") == is_allowed(before, sender, state => {
+    put_file(edit state, 3, "3", [payout(1), FileId { channel, number: 1 }])
+  })
+}
+
 test "only the sender adds a file, and nobody swaps or removes one" {
   user_id = each(sender, receiver, "party:rival", "ops", "")
   expect is_allowed(two_waiting(), user_id, state => put_file(edit state, 3, "3"))
