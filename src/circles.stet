@@ -1,6 +1,39 @@
 // Finds files that would wait for each other forever.
+part proofs/circles
+
+import server/store
 import ./names { FileId, Name }
-import ./state { State }
+import ./state { FileIndexes, State }
+import ./stored_files { File }
+
+pub type Files = store.Table<FileId, File, store.InMemory, FileIndexes>
+
+// A file that hasn't been deposited counts, since it'll have to wait for its turn too.
+pub spec fn is_to_come(files: Files, id: FileId) -> Bool {
+  file = files.row(id) else return true
+  any each in file.revisions { each.status is :waiting }
+}
+
+pub spec fn waits_for(files: Files, id: FileId, other: FileId) -> Bool {
+  is_to_come(files, id)
+    and ((other.channel == id.channel and other.number < id.number)
+      or (files.row(id) is some(file) and file.prerequisites.has(other)))
+}
+
+// Each of these files waits for one of them, so none can ever go. That's true of any circle.
+pub spec fn is_deadlock(files: Files, ids: [FileId]) -> Bool {
+  ids.size > 0 and every id in ids {
+    any other in ids { waits_for(files, id, other) }
+  }
+}
+
+// Unlike a list in code, it may be of any size.
+spec data Group { ids: List<FileId> }
+
+pub spec fn has_no_circle(files: Files) -> Bool {
+  opaque
+  every group: Group { not is_deadlock(files, group.ids) }
+}
 
 // Returns whether a waiting file at `id` with these prerequisites would wait for itself.
 //
@@ -9,6 +42,7 @@ import ./state { State }
 // look at the files there that have prerequisites of their own.
 pub fn would_wait_for_itself(state: State, id: FileId, prerequisites: [FileId]) -> Bool {
   claim if state.files.row(id) is none and prerequisites.is_empty() { not result }
+  claim if not result { may_wait(state.files, id, prerequisites) }
 
   var reached = Map<Name, Int>(), to_follow: List<FileId> = copy prerequisites
 
@@ -17,6 +51,7 @@ pub fn would_wait_for_itself(state: State, id: FileId, prerequisites: [FileId]) 
   if not needs_its_turn(state, id) { reach(state, id, edit reached, edit to_follow) }
   while to_follow.pop() is some(needed) {
     invariant if state.files.row(id) is none and prerequisites.is_empty() { to_follow.is_empty() }
+    invariant is_search(state.files, id, prerequisites, reached, to_follow)
 
     if needed == id { return true }
     if not needs_its_turn(state, needed) { continue }
@@ -24,23 +59,65 @@ pub fn would_wait_for_itself(state: State, id: FileId, prerequisites: [FileId]) 
     reach(state, needed, edit reached, edit to_follow)
   }
 
+  prove is_search(state.files, id, prerequisites, reached, [])
   false
 }
 
 // A file that's settled, or only needs its answer, doesn't wait for any other. One that hasn't been
 // deposited will.
 fn needs_its_turn(state: State, id: FileId) -> Bool {
+  claim result == is_to_come(state.files, id)
+
   file = state.files.get(id) else return true
   file.is_waiting()
 }
 
 // Extends what's reached of a channel as far as `last`, and adds the prerequisites on the way.
 fn reach(state: State, last: FileId, edit reached: Map<Name, Int>, edit to_follow: List<FileId>) {
+  claim every channel: Name {
+    extent(reached, channel)
+      == if channel == last.channel {
+        max(extent(old reached, channel), last.number)
+      } else {
+        extent(old reached, channel)
+      }
+  }
+
+  claim every needed: FileId {
+    if (old to_follow).has(needed) { to_follow.has(needed) }
+  }
+
+  claim every id: FileId, needed: FileId {
+    if is_reached(reached, id)
+        and not is_reached(old reached, id)
+        and depends_on(state.files, id, needed) {
+      to_follow.has(needed)
+    }
+  }
+
   done = reached.get(last.channel) else 0
   if last.number <= done { return }
   reached[last.channel] = last.number
-  first = FileId { channel: last.channel, number: done + 1 }
-  for row in state.files.all_with_key(it => it.dependent, last.channel).from(first).through(last) {
-    to_follow.extend(row.value().prerequisites)
+  dependents = dependents_between(state, last.channel, done + 1, last.number)
+  prove every id: FileId {
+    if id.channel == last.channel
+        and done < id.number <= last.number
+        and is_dependent(state.files, id) {
+      dependents.has(id)
+    }
+  } by {
+    index_has_dependent(state, id, done + 1, last.number)
   }
+
+  for at, id in dependents {
+    invariant every earlier in 0..at, needed: FileId {
+      if depends_on(state.files, dependents[earlier], needed) { to_follow.has(needed) }
+    }
+
+    to_follow.extend(state.stored_file(id).prerequisites)
+  }
+}
+
+fn dependents_between(state: State, channel: Text, first: Int, last: Int) -> List<FileId> {
+  state.files.all_by(it => it.dependent).from((channel, first)).through((channel, last)).keys()
 }

@@ -52,6 +52,7 @@ pub fn deposit(
   claim if (old state).files.row(id) is none and prerequisites.is_empty() { succeeds }
   claim state.files.differs_only_at(old state.files, id)
   claim if fails { identical(state, old state) }
+  claim if circles.has_no_circle(old state.files) { circles.has_no_circle(state.files) }
 
   if state.files.get(id) is some(file) {
     revision = file.find_bytes(content.sha256) else fail error.conflict(
@@ -69,6 +70,7 @@ pub fn deposit(
 
   refuse_circle(state, id, prerequisites)
   state.files.insert(id, File(content, prerequisites, now))
+  proof circles.searched_wait_closes_none(old state.files, state.files, id)
   close_gap(edit state, id.channel)
   Receipt { outcome: :deposited, revision: 1 }
 }
@@ -147,6 +149,7 @@ pub fn correct(
   claim if (old state).files.row(id) is none { fails }
   claim state.files.differs_only_at(old state.files, id)
   claim if fails { identical(state, old state) }
+  claim if circles.has_no_circle(old state.files) { circles.has_no_circle(state.files) }
 
   var file = error.found(state.files.get(id))
   if file.find_bytes(content.sha256) is some(same) {
@@ -172,6 +175,7 @@ pub fn correct(
   }
 
   state.files.put(id, file)
+  proof circles.searched_wait_closes_none(old state.files, state.files, id)
   Receipt { outcome, revision }
 }
 
@@ -194,6 +198,7 @@ pub fn pick_up(edit state: State, channel: Name, now: Moment) -> Pickup? {
   // A file whose turn it is does go out, and only a first pickup changes anything.
   claim (result is not none) == (turns.turn_in(old state, channel) is :due(_) | :out(_))
   claim if result?.is_repeat != false { identical(state, old state) }
+  claim if circles.has_no_circle(old state.files) { circles.has_no_circle(state.files) }
 
   (id, is_repeat) = match turns.turn_in(state, channel) {
     :due(id) => (id, false)
@@ -206,6 +211,7 @@ pub fn pick_up(edit state: State, channel: Name, now: Moment) -> Pickup? {
   if not is_repeat {
     file.record(revision, Event { status: :collected, at: now })
     state.files.put(id, file)
+    proof circles.fewer_waits_close_none(old state.files, state.files)
   }
 
   Pickup { id, revision, is_repeat }
@@ -262,6 +268,7 @@ pub fn act(
 
   claim state.files.differs_only_at(old state.files, id)
   claim if fails { identical(state, old state) }
+  claim if circles.has_no_circle(old state.files) { circles.has_no_circle(state.files) }
 
   var file = error.found(state.files.get(id))
   status = error.found(file.revisions.get(revision - 1)).status
@@ -272,4 +279,5 @@ pub fn act(
   if next == status { return }
   file.record(revision, Event { status: next, at: now, reason })
   state.files.put(id, file)
+  proof circles.fewer_waits_close_none(old state.files, state.files)
 }

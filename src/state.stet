@@ -3,6 +3,7 @@ import error
 import server/saved_state { Tx }
 import server/store
 import ./access
+import ./circles
 import ./names { FileId, Name, Number }
 import ./stored_files { File }
 import ./turns
@@ -32,18 +33,20 @@ pub ChannelIndexes is store.Indexes<Name, Channel> {
 }
 
 // Each of these finds files by their channel, so that no request walks a channel's whole past.
-// `dependent` has those that are waiting and have prerequisites.
+// `dependent` has those that are waiting and have prerequisites, by their number too.
 pub data FileIndexes {
   pending: store.Index<Name>,
   out: store.Index<Name>,
-  dependent: store.Index<Name>,
+  dependent: store.Index<(Text, Int)>,
 }
 
 pub FileIndexes is store.Indexes<FileId, File> {
   fn add_keys(edit self, id: FileId, file: File) {
     if not file.is_settled() { @pending.add(id.channel) }
     if file.is_out() { @out.add_unique(id.channel) }
-    if file.is_waiting() and not file.prerequisites.is_empty() { @dependent.add(id.channel) }
+    if file.is_waiting() and not file.prerequisites.is_empty() {
+      @dependent.add((id.channel, id.number))
+    }
   }
 }
 
@@ -147,6 +150,9 @@ pub State is saved_state.Stored {
 
     if not tx.skips_proof {
       proved require if before.has_true_gaps() { after.has_true_gaps() }
+
+      // Files never wait for each other in a circle.
+      proved require if circles.has_no_circle(before.files) { circles.has_no_circle(files) }
     }
   }
 }
