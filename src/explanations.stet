@@ -1,9 +1,10 @@
 // Says why a channel isn't moving, and who has to act.
 import json { Json }
+import ./circles
 import ./names { FileId, Name }
 import ./revisions { Event }
 import ./state { State }
-import ./turns
+import ./turns { Turn }
 
 pub table Cause          | is_about_prerequisite: Bool {
   awaiting_pickup        | false
@@ -30,28 +31,114 @@ pub data Explanation is Json {
 // Returns a channel's explanation, and then those of the channels that it's waiting for, down to
 // the one where somebody has to act. It's empty only for a channel whose files are all settled.
 pub fn explain(state: State, channel: Name) -> List<Explanation> {
-  var chain = List<Explanation>(), at = channel
-  loop {
-    turn = turns.turn_in(state, at)
-    explanation = explain_turn(state, turn) else return chain
-    chain.push(explanation)
-    if explanation.cause is not :prerequisite_pending { return chain }
-    if chain.size > state.channels.size() { panic("files wait for each other in a circle") }
-    :held(_, needed) = turn else panic("only a held file has a pending prerequisite")
-    at = needed.channel
+  spec chain = follow_waits(state, channel)
+  claim result.size == chain.size and every at, each in result { explains(state, chain[at], each) }
+  claim result.is_empty() == (turns.turn_in(state, channel) is :idle)
+  claim if result.last() is some(last) { last.waiting_on is not none }
+
+  follow_waits(state, channel).map(turn => explain_turn(state, turn))
+}
+
+// Whether it gives the turn's true cause, its files, and the party that can end the wait.
+spec fn explains(state: State, turn: Turn, given: Explanation) -> Bool {
+  match turn {
+    :idle => false
+    :due(id) | :out(id) => given.file == id.text()
+      and given.needs is none
+      and state.channels.row(id.channel) is some(ends)
+      and given.waiting_on == ends.receiver
+      and if turn is :due(_) {
+        given.cause is :awaiting_pickup
+      } else {
+        given.cause is :awaiting_answer | :awaiting_recall_answer
+      }
+    :gap(id, needed) | :held(id, needed) => given.file == id.text()
+      and given.needs == needed.text()
+      and given.cause
+        == (if turn is :gap(_, _) {
+          Cause.missing_file
+        } else {
+          cause_of_waiting_for(state, needed)
+        })
+      and state.channels.row(needed.channel) is some(ends)
+      and if given.cause is :prerequisite_pending {
+        given.waiting_on is none
+      } else {
+        given.waiting_on == ends.sender
+      }
   }
 }
 
-fn explain_turn(state: State, turn: turns.Turn) -> Explanation? {
+spec fn cause_of_waiting_for(state: State, needed: FileId) -> Cause {
+  if state.files.row(needed) is none { return :prerequisite_missing }
+  if turns.is_settled(state, needed) { :prerequisite_void } else { :prerequisite_pending }
+}
+
+spec fn leads_on(state: State, turn: Turn) -> Bool {
+  turn is :held(_, needed) and cause_of_waiting_for(state, needed) is :prerequisite_pending
+}
+
+spec fn leads_to(state: State, turn: Turn, next: Turn) -> Bool {
+  leads_on(state, turn)
+    and turn is :held(_, needed)
+    and next == turns.turn_in(state, needed.channel)
+}
+
+fn follow_waits(state: State, channel: Name) -> List<Turn> {
+  // It starts at this channel, and follows pending prerequisites for as long as there is one.
+  claim (result.first() else Turn.idle) == turns.turn_in(state, channel)
+  claim every turn in result { turn is not :idle }
+  claim every at in 1..result.size { leads_to(state, result[at - 1], result[at]) }
+  claim if result.last() is some(last) { not leads_on(state, last) }
+
+  // It meets a circle only if there is one, which `State.rules` rules out.
+  claim before panic_at_circle() { not circles.has_no_circle(state.files) }
+
+  var chain = List<Turn>(), turn = turns.turn_in(state, channel)
+  spec var passed = List<FileId>()
+  while turn is not :idle {
+    invariant (chain.first() else turn) == turns.turn_in(state, channel)
+    invariant every at in 1..chain.size { leads_to(state, chain[at - 1], chain[at]) }
+    invariant if chain.last() is some(last) { leads_to(state, last, turn) and turn is not :idle }
+    invariant every earlier in chain {
+      earlier is :held(front, needed) and passed.has(front) and passed.has(needed)
+    }
+
+    // So if this turn has come before, the files that were passed are a deadlock.
+    invariant if turn is :held(front, needed) {
+      circles.waits_for(state.files, front, needed)
+        and circles.all_lead_to(state.files, passed, front)
+    }
+
+    if chain.has(turn) {
+      proof circles.deadlock_is_circle(state.files, passed)
+      panic_at_circle()
+    }
+
+    chain.push(turn)
+    :held(_front, needed) = turn else break
+    if state.files.get(needed)?.is_settled() != false { break }
+    spec passed = passed + [_front, needed]
+    turn = turns.turn_in(state, needed.channel)
+  }
+
+  chain
+}
+
+fn panic_at_circle() -> never { panic("files wait for each other in a circle") }
+
+fn explain_turn(state: State, turn: Turn) -> Explanation {
+  claim explains(state, turn, result)
+
   match turn {
-    :idle => none
+    :idle => panic("an idle channel has nothing to explain")
     :due(id) => {
       receiver = state.stored_channel(id.channel).receiver
       about(state, id, :awaiting_pickup, none, receiver, "is ready for {receiver} to pick up")
     }
     :out(id) => explain_out(state, id)
     :gap(id, missing) => {
-      sender = state.stored_channel(id.channel).sender
+      sender = state.stored_channel(missing.channel).sender
       words = "comes after {missing.text()}, which {sender} hasn't deposited"
       about(state, id, :missing_file, missing, sender, words)
     }

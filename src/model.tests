@@ -13,8 +13,11 @@ import ./views
 const channels: List<Text> = ["a", "b", "c"]
 const highest = 5
 
+fn sender_of(channel: Str) -> Text { "{channel}-sender" }
+fn receiver_of(channel: Str) -> Text { "{channel}-receiver" }
+
 // One revision. The model is a list of these, in the order that they were sent.
-data Sent { id: FileId, bytes: Int, after: List<FileId>, status: Text = "waiting" }
+data Sent { id: FileId, bytes: Int, after: List<FileId>, since: Moment, status: Text = "waiting" }
 
 fn Sent.is_out(self) -> Bool {
   @status is "collected" | "recall_requested" | "recall_refused"
@@ -58,7 +61,7 @@ fn is_deadlocked(model: [Sent]) -> Bool {
   for channel in channels {
     for number in 1..=highest {
       id = FileId { channel, number }
-      latest = under(model, id).last() else Sent { id, bytes: 0, after: [] }
+      latest = under(model, id).last() else Sent { id, bytes: 0, after: [], since: Moment.epoch() }
       if latest.status == "waiting" { left.push(latest) }
     }
   }
@@ -91,7 +94,13 @@ fn model_deposit(edit model: List<Sent>, sent: Sent) -> Text {
   if earlier[0].after == sent.after { "unchanged" } else { "different_prerequisites" }
 }
 
-fn model_correct(edit model: List<Sent>, id: FileId, revision: Int, bytes: Int) -> Text {
+fn model_correct(
+  edit model: List<Sent>,
+  id: FileId,
+  revision: Int,
+  bytes: Int,
+  now: Moment,
+) -> Text {
   earlier = under(model, id)
   if earlier.is_empty() { return "404" }
   if earlier.get(revision - 1)?.bytes == bytes { return "unchanged" }
@@ -105,11 +114,15 @@ fn model_correct(edit model: List<Sent>, id: FileId, revision: Int, bytes: Int) 
     "replaced"
   }
 
-  add_unless_deadlocked(edit model, Sent { id, bytes, after: earlier[0].after }, outcome)
+  add_unless_deadlocked(
+    edit model,
+    Sent { id, bytes, after: earlier[0].after, since: now },
+    outcome,
+  )
 }
 
 // Returns "done", or else why not.
-fn model_act(edit sent: Sent, action: Action) -> Text {
+fn model_act(edit sent: Sent, action: Action, now: Moment) -> Text {
   if action is not :recall and not sent.was_seen() { return "404" }
   (may_change, result) = match action {
     :accept => (sent.is_out(), "accepted")
@@ -121,7 +134,7 @@ fn model_act(edit sent: Sent, action: Action) -> Text {
     :refuse_recall => (sent.status == "recall_requested", "recall_refused")
   }
 
-  if may_change { sent.status = result }
+  if may_change { (sent.status, sent.since) = (result, now) }
   if sent.status == result { "done" } else { sent.status }
 }
 
@@ -135,8 +148,8 @@ fn draw_id(edit rng: random.Rng) -> FileId {
   FileId { channel: channels[rng.below(channels.size)], number: 1 + rng.below(highest) }
 }
 
-fn step_pickup(edit state: State, edit model: List<Sent>, channel: Text) {
-  pickup = mailbox.pick_up(edit state, channel, Moment.epoch())
+fn step_pickup(edit state: State, edit model: List<Sent>, channel: Text, now: Moment) {
+  pickup = mailbox.pick_up(edit state, channel, now)
   at = find_out(model, channel) else find_due(model, channel) else {
     expect pickup is none
     return
@@ -144,7 +157,9 @@ fn step_pickup(edit state: State, edit model: List<Sent>, channel: Text) {
 
   (id, revision) = (model[at].id, revision_of(model, at))
   expect pickup == mailbox.Pickup { id, revision, is_repeat: model[at].is_out() }
-  if not model[at].is_out() { model[at].status = "collected" }
+  if not model[at].is_out() {
+    model[at] = Sent { ..model[at], status: "collected", since: now }
+  }
 
   // The receiver undoes the last thing that it accepted under this number, and nothing else.
   view = views.revision_view(id, state.stored_file(id), revision)
@@ -157,8 +172,8 @@ fn step_pickup(edit state: State, edit model: List<Sent>, channel: Text) {
   if is_late { expect view.kind != "original" }
 }
 
-fn step(edit state: State, edit model: List<Sent>, edit rng: random.Rng) {
-  (id, bytes, now) = (draw_id(edit rng), rng.below(6), Moment.epoch())
+fn step(edit state: State, edit model: List<Sent>, edit rng: random.Rng, now: Moment) {
+  (id, bytes) = (draw_id(edit rng), rng.below(6))
   content = fake_file("{bytes}")
   match rng.below(10) {
     0 | 1 => {
@@ -167,7 +182,7 @@ fn step(edit state: State, edit model: List<Sent>, edit rng: random.Rng) {
         refusal(e)
       }
 
-      expect outcome == model_deposit(edit model, Sent { id, bytes, after })
+      expect outcome == model_deposit(edit model, Sent { id, bytes, after, since: now })
     }
     2 => {
       revision = max(1, under(model, id).size + [1, 1, 1, 0, 2][rng.below(5)])
@@ -175,9 +190,9 @@ fn step(edit state: State, edit model: List<Sent>, edit rng: random.Rng) {
         refusal(e)
       }
 
-      expect outcome == model_correct(edit model, id, revision, bytes)
+      expect outcome == model_correct(edit model, id, revision, bytes, now)
     }
-    3 | 4 | 5 => step_pickup(edit state, edit model, id.channel)
+    3 | 4 | 5 => step_pickup(edit state, edit model, id.channel, now)
     else => {
       if model.is_empty() { return }
       at = find_out(model, id.channel) else rng.below(model.size)
@@ -189,14 +204,53 @@ fn step(edit state: State, edit model: List<Sent>, edit rng: random.Rng) {
         refusal(e)
       }
 
-      expect outcome == model_act(edit model[at], action)
+      expect outcome == model_act(edit model[at], action, now)
     }
   }
+}
+
+data Why { cause: Text, file: Text, since: Moment, needs: Text?, waiting_on: Text? }
+
+fn why(front: Sent, cause: Str, needs: FileId?, waiting_on: Text?) -> List<Why> {
+  [Why { cause, file: front.id.text(), since: front.since, needs: needs?.text(), waiting_on }]
+}
+
+fn model_explain(model: [Sent], channel: Str) -> List<Why> {
+  if find_out(model, channel) is some(at) {
+    is_asked_back = model[at].status == "recall_requested"
+    cause = if is_asked_back { "awaiting_recall_answer" } else { "awaiting_answer" }
+    return why(model[at], cause, none, receiver_of(channel))
+  }
+
+  open = model.filter(sent => sent.id.channel == channel and sent.is_open())
+  front = open.min_by(sent => sent.id.number) else return []
+  lower = lower_than(front.id)
+  if lower.first_where(id => under(model, id).is_empty()) is some(missing) {
+    return why(front, "missing_file", missing, sender_of(channel))
+  }
+
+  needed = front.after.first_where(id => not is_accepted(model, id))
+    else return why(front, "awaiting_pickup", none, receiver_of(channel))
+
+  if under(model, needed).any(sent => sent.is_open()) {
+    return why(front, "prerequisite_pending", needed, none) + model_explain(model, needed.channel)
+  }
+
+  cause = if is_settled(model, needed) { "prerequisite_void" } else { "prerequisite_missing" }
+  why(front, cause, needed, sender_of(needed.channel))
 }
 
 // Every channel with an unsettled file is explained, down to a party that can act.
 fn expect_explained(state: State, model: [Sent], channel: Text) {
   chain = explanations.explain(state, channel)
+  expect model_explain(model, channel) == chain.map(each => Why {
+    cause: each.cause.name,
+    file: each.file,
+    since: each.since,
+    needs: each.needs,
+    waiting_on: each.waiting_on,
+  })
+
   expect chain.is_empty() == not model.any(sent => sent.id.channel == channel and sent.is_open())
   expect (chain.first()?.cause == some(:awaiting_pickup)) == (find_due(model, channel) is not none)
   for at, each in chain {
@@ -210,11 +264,11 @@ fn expect_explained(state: State, model: [Sent], channel: Text) {
 test "the mailbox agrees with a plain list of what was sent" (seed: Int) {
   var rng = random.new(seed), state = State {}, model = List<Sent>()
   for name in channels {
-    state.channels.insert(name, Channel { sender: "from", receiver: "to" })
+    state.channels.insert(name, Channel { sender: sender_of(name), receiver: receiver_of(name) })
   }
 
-  for _ in 0..300 {
-    step(edit state, edit model, edit rng)
+  for second in 0..300 {
+    step(edit state, edit model, edit rng, Moment.from_seconds(second))
     for channel in channels { expect_explained(state, model, channel) }
   }
 

@@ -10,7 +10,7 @@ pub type Turn =
   | held(FileId, FileId)  // The first is next, but its prerequisite, the second, isn't accepted.
 
 // These are for claims, and don't share the code's own tests.
-spec fn is_settled(state: State, id: FileId) -> Bool {
+pub spec fn is_settled(state: State, id: FileId) -> Bool {
   state.files.row(id) is some(file) and every each in file.revisions {
     each.status is :accepted | :rejected | :withdrawn | :recalled | :replaced
   }

@@ -107,6 +107,13 @@ proof fn is_no_deadlock(
   }
 }
 
+// These would be a deadlock, if `end` were one of them and waited for another.
+pub spec fn all_lead_to(files: Files, ids: [FileId], end: FileId) -> Bool {
+  every id in ids {
+    id == end or waits_for(files, id, end) or any other in ids { waits_for(files, id, other) }
+  }
+}
+
 pub proof fn deadlock_is_circle(files: Files, ids: [FileId]) {
   require is_deadlock(files, ids)
 
