@@ -3,6 +3,15 @@
 ## Open questions
 SPEC.md is silent on these. Each has the answer that the program gives today.
 
+- **How much may a receiver work out about what it isn't shown?** Only these, which it takes to run
+  the exchange:
+  - Whether a number is missing, pending or settled, so it can tell that a file was withdrawn.
+  - From a revision's number and kind, once it has picked that up: how many came before it, and for
+    a resubmission, that one was recalled or rejected.
+  - From a channel that's `blocked` with no reason given: that its next file has an unmet
+    prerequisite, and later that it's met, but not which it is.
+  - From `circular_wait` on a file of its own: that a file which it named waits for that one, perhaps
+    through other banks' channels. Hiding this would mean letting the circle in.
 - **Does a rejected file stop its channel?** No. It's settled, so the next number goes ahead. A file
   that mustn't go without it should name it as a prerequisite, which only acceptance meets.
 - **When does a file count as served?** From its pickup, which is saved before any byte can be
@@ -30,6 +39,9 @@ SPEC.md is silent on these. Each has the answer that the program gives today.
 5. Only a channel's sender sends, only its receiver answers, and no other party sees its files.
 6. A channel that's stuck always has an explanation, and files never wait for each other in a circle.
 7. Whatever the service has confirmed survives a crash.
+8. Both ends of a channel can see that a number is pending, but its receiver is never shown the
+   file's prerequisites, or anything of a revision that it didn't pick up, not even its time.
+9. A revision's history is never rewritten or backdated, and ends with the status that it has now.
 
 ## Other rules
 - The same bytes under two numbers are two files, since two days' files may well be equal.
@@ -38,8 +50,6 @@ SPEC.md is silent on these. Each has the answer that the program gives today.
 - A file's prerequisites can't be changed. To drop one, recall the file and use a new number.
 - A recall is about one revision. A correction that's waiting behind it still goes out.
 - A recall that the receiver has refused can't be asked for again.
-- Both ends of a channel can see that a number is pending, but its receiver is never shown the
-  file's prerequisites, or a revision that it didn't pick up.
 - The `idempotency-key` header counts only on the operators' routes. The others are safe to repeat,
   and always answer as things stand.
 - A channel's sender and receiver are different parties, and never change.

@@ -88,7 +88,8 @@ If the unanswered revision is then rejected or recalled, it's no longer reversed
 when, any file that it `needs`, and the party that it's `waiting_on`. The causes are `awaiting_pickup`,
 `awaiting_answer`, `awaiting_recall_answer`, `missing_file`, `prerequisite_missing`,
 `prerequisite_void` and `prerequisite_pending`. After the last of those, operators also get the
-prerequisite's own channel, and so on down to the party that has to act.
+prerequisite's own channel, and so on down to the party that has to act. A receiver gets no
+step about a prerequisite, and no `since` until it has picked the file up.
 
 **Limits.** A file may have 256 MiB, 32 prerequisites and 100 revisions, and a reason 1,000 bytes. A
 sender may store 1 TiB in a million revisions. A name is 1 to 64 of `a-z`, `0-9` and `-`.

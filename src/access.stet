@@ -80,8 +80,12 @@ pub fn may_see_prerequisites(part: Part) -> Bool { part is not :receiver }
 // Past its first step, an explanation is about other channels, which may not be the party's.
 pub fn explanations_for(part: Part, chain: [Explanation]) -> List<Explanation> {
   if part is :operator { return chain }
-  chain.first_items(1)
-    .filter(each => may_see_prerequisites(part) or not each.cause.is_about_prerequisite)
+  first = chain.first() else return []
+  if part is :sender or first.cause is :awaiting_answer | :awaiting_recall_answer { return [first] }
+  if first.cause.is_about_prerequisite { return [] }
+
+  // The time is that of a revision that it hasn't picked up, and would give a correction away.
+  [Explanation { ..first, since: none }]
 }
 
 // A receiver learns of a revision by picking it up, so one that's taken back in time leaves it

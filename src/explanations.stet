@@ -22,7 +22,7 @@ pub table Cause          | is_about_prerequisite: Bool {
 pub data Explanation is Json {
   cause: Cause,
   file: Text,
-  since: Moment,
+  since: Moment?,
   needs: Text?,
   waiting_on: Text?,
   message: Text,

@@ -75,3 +75,13 @@ test "operators follow a wait across channels, and parties see only their own pa
     }
   })
 }
+
+test "a receiver isn't told since when a file has been waiting" with scenarios {
+  with_server(() => {
+    (paylo, bank) = set_up()
+    send(paylo, "payouts", each(1, 2))
+    shown = bank.get("/channels/payouts")
+    expect shown.int_at("why.size") == 1 and not shown.contains("since")
+    for client in [paylo, operator()] { expect client.get("/channels/payouts").contains("since") }
+  })
+}

@@ -209,7 +209,7 @@ fn step(edit state: State, edit model: List<Sent>, edit rng: random.Rng, now: Mo
   }
 }
 
-data Why { cause: Text, file: Text, since: Moment, needs: Text?, waiting_on: Text? }
+data Why { cause: Text, file: Text, since: Moment?, needs: Text?, waiting_on: Text? }
 
 fn why(front: Sent, cause: Str, needs: FileId?, waiting_on: Text?) -> List<Why> {
   [Why { cause, file: front.id.text(), since: front.since, needs: needs?.text(), waiting_on }]

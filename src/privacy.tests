@@ -1,0 +1,128 @@
+// Each scene is played twice, with a different secret, and the bank has to get the same replies
+// from every route. NOTES.md lists what it may learn.
+import server/scenarios { TestClient, wait }
+import server/two_worlds
+import ./scenes {
+  revision_path, collect, correct, fetch, open_channel, recall, register, reject, send, send_after,
+  set_up, upload, with_server,
+}
+
+with scenarios
+
+const reads: List<Text> = [
+  "/channels?limit=1",
+  "/channels?state=blocked",
+  "/channels?state=ready&limit=1",
+  "/channels/payouts",
+  "/channels/payouts/files?limit=1",
+  "/channels/payouts/files/1",
+  "/channels/payouts/files/2",
+  "/channels/payouts/files/1/revisions/1/content",
+  "/channels/payouts/files/1/revisions/2/content",
+  "/channels/payouts/files/1/revisions/3/content",
+  "/channels/fees",
+  "/channels/fees/files/1",
+  "/channels/fees/files/1/revisions/1/content",
+]
+
+fn try_answers(bank: TestClient, hidden_revision: Str) {
+  for answer in ["accept", "reject", "agree-recall", "refuse-recall"] {
+    body = if answer == "reject" { `{"reason":"bad totals"}` } else { "" }
+    expect bank.post("{hidden_revision}/{answer}", body).status() == 404
+  }
+}
+
+test "a receiver can't tell that a waiting file was corrected, until its pickup" {
+  set_time_limit(10m)
+  (number, is_out) = each((1, false), (1, true), (2, false))
+  two_worlds.run(
+    with_server,
+    worlds => {
+      (paylo, bank) = set_up()
+      send(paylo, "payouts", number)
+      if is_out { expect collect(bank, "payouts") == (1, 1) }
+      expect correct(paylo, "payouts", number, 2).status() == 201
+      wait(1m)
+      _ = worlds.secretly(
+        owner: paylo,
+        outsiders: [bank],
+        () => correct(paylo, "payouts", number, 3),
+      )
+      for revision in [2, 3] {
+        try_answers(bank, revision_path("payouts", number, revision))
+      }
+
+      expect send_after(bank, "statements", 1, "payouts:{number}").status() == 201
+      worlds.also_get(reads)
+    },
+    except: ["POST /channels/:channel/pickup"],
+  )
+}
+
+test "a receiver can't tell what was in a withdrawn file, or why it was withdrawn" {
+  set_time_limit(10m)
+  two_worlds.run(with_server, worlds => {
+    (paylo, bank) = set_up()
+    _ = worlds.secretly_either(
+      owner: paylo,
+      outsiders: [bank],
+      () => {
+        send(paylo, "payouts", 1)
+        recall(paylo, "payouts", 1)
+      },
+      () => {
+        expect upload(paylo, "payouts/files/1?after=statements:1", "other").status() == 201
+        expect correct(paylo, "payouts", 1, 2).status() == 201
+        paylo.post("/channels/payouts/files/1/revisions/2/recall", `{"reason":"fraud"}`)
+      },
+    )
+
+    send(paylo, "payouts", 2)
+    expect collect(bank, "payouts") == (2, 1) and fetch(bank, "payouts", 2).status() == 200
+    for revision in [1, 2] { try_answers(bank, revision_path("payouts", 1, revision)) }
+    worlds.also_get(reads)
+  })
+}
+
+test "a receiver can't tell what a file waits for, or how that stands" {
+  set_time_limit(10m)
+  two_worlds.run(with_server, worlds => {
+    (paylo, bank) = set_up()
+    _ = register("rival")
+    expect open_channel("fees", "paylo", "rival").status() == 201
+    send(paylo, "fees", 1)
+    _ = worlds.secretly_either(
+      owner: paylo,
+      outsiders: [bank],
+      () => send_after(paylo, "payouts", 1, "fees:1"),
+      () => send_after(paylo, "payouts", 1, "fees:2"),
+    )
+
+    try_answers(bank, revision_path("payouts", 1))
+    expect correct(bank, "payouts", 1, 2).status() == 403
+    worlds.also_get(reads)
+  })
+}
+
+test "a bank can't tell that its sender has a channel with another" {
+  set_time_limit(10m)
+  two_worlds.run(with_server, worlds => {
+    (paylo, bank) = set_up()
+    rival = register("rival")
+
+    // A server's first upload takes a few ms longer, which would show in the times that follow.
+    send(bank, "statements", 2)
+    _ = worlds.secretly(owner: paylo, outsiders: [bank], () => {
+      expect open_channel("fees", "paylo", "rival").status() == 201
+      expect upload(paylo, "fees/files/1", "payouts 1").status() == 201
+      expect collect(rival, "fees") == (1, 1)
+      send_after(paylo, "fees", 2, "statements:1")
+    })
+
+    send(paylo, "payouts", 1)
+    expect collect(bank, "payouts") == (1, 1)
+    expect send_after(bank, "statements", 1, "fees:2").text_at("error") == "unknown_channel"
+    try_answers(bank, revision_path("fees", 1))
+    worlds.also_get(reads)
+  })
+}
