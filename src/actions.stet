@@ -93,7 +93,7 @@ fn act(
   })
 }
 
-fn act_and_reply(
+pub fn act_and_reply(
   edit state: State,
   tx: Tx,
   id: FileId,

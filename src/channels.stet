@@ -8,6 +8,7 @@ import ./explanations { Explanation }
 import ./names { Name }
 import ./paging { PageSize }
 import ./state { Channel, database, State }
+import ./turns
 
 pub fn add_routes(edit router: http.Router<Text>) {
   router.write("POST /channels", add_channel)
@@ -43,6 +44,31 @@ data ChannelView is Json {
 data ChannelPage is Json { channels: List<ChannelView>, next: Text? }
 
 fn view_of(state: State, name: Name, caller: SignedIn<Text>) -> ChannelView {
+  spec turn = turns.turn_in(state, name)
+  claim if succeeds {
+    (result.state is :idle) == (turn is :idle) and (result.state is :ready) == (turn is :due(_))
+  }
+
+  // Operators get the whole explanation of every channel.
+  claim if access.is_operator(caller.role) and state.channels.row(name) is not none {
+    succeeds and result.why == explanations.explain(state, name)
+  }
+
+  // A party sees only its own channels, and only the step that's about this one. The receiver gets
+  // no prerequisite, and a time only for the file that it has.
+  claim if succeeds and not access.is_operator(caller.role) {
+    state.channels.row(name) is some(ends)
+      and if caller.id == access.user_id_of(ends.sender) {
+        result.why == explanations.explain(state, name).first_items(1)
+      } else {
+        caller.id == access.user_id_of(ends.receiver)
+          and result.why.size == (if turn is :idle | :held(_, _) { 0 } else { 1 })
+          and every step in result.why {
+            explanations.explains(state, turn, step) and (turn is :out(_) or step.since is none)
+          }
+      }
+  }
+
   (channel, part) = access.admit(state, name, caller)
   chain = explanations.explain(state, name)
   ChannelView {

@@ -40,7 +40,7 @@ pub fn explain(state: State, channel: Name) -> List<Explanation> {
 }
 
 // Whether it gives the turn's true cause, its files, and the party that can end the wait.
-spec fn explains(state: State, turn: Turn, given: Explanation) -> Bool {
+pub spec fn explains(state: State, turn: Turn, given: Explanation) -> Bool {
   match turn {
     :idle => false
     :due(id) | :out(id) => given.file == id.text()

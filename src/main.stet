@@ -12,6 +12,7 @@ import ./access
 import ./actions
 import ./channels
 import ./parties
+import ./privacy
 import ./reading
 import ./receiving
 import ./sending

@@ -7,7 +7,7 @@ import server/verbs { Verbs }
 import ./access
 import ./names { FileId, Name, Number }
 import ./paging { Paging }
-import ./state { database }
+import ./state { database, State }
 import ./views { FileView }
 
 pub fn add_routes(edit router: http.Router<Text>) {
@@ -30,11 +30,12 @@ fn list_files(caller: SignedIn<Text>, request: Request, channel: Name, paging: P
 }
 
 fn show_file(caller: SignedIn<Text>, request: Request, channel: Name, number: Number) -> FileView {
-  id = FileId { channel, number }
-  database.read(request, state => {
-    (_, part) = access.admit(state, channel, caller)
-    views.file_view(id, error.found(state.files.get(id)), part)
-  })
+  database.read(request, state => view_of(state, caller, FileId { channel, number }))
+}
+
+pub fn view_of(state: State, caller: SignedIn<Text>, id: FileId) -> FileView {
+  (_, part) = access.admit(state, id.channel, caller)
+  views.file_view(id, error.found(state.files.get(id)), part)
 }
 
 // A read sees only what's on disk, so no byte leaves before its pickup would survive a crash.

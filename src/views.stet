@@ -60,11 +60,7 @@ pub data FileView is Json {
 }
 
 pub fn file_view(id: FileId, file: File, part: Part) -> FileView {
-  var revisions = List<RevisionView>()
-  for at, revision in file.revisions {
-    if access.may_know_of(part, revision.status) { revisions.push(revision_view(id, file, at + 1)) }
-  }
-
+  revisions = known_revisions(file, part).map(revision => revision_view(id, file, revision))
   after = if access.may_see_prerequisites(part) {
     some(file.prerequisites.map(each => each.text()))
   } else {
@@ -72,4 +68,27 @@ pub fn file_view(id: FileId, file: File, part: Part) -> FileView {
   }
 
   FileView { number: id.number, progress: file.progress(), after, revisions }
+}
+
+pub fn known_revisions(file: File, part: Part) -> List<Number> {
+  claim every later in 0..result.size, at in 0..later { result[at] < result[later] }
+  claim every revision: Number {
+    result.has(revision)
+      == (file.revisions.get(revision - 1) is some(each)
+        and (part is not :receiver or each.status.was_served))
+  }
+
+  var known = List<Number>()
+  for at, each in file.revisions {
+    invariant every later in 0..known.size, earlier in 0..later { known[earlier] < known[later] }
+    invariant every revision in known { revision <= at }
+    invariant every revision: Number {
+      known.has(revision)
+        == (revision <= at and access.may_know_of(part, file.revisions[revision - 1].status))
+    }
+
+    if access.may_know_of(part, each.status) { known.push(at + 1) }
+  }
+
+  known
 }

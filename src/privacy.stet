@@ -1,0 +1,138 @@
+// Proves that a party's requests about a file tell it nothing that it may not know. Nothing calls
+// this code.
+import error
+import server/http { SignedIn }
+import server/saved_state { Tx }
+import ./access
+import ./actions
+import ./mailbox
+import ./names { FileId, Number }
+import ./reading
+import ./revisions { Action, Reason, Revision }
+import ./state { State }
+import ./stored_files { File }
+import ./views
+
+spec fn picked_up(file: File, revision: Number) -> Revision? {
+  found = try file.revisions.get(revision - 1)
+  if found.status is :waiting | :withdrawn | :replaced { none } else { found }
+}
+
+// They agree in all that their receiver may know: whether the number is pending, and each revision
+// that it has picked up, with its kind. Their prerequisites and other revisions may be anything.
+spec fn look_alike(one: File, other: File) -> Bool {
+  one.is_settled() == other.is_settled() and every revision: Number {
+    picked_up(one, revision) == picked_up(other, revision)
+      and (picked_up(one, revision) is none or one.kind_of(revision) == other.kind_of(revision))
+  }
+}
+
+spec fn is_stranger(state: State, user_id: Str, id: FileId) -> Bool {
+  ends = state.channels.row(id.channel) else return true
+  access.part_in(ends, user_id, 0) is none
+}
+
+spec fn is_receiver(state: State, user_id: Str, id: FileId) -> Bool {
+  state.channels.row(id.channel) is some(ends)
+    and access.part_in(ends, user_id, 0) is some(:receiver)
+}
+
+// The two states differ only in what this party may not know about the file. A stranger may know
+// nothing, not even that its channel exists.
+spec fn differ_in_secret(one: State, other: State, user_id: Str, id: FileId) -> Bool {
+  if is_stranger(one, user_id, id) { return is_stranger(other, user_id, id) }
+  is_receiver(one, user_id, id)
+    and is_receiver(other, user_id, id)
+    and match (one.files.row(id), other.files.row(id)) {
+      (some(file), some(other_file)) => look_alike(file, other_file)
+      (none, none) => true
+      else => false
+    }
+}
+
+type Outcome<T> = replied(T) | refused(error.Error)
+
+fn outcome<T>(ask: fn() -> T fails error.Error) -> Outcome<T> {
+  :replied(ask() catch refusal { return :refused(refusal) })
+}
+
+pub fn showing_keeps_secrets(
+  one: State,
+  other: State,
+  caller: SignedIn<Text>,
+  id: FileId,
+) -> ProofOnly<Bool> fails nothing {
+  claim if caller.role == 0 and differ_in_secret(one, other, caller.id, id) { result }
+
+  first = outcome(() => reading.view_of(one, caller, id))
+  second = outcome(() => reading.view_of(other, caller, id))
+  if (one.files.get(id), other.files.get(id)) is (some(file), some(other_file)) {
+    proof listing_keeps_secrets(id, file, other_file)
+  }
+
+  proof_only(identical(first, second))
+}
+
+pub fn downloading_keeps_secrets(
+  one: State,
+  other: State,
+  caller: SignedIn<Text>,
+  id: FileId,
+  revision: Number,
+) -> ProofOnly<Bool> fails nothing {
+  claim if caller.role == 0 and differ_in_secret(one, other, caller.id, id) { result }
+
+  first = outcome(() => access.content(one, caller, id, revision))
+  second = outcome(() => access.content(other, caller, id, revision))
+  proof_only(identical(first, second))
+}
+
+// This leaves out the reply to an action that succeeds, which shows a revision that was picked up.
+pub fn refusing_keeps_secrets(
+  edit one: State,
+  edit other: State,
+  tx: Tx,
+  id: FileId,
+  revision: Number,
+  action: Action,
+  reason: Reason?,
+) -> ProofOnly<Bool> fails nothing {
+  claim if tx.role == 0 and differ_in_secret(old one, old other, tx.user_id, id) { result }
+
+  first = outcome(() => actions.act_and_reply(edit one, tx, id, revision, action, reason))
+  second = outcome(() => actions.act_and_reply(edit other, tx, id, revision, action, reason))
+  proof_only((first, second) is (:replied(_), :replied(_)) or identical(first, second))
+}
+
+// This is one item of a channel's list of files.
+pub proof fn listing_keeps_secrets(id: FileId, one: File, other: File) {
+  claim if look_alike(one, other) {
+    views.file_view(id, one, :receiver) == views.file_view(id, other, :receiver)
+  }
+
+  if not look_alike(one, other) { return }
+  known = views.known_revisions(one, :receiver)
+  prove every revision: Number {
+    known.has(revision) == (picked_up(one, revision) is not none)
+  }
+
+  prove every revision: Number {
+    views.known_revisions(other, :receiver).has(revision)
+      == (picked_up(other, revision) is not none)
+  }
+
+  same_members_sorted(known, views.known_revisions(other, :receiver), (a, b) => a < b)
+  prove every revision in known {
+    views.revision_view(id, one, revision) == views.revision_view(id, other, revision)
+  }
+
+  prove every at, each in one.revisions {
+    if each.status is :accepted { picked_up(other, at + 1) == each }
+  }
+
+  prove every at, each in other.revisions {
+    if each.status is :accepted { picked_up(one, at + 1) == each }
+  }
+
+  prove one.progress() == other.progress()
+}
