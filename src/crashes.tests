@@ -2,7 +2,10 @@
 // write in turn.
 import tasks
 import server/scenarios { power_loss, start }
-import ./scenes { accept, collect, correct, fetch, recall, send, set_up, upload, with_server }
+import ./scenes {
+  accept, collect, correct, fetch, has_nothing_due, key_path, open_channel, operator, recall,
+  reject, send, send_after, set_up, upload, with_server,
+}
 
 test "whatever fails, a confirmed deposit is kept whole, and a retry doesn't add to it"
     with scenarios {
@@ -50,5 +53,36 @@ test "whatever fails, an accepted file isn't handed out again, and is reversed o
     if answer.end is not :status(200) { expect accept(bank, "payouts", 1).status() == 200 }
     expect correct(paylo, "payouts", 1, 2).int_at("file.reverses") == 1
     expect collect(bank, "payouts") == (1, 2)
+  })
+}
+
+test "whatever fails, a revoked key stays revoked, and an opened channel stays open"
+    with scenarios {
+  with_server(() => {
+    (paylo, bank) = set_up()
+    key = key_path("paylo")
+    (revoked, opened) =
+      simulate(() => (operator().delete(key), open_channel("fees", "paylo", "bank")))
+
+    power_loss()
+    start([])
+    if revoked.end is :status(204) { expect paylo.get("/channels").status() == 401 }
+    if opened.end is :status(201) { expect bank.get("/channels/fees").status() == 200 }
+  })
+}
+
+test "after a power loss, files keep their histories and their waits" with scenarios {
+  with_server(() => {
+    (paylo, bank) = set_up()
+    send(bank, "statements", 1)
+    expect collect(paylo, "statements") == (1, 1)
+    history = reject(paylo, "statements", 1).json_at("history")
+    expect send_after(paylo, "payouts", 1, "statements:2").status() == 201
+
+    power_loss()
+    start([])
+    expect bank.get("/channels/statements/files/1").json_at("revisions.0.history") == history
+    expect has_nothing_due(bank, "payouts")
+    expect send_after(bank, "statements", 2, "payouts:1").text_at("error") == "circular_wait"
   })
 }

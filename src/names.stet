@@ -19,3 +19,6 @@ pub fn FileId.parse(text: Str) -> FileId? {
   (channel, digits) = text.cut(':')
   FileId { channel: try Name.of(channel), number: try Number.of(try (try digits).to_int()) }
 }
+
+// So a prerequisite is the file that its sender named.
+pub proof fn id_reads_back(id: FileId) { claim FileId.parse(id.text()) == id }

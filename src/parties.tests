@@ -1,5 +1,6 @@
-import server/scenarios { anonymous, count_writes_containing, kill, start }
-import ./scenes { register, operator, with_server }
+import tasks
+import server/scenarios { anonymous, count_writes_containing, kill, start, wait }
+import ./scenes { has_nothing_due, key_path, register, operator, set_up, upload, with_server }
 
 test "an operator registers a party once, and it survives a crash" with scenarios {
   with_server(() => {
@@ -33,5 +34,21 @@ test "a key is only for a registered party, and its token isn't stored" with sce
     issued = operator().post("/parties/paylo/keys", "")
     expect count_writes_containing(issued.text_at("id")) > 0
     expect count_writes_containing(issued.text_at("token")) == 0
+  })
+}
+
+test "an upload is refused if its key is revoked while the bytes arrive" with scenarios {
+  with_server(() => {
+    (paylo, bank) = set_up()
+    (deposit, revocation) = tasks.all(
+      () => upload(paylo.with_slow_body(10s), "payouts/files/1", "sent with a stolen key"),
+      () => {
+        wait(5s)
+        operator().delete(key_path("paylo"))
+      },
+    )
+
+    expect revocation.status() == 204 and deposit.text_at("error") == "key_revoked"
+    expect has_nothing_due(bank, "payouts")
   })
 }

@@ -19,6 +19,18 @@ pub fn register(name: Str) -> TestClient {
   as_user(name).with_login(operator().post("/parties/{name}/keys", ""))
 }
 
+// Returns the path of a party's first key.
+pub fn key_path(party: Str) -> Text {
+  listed = operator().get("/parties")
+  for at in 0..listed.int_at("parties.size") {
+    if listed.text_at("parties.{at}.name") == party {
+      return "/parties/{party}/keys/{listed.text_at("parties.{at}.keys.0.id")}"
+    }
+  }
+
+  panic("there's no such party")
+}
+
 pub fn open_channel(name: Str, sender: Str, receiver: Str) -> Reply {
   body = json.object().put("name", name).put("sender", sender).put("receiver", receiver)
   operator().post("/channels", body.finish())
