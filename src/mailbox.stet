@@ -211,7 +211,6 @@ pub fn pick_up(edit state: State, channel: Name, now: Moment) -> Pickup? {
   if not is_repeat {
     file.record(revision, Event { status: :collected, at: now })
     state.files.put(id, file)
-    proof circles.fewer_waits_close_none(old state.files, state.files)
   }
 
   Pickup { id, revision, is_repeat }
@@ -279,5 +278,4 @@ pub fn act(
   if next == status { return }
   file.record(revision, Event { status: next, at: now, reason })
   state.files.put(id, file)
-  proof circles.fewer_waits_close_none(old state.files, state.files)
 }

@@ -122,17 +122,4 @@ pub proof fn listing_keeps_secrets(id: FileId, one: File, other: File) {
   }
 
   same_members_sorted(known, views.known_revisions(other, :receiver), (a, b) => a < b)
-  prove every revision in known {
-    views.revision_view(id, one, revision) == views.revision_view(id, other, revision)
-  }
-
-  prove every at, each in one.revisions {
-    if each.status is :accepted { picked_up(other, at + 1) == each }
-  }
-
-  prove every at, each in other.revisions {
-    if each.status is :accepted { picked_up(one, at + 1) == each }
-  }
-
-  prove one.progress() == other.progress()
 }

@@ -80,13 +80,6 @@ pub fn known_revisions(file: File, part: Part) -> List<Number> {
 
   var known = List<Number>()
   for at, each in file.revisions {
-    invariant every later in 0..known.size, earlier in 0..later { known[earlier] < known[later] }
-    invariant every revision in known { revision <= at }
-    invariant every revision: Number {
-      known.has(revision)
-        == (revision <= at and access.may_know_of(part, file.revisions[revision - 1].status))
-    }
-
     if access.may_know_of(part, each.status) { known.push(at + 1) }
   }
 

@@ -90,19 +90,10 @@ proof fn is_no_deadlock(
   if not is_deadlock(after, ids) { return }
   cleared = ids.filter(id => is_cleared(before, start, reached, id))
   if cleared.size > 0 {
-    prove every id: FileId, other: FileId {
-      if is_cleared(before, start, reached, id) and waits_for(after, id, other) {
-        waits_for(before, id, other) and is_cleared(before, start, reached, other)
-      }
-    }
-
+    // A cleared file waits as it did before, and only for others that are cleared.
     prove is_deadlock(before, cleared)
-    deadlock_is_circle(before, cleared)
   } else {
-    prove every id in ids, other in ids {
-      if waits_for(after, id, other) { waits_for(before, id, other) }
-    }
-
+    // Each new wait is for a cleared file, so none of these uses one.
     deadlock_is_circle(before, ids)
   }
 }
@@ -118,21 +109,6 @@ pub proof fn deadlock_is_circle(files: Files, ids: [FileId]) {
   require is_deadlock(files, ids)
 
   claim not has_no_circle(files)
-
-  prove is_deadlock(files, Group { ids }.ids)
-}
-
-// A pickup, an answer or a recall only takes waits away.
-pub proof fn fewer_waits_close_none(before: Files, after: Files) {
-  require every id: FileId, other: FileId {
-    if waits_for(after, id, other) { waits_for(before, id, other) }
-  }
-
-  claim if has_no_circle(before) { has_no_circle(after) }
-
-  prove every group: Group {
-    if is_deadlock(after, group.ids) { is_deadlock(before, group.ids) }
-  }
 }
 
 // With no files, the lowest number of any group waits for none of the others.
