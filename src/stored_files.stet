@@ -82,9 +82,11 @@ pub fn File.kind_of(self, revision: Number) -> Kind {
   // A correction is silent exactly when nothing before it was served or recalled.
   claim (result is :original) == every at in 0..revision - 1 { @revisions[at].status is :replaced }
 
-  // Whatever was accepted is reversed, or else was reversed by a later one.
+  // Whatever is accepted or out is reversed, or else was reversed by a later one.
   claim every at in 0..revision - 1 {
-    if @revisions[at].status is :accepted { result is :reversal(undone) and undone > at }
+    if @revisions[at].status is :accepted or @revisions[at].status.is_out {
+      result is :reversal(undone) and undone > at
+    }
   }
 
   // Nobody is told to undo what they rejected, gave back or never saw.
