@@ -96,26 +96,63 @@ sender may store 1 TiB in a million revisions. A name is 1 to 64 of `a-z`, `0-9`
 
 ## What's proved and what's tested
 
-These are proved for every route, taking the server library's word for storage and sign-in:
+The proofs take the server library's word for storage, uploads, JSON and sign-in, and say nothing of a
+request that panics or runs out of time.
 
-- A revision is first picked up only when every lower number is settled, its stored prerequisites are
+**Stored data.** These are proved for every route, including any that's added later.
+
+- A revision is first picked up only when every lower number is settled, its prerequisites are
   accepted, and no other file of its channel is out. A settled revision is never picked up.
 - Only the sender adds or recalls a revision, and only the receiver picks one up. From then on, only
-  the receiver can settle it. What's settled stays so, and no file is removed or has its bytes changed.
-- No two revisions of a file have the same SHA-256.
+  the receiver can settle it. What's settled stays so, and no file is removed or has its bytes or its
+  prerequisites changed.
+- No two revisions of a file have the same SHA-256, and one that's `replaced` has a later one.
+- A history only grows, by one event that has the time of its change, and it ends with the status.
+- Files never wait for each other in a circle, through any number of channels. A file waits only for
+  files in its sender's own channels.
+- Only operators set up parties, keys and channels. A channel's two ends differ, and never change.
 
-These are proved of the function that decides. That the routes pass on its answer is only tested.
+The proofs about lower numbers and circles start from an empty store. Neither is checked of the data
+that's on disk when the server starts.
 
-- A deposit under a used number changes nothing, and is refused if its bytes are new.
+**Requests.** These are proved of the functions that the routes call.
+
+- A new deposit stores its bytes, and exactly the prerequisites in `after`. With none, it's never
+  refused as a circle. One under a used number changes nothing, and succeeds exactly if its bytes and
+  its prerequisites are already there.
+- A correction stores new bytes as the next revision, with the `outcome` in the table above, unless
+  that's past the limit or the search finds a circle. Bytes that are already there change nothing. A
+  reversal names the latest earlier revision that's accepted or still out.
+- A recall gets 200 exactly if its revision is then stored as `withdrawn` or `recalled`, and withdraws
+  it exactly if it was still waiting. Each action succeeds exactly if it's in time or is a retry,
+  records its reason, and leaves every other revision alone.
+- The reply to a deposit, a correction, a pickup or an action shows its revision as it's stored.
 - A download is allowed only to the sender, or to the receiver once its pickup is recorded.
-- A correction is silent exactly when nothing before it was picked up or recalled. It reverses the
-  latest revision that's accepted or still out, and never any other.
-- A channel has no file to offer only if all are settled, or its first unsettled file has a missing
-  number before it or a prerequisite that isn't accepted.
+- A pickup gets nothing only if all files are settled, or the first unsettled one has a missing number
+  before it or a prerequisite that isn't accepted.
+- The explanation that operators get is empty only if all files are settled. Each step names the file
+  at the front and what it needs, and the last names who has to act: the receiver of a file that's due
+  or out, or the sender of one that's missing or void.
 
-That only operators set up parties, keys and channels is checked on every change.
+**Secrets.** These are proved of those functions too. NOTES.md lists what a receiver may work out.
 
-The rest is only tested: reading `after`, refusing circles, the wording and chain of explanations, who
-sees which channels and lists, and what survives a crash. The tests compare random histories with a
-plain model, race recalls and corrections against pickups, crash the server at each write, and send
-the largest file through the built program.
+- Showing a file, choosing the bytes to download and refusing an action give its receiver the same
+  answer, whatever its prerequisites and the revisions that weren't picked up. Only whether it's
+  pending, and the numbers and kinds of those that were picked up, may depend on them.
+- Those three give any other party the same refusal as if the channel didn't exist.
+- A party's explanation stops at its own channel. A receiver's has no step about a prerequisite, and
+  has a time only while a file is out.
+
+**Only tested:**
+
+- That each route passes on its caller, its path and its action, and sends the answer.
+- That `circular_wait` is given only for a real circle.
+- An explanation's wording and `since`, which answer it says is awaited, and that making it never
+  panics for a reason other than a circle.
+- Which rows a list has, and that lists, cursors, headers, pickups and uploads give no secret away.
+  Nothing checks what a reply's timing tells.
+- Revoking keys, and what survives a crash.
+
+The tests compare random histories and their explanations with a plain model, play scenes twice with
+different secrets, race recalls and corrections against pickups, crash the server at each write, and
+send the largest file through the built program.
