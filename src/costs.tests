@@ -1,0 +1,40 @@
+// A change holds up every other writer, and one that runs out of CPU time can never be made. A test
+// counts that time in steps, so these come out the same on any machine.
+import tasks
+import server/attachments { fake_file }
+import ./mailbox
+import ./names { FileId, Name, Number }
+import ./state { Channel, State }
+
+const now = Moment.epoch()
+
+fn id(channel: Name, number: Number) -> FileId { FileId { channel, number } }
+
+fn with_channels() -> State {
+  var state = State {}
+  for name in ["backlog", "needed", "new"] {
+    state.channels.insert(name, Channel { sender: "paylo", receiver: "bank" })
+  }
+
+  state
+}
+
+fn deposit(edit state: State, file: FileId, after: [FileId] = []) {
+  _ = mailbox.deposit(edit state, file, fake_file("1"), after, now)
+}
+
+fn within_cpu(limit: Duration, state: State, change: fn(edit State)) -> State {
+  tasks.isolated(limits: tasks.Limits { cpu: :total(limit) }, () => {
+    var changed = copy state
+    change(edit changed)
+    changed
+  })
+}
+
+// The largest backlog is 50 times this one, and a request gets 250 ms.
+test "a gap can be closed in front of a long backlog" {
+  var state = with_channels()
+  for number in 2..=20_000 { deposit(edit state, id("backlog", number)) }
+  closed = within_cpu(2ms, state, changed => deposit(edit changed, id("backlog", 1)))
+  expect closed.stored_channel("backlog").first_gap == 20_001
+}
