@@ -23,6 +23,10 @@ fn deposit(edit state: State, file: FileId, after: [FileId] = []) {
   _ = mailbox.deposit(edit state, file, fake_file("1"), after, now)
 }
 
+fn correct(edit state: State, file: FileId, revision: Number) {
+  _ = mailbox.correct(edit state, file, revision, fake_file("{revision}"), now)
+}
+
 fn within_cpu(limit: Duration, state: State, change: fn(edit State)) -> State {
   tasks.isolated(limits: tasks.Limits { cpu: :total(limit) }, () => {
     var changed = copy state
@@ -37,4 +41,28 @@ test "a gap can be closed in front of a long backlog" {
   for number in 2..=20_000 { deposit(edit state, id("backlog", number)) }
   closed = within_cpu(2ms, state, changed => deposit(edit changed, id("backlog", 1)))
   expect closed.stored_channel("backlog").first_gap == 20_001
+}
+
+test "no change walks its channel's backlog, wherever the gap is" {
+  var state = with_channels()
+  for number in 1..=20_000 { deposit(edit state, id("backlog", number)) }
+  for missing in [1, 2, 999, 1_000, 1_001, 10_000, 19_999, 20_000] {
+    var gapped = copy state
+    gapped.files.remove(id("backlog", missing))
+    gapped.channels.put("backlog", Channel {
+      sender: "paylo",
+      receiver: "bank",
+      first_gap: missing,
+    })
+
+    gapped = within_cpu(2ms, gapped, changed => deposit(edit changed, id("backlog", 20_001)))
+    gapped = within_cpu(2ms, gapped, changed => deposit(edit changed, id("backlog", missing)))
+    expect gapped.stored_channel("backlog").first_gap == 20_002
+    _ = within_cpu(2ms, gapped, changed => {
+      expect mailbox.pick_up(edit changed, "backlog", now)?.id == id("backlog", 1)
+      mailbox.act(edit changed, id("backlog", 1), 1, :accept, none, now)
+      mailbox.act(edit changed, id("backlog", 20_000), 1, :recall, none, now)
+      for number in [1, 20_000, 20_001] { correct(edit changed, id("backlog", number), 2) }
+    })
+  }
 }
