@@ -87,7 +87,10 @@ fn close_gap(edit state: State, name: Name) {
   state.channels.put(name, channel)
 }
 
-// Returns the lowest number from `start` on that has no file.
+const gap_stride = 1_000
+
+// Returns the lowest number from `start` on that has no file. A million files may be waiting behind
+// the gap that was just closed, so it passes them a stride at a time.
 fn next_gap(state: State, channel: Name, start: Number) -> Number {
   claim result >= start and state.files.row(FileId { channel, number: result }) is none
   claim every id: FileId {
@@ -95,9 +98,30 @@ fn next_gap(state: State, channel: Name, start: Number) -> Number {
   }
 
   var number = start
+  while has_all(state, channel, number, number + gap_stride) { number += gap_stride }
   while state.files.has(FileId { channel, number }) { number += 1 }
 
   number
+}
+
+// Returns whether each number in `start..end` has a file. A count doesn't visit the rows.
+fn has_all(state: State, channel: Name, start: Number, end: Number) -> Bool {
+  require start <= end
+
+  claim if result {
+    every id: FileId {
+      if id.channel == channel and start <= id.number < end { state.files.row(id) is not none }
+    }
+  }
+
+  (first, past) = (FileId { channel, number: start }, FileId { channel, number: end })
+  rows = state.files.all().from(first).before(past)
+  spec found = rows.rows_left().keys()
+  prove found.all_distinct(id => id)
+  prove every id in found { first <= id < past }
+  prove every id in found { id.channel == channel and state.files.row(id) is not none }
+  proof pigeonhole_in_range(found, id => id.number, start, end)
+  rows.count() == end - start
 }
 
 const max_revisions = 100
