@@ -4,6 +4,7 @@ import tasks
 import server/attachments { fake_file }
 import ./mailbox
 import ./names { FileId, Name, Number }
+import ./revisions { Action }
 import ./state { Channel, State }
 
 const now = Moment.epoch()
@@ -65,4 +66,30 @@ test "no change walks its channel's backlog, wherever the gap is" {
       for number in [1, 20_000, 20_001] { correct(edit changed, id("backlog", number), 2) }
     })
   }
+}
+
+// A thousand files in "backlog" wait for the same 32, which have 100 revisions each.
+fn with_large_prerequisites(settle: fn(edit State, FileId)) -> State {
+  var state = with_channels()
+  needed = List.filled_by(32, at => id("needed", at + 1))
+  for file in needed {
+    deposit(edit state, file)
+    for revision in 2..=100 { correct(edit state, file, revision) }
+    settle(edit state, file)
+  }
+
+  for number in 1..=1_000 { deposit(edit state, id("backlog", number), needed) }
+
+  state
+}
+
+fn answer(edit state: State, file: FileId, action: Action) {
+  expect mailbox.pick_up(edit state, file.channel, now)?.id == file
+  mailbox.act(edit state, file, 100, action, none, now)
+}
+
+test "a file can wait behind a thousand others whose prerequisites are large" {
+  state = with_large_prerequisites((changed, file) => answer(edit changed, file, :accept))
+  after = [id("backlog", 1_000)]
+  expect within_cpu(10ms, state, changed => deposit(edit changed, id("new", 1), after)) succeeds
 }
