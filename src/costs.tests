@@ -93,3 +93,20 @@ test "a file can wait behind a thousand others whose prerequisites are large" {
   after = [id("backlog", 1_000)]
   expect within_cpu(10ms, state, changed => deposit(edit changed, id("new", 1), after)) succeeds
 }
+
+test "no search pays again for a file that many wait for, however that file stands" {
+  action: Action? = each(none, :recall, :reject, :accept)
+  state = with_large_prerequisites((changed, file) => match action {
+    none => {}
+    some(:recall) => mailbox.act(edit changed, file, 100, :recall, none, now)
+    some(other) => answer(edit changed, file, other)
+  })
+
+  after = List.filled_by(32, at => id("backlog", 1_000 - at))
+  for file in [id("new", 1), id("backlog", 1_001)] {
+    var next = within_cpu(10ms, state, changed => deposit(edit changed, file, after))
+    next = within_cpu(10ms, next, changed => correct(edit changed, file, 2))
+    mailbox.act(edit next, file, 2, :recall, none, now)
+    expect within_cpu(10ms, next, changed => correct(edit changed, file, 3)) succeeds
+  }
+}
