@@ -46,14 +46,22 @@ pub fn would_wait_for_itself(state: State, id: FileId, prerequisites: [FileId]) 
 
   var reached = Map<Name, Int>(), to_follow: List<FileId> = copy prerequisites
 
+  // A file may be large, and many may wait for it, so each is only looked at once.
+  var seen = Set<FileId>()
+
   // Earlier searches took a missing or waiting file to wait for those before it, so that's only
   // news for one that was out or settled.
   if not needs_its_turn(state, id) { reach(state, id, edit reached, edit to_follow) }
   while to_follow.pop() is some(needed) {
     invariant if state.files.row(id) is none and prerequisites.is_empty() { to_follow.is_empty() }
     invariant is_search(state.files, id, prerequisites, reached, to_follow)
+    invariant every other: FileId {
+      if seen.has(other) { is_cleared(state.files, id, reached, other) }
+    }
 
     if needed == id { return true }
+    if seen.has(needed) { continue }
+    if state.files.has(needed) { seen.add(needed) }
     if not needs_its_turn(state, needed) { continue }
     if needed.channel == id.channel and needed.number > id.number { return true }
     reach(state, needed, edit reached, edit to_follow)
