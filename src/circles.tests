@@ -1,6 +1,6 @@
 import tasks
 import server/scenarios
-import ./scenes { collect, correct, recall, send, send_after, set_up, with_server }
+import ./scenes { accept, collect, correct, recall, reject, send, send_after, set_up, with_server }
 
 test "a file can't wait for itself, or for one behind it" with scenarios {
   with_server(() => {
@@ -37,6 +37,35 @@ test "a recall breaks a wait, and a correction can't close a circle by restoring
     expect collect(bank, "payouts") == (2, 1)
     expect correct(paylo, "payouts", 1, 2).status() == 201
     expect correct(paylo, "payouts", 2, 2).text_at("error") == "circular_wait"
+  })
+}
+
+test "a file can't wait for a withdrawn one whose correction would wait for it" with scenarios {
+  with_server(() => {
+    (paylo, bank) = set_up()
+    expect send_after(paylo, "payouts", 2, "statements:1").status() == 201
+    expect recall(paylo, "payouts", 2).status() == 200
+    expect send_after(bank, "statements", 1, "payouts:2").text_at("error") == "circular_wait"
+    expect send_after(paylo, "payouts", 1, "payouts:2").text_at("error") == "circular_wait"
+
+    expect send_after(bank, "statements", 2, "payouts:2").status() == 201
+    expect correct(paylo, "payouts", 2, 2).status() == 201
+  })
+}
+
+test "a rejection can't leave files waiting for each other" with scenarios {
+  with_server(() => {
+    (paylo, bank) = set_up()
+    expect send_after(paylo, "payouts", 1, "statements:1").status() == 201
+    expect recall(paylo, "payouts", 1).status() == 200
+    send(paylo, "payouts", 2)
+    expect collect(bank, "payouts") == (2, 1)
+    expect correct(paylo, "payouts", 1, 2).status() == 201
+
+    // If file 2 is rejected, its correction goes behind file 1, which waits for this one.
+    expect send_after(bank, "statements", 1, "payouts:2").text_at("error") == "circular_wait"
+    expect reject(bank, "payouts", 2).status() == 200
+    expect correct(paylo, "payouts", 2, 2).status() == 201
   })
 }
 
