@@ -14,9 +14,16 @@ pub spec fn is_to_come(files: Files, id: FileId) -> Bool {
   any each in file.revisions { each.status is :waiting }
 }
 
+// Whether it may take another turn for this file to be accepted. A void one has to be corrected, and
+// so does one that's out, if it's then rejected or recalled.
+spec fn may_need_turn(files: Files, id: FileId) -> Bool {
+  file = files.row(id) else return true
+  is_to_come(files, id) or every each in file.revisions { each.status is not :accepted }
+}
+
 pub spec fn waits_for(files: Files, id: FileId, other: FileId) -> Bool {
-  is_to_come(files, id)
-    and ((other.channel == id.channel and other.number < id.number)
+  may_need_turn(files, id)
+    and ((other.channel == id.channel and other.number < id.number and is_to_come(files, other))
       or (files.row(id) is some(file) and file.prerequisites.has(other)))
 }
 

@@ -54,25 +54,29 @@ fn find_due(model: [Sent], channel: Str) -> Int? {
   )
 }
 
-// Plays the future in which every missing file arrives and every file that can go does, and returns
-// whether any is left waiting.
+// Plays the future in which all that's out is rejected, every missing file arrives, and every file
+// that can go does, by a correction if it's void. Returns whether any is left that can't.
 fn is_deadlocked(model: [Sent]) -> Bool {
   var left = List<Sent>()
   for channel in channels {
     for number in 1..=highest {
       id = FileId { channel, number }
-      latest = under(model, id).last() else Sent { id, bytes: 0, after: [], since: Moment.epoch() }
-      if latest.status == "waiting" { left.push(latest) }
+      earlier = under(model, id)
+      latest = earlier.last() else Sent { id, bytes: 0, after: [], since: Moment.epoch() }
+      was_accepted = earlier.any(sent => sent.status == "accepted")
+      if latest.status == "waiting" or not was_accepted { left.push(latest) }
     }
   }
 
-  while left.find_where(
-    sent => (lower_than(sent.id) + sent.after).all(id => under(left, id).is_empty())
-  ) is some(at) {
+  while left.find_where(sent => not left.any(other => holds_up(other, sent))) is some(at) {
     left.remove(at)
   }
 
   not left.is_empty()
+}
+
+fn holds_up(first: Sent, second: Sent) -> Bool {
+  second.after.has(first.id) or (first.status == "waiting" and lower_than(second.id).has(first.id))
 }
 
 fn add_unless_deadlocked(edit model: List<Sent>, sent: Sent, outcome: Str) -> Text {
@@ -269,6 +273,7 @@ test "the mailbox agrees with a plain list of what was sent" (seed: Int) {
 
   for second in 0..300 {
     step(edit state, edit model, edit rng, Moment.from_seconds(second))
+    expect not is_deadlocked(model)
     for channel in channels { expect_explained(state, model, channel) }
   }
 
