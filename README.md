@@ -61,7 +61,8 @@ the `next` of the page before.
 **Deposits.** A new file gets 201, and a resend 200 `unchanged`. Other bytes under a used number get
 409 `different_bytes`. A prerequisite may be in any channel that the sender is an end of, and needn't
 exist yet. It's met while it has an accepted revision and no unsettled one. A file that would end up
-waiting for itself gets 409 `circular_wait`.
+waiting for itself gets 409 `circular_wait`. That counts the correction that a prerequisite needs if
+it's void, or would need if it's out and then rejected.
 
 **Pickups.** Until the receiver settles a file, each pickup returns it again with `is_repeat` true. So
 record a file's channel, number and revision when you process it, and on a repeat, look there first.
@@ -108,8 +109,8 @@ request that panics or runs out of time.
   prerequisites changed.
 - No two revisions of a file have the same SHA-256, and one that's `replaced` has a later one.
 - A history only grows, by one event that has the time of its change, and it ends with the status.
-- Files never wait for each other in a circle, through any number of channels. A file waits only for
-  files in its sender's own channels.
+- Files never wait for each other in a circle, through any number of channels, or through the
+  correction of a void prerequisite. A file waits only for files in its sender's own channels.
 - Only operators set up parties, keys and channels. A channel's two ends differ, and never change.
 
 The proofs about lower numbers and circles start from an empty store. Neither is checked of the data

@@ -14,8 +14,8 @@ pub spec fn is_to_come(files: Files, id: FileId) -> Bool {
   any each in file.revisions { each.status is :waiting }
 }
 
-// Whether it may take another turn for this file to be accepted. A void one has to be corrected, and
-// so does one that's out, if it's then rejected or recalled.
+// Whether it may take another turn for this file to be accepted. A void one has to be corrected,
+// and so does one that's out, if it's then rejected or recalled.
 spec fn may_need_turn(files: Files, id: FileId) -> Bool {
   file = files.row(id) else return true
   is_to_come(files, id) or every each in file.revisions { each.status is not :accepted }
@@ -61,25 +61,28 @@ pub fn would_wait_for_itself(state: State, id: FileId, prerequisites: [FileId]) 
   if not needs_its_turn(state, id) { reach(state, id, edit reached, edit to_follow) }
   while to_follow.pop() is some(needed) {
     invariant if state.files.row(id) is none and prerequisites.is_empty() { to_follow.is_empty() }
-    invariant is_search(state.files, id, prerequisites, reached, to_follow)
-    invariant every other: FileId {
-      if seen.has(other) { is_cleared(state.files, id, reached, other) }
-    }
+    invariant is_search(state.files, id, prerequisites, reached, seen, to_follow)
 
     if needed == id { return true }
     if seen.has(needed) { continue }
-    if state.files.has(needed) { seen.add(needed) }
-    if not needs_its_turn(state, needed) { continue }
+    if state.files.get(needed) is some(file) {
+      seen.add(needed)
+      if not file.is_waiting() {
+        if file.has_accepted_revision() { continue }
+        to_follow.extend(file.prerequisites)  // Its correction would wait for these.
+      }
+    }
+
     if needed.channel == id.channel and needed.number > id.number { return true }
     reach(state, needed, edit reached, edit to_follow)
   }
 
-  prove is_search(state.files, id, prerequisites, reached, [])
+  prove is_search(state.files, id, prerequisites, reached, seen, [])
   false
 }
 
-// A file that's settled, or only needs its answer, doesn't wait for any other. One that hasn't been
-// deposited will.
+// A file that's settled, or only needs its answer, has had its turn. One that hasn't been deposited
+// will need it.
 fn needs_its_turn(state: State, id: FileId) -> Bool {
   claim result == is_to_come(state.files, id)
 

@@ -33,8 +33,10 @@ test "a recall breaks a wait, and a correction can't close a circle by restoring
     expect send_after(bank, "statements", 1, "payouts:2").status() == 201
     expect correct(paylo, "payouts", 1, 2).text_at("error") == "circular_wait"
 
-    // Once file 2 is out, it no longer waits for file 1.
+    // File 2 may need another turn, behind file 1, until it's accepted.
     expect collect(bank, "payouts") == (2, 1)
+    expect correct(paylo, "payouts", 1, 2).text_at("error") == "circular_wait"
+    expect accept(bank, "payouts", 2).status() == 200
     expect correct(paylo, "payouts", 1, 2).status() == 201
     expect correct(paylo, "payouts", 2, 2).text_at("error") == "circular_wait"
   })

@@ -36,7 +36,11 @@ pub type Progress = pending | accepted | void
 
 pub fn File.progress(self) -> Progress {
   if not @is_settled() { return :pending }
-  if @revisions.any(revision => revision.status is :accepted) { :accepted } else { :void }
+  if @has_accepted_revision() { :accepted } else { :void }
+}
+
+pub fn File.has_accepted_revision(self) -> Bool {
+  @revisions.any(revision => revision.status is :accepted)
 }
 
 pub fn File.is_waiting(self) -> Bool { @revisions.any(revision => revision.status is :waiting) }

@@ -7,6 +7,10 @@ spec fn depends_on(files: Files, id: FileId, needed: FileId) -> Bool {
   is_to_come(files, id) and files.row(id) is some(file) and file.prerequisites.has(needed)
 }
 
+spec fn may_depend_on(files: Files, id: FileId, needed: FileId) -> Bool {
+  may_need_turn(files, id) and files.row(id) is some(file) and file.prerequisites.has(needed)
+}
+
 spec fn is_dependent(files: Files, id: FileId) -> Bool {
   files.row(id) is some(file) and file.is_waiting() and file.prerequisites.size > 0
 }
@@ -23,8 +27,16 @@ spec fn is_reached(reached: Map<Name, Int>, id: FileId) -> Bool {
   id.number <= extent(reached, id.channel)
 }
 
-spec fn is_cleared(files: Files, start: FileId, reached: Map<Name, Int>, id: FileId) -> Bool {
-  id != start and (is_reached(reached, id) or not is_to_come(files, id))
+spec fn is_cleared(
+  files: Files,
+  start: FileId,
+  reached: Map<Name, Int>,
+  seen: Set<FileId>,
+  id: FileId,
+) -> Bool {
+  id != start
+    and (not may_need_turn(files, id)
+      or (is_reached(reached, id) and (is_to_come(files, id) or seen.has(id))))
 }
 
 // What's true at each step of a search from `start`.
@@ -33,18 +45,23 @@ spec fn is_search(
   start: FileId,
   prerequisites: [FileId],
   reached: Map<Name, Int>,
+  seen: Set<FileId>,
   to_follow: [FileId],
 ) -> Bool {
   extent(reached, start.channel) <= start.number
     and (is_to_come(files, start) or is_reached(reached, start))
     and (every needed: FileId {
       if prerequisites.has(needed) {
-        to_follow.has(needed) or is_cleared(files, start, reached, needed)
+        to_follow.has(needed) or is_cleared(files, start, reached, seen, needed)
       }
     })
+    and (every id: FileId {
+      if seen.has(id) { is_cleared(files, start, reached, seen, id) }
+    })
     and every id: FileId, needed: FileId {
-      if is_reached(reached, id) and depends_on(files, id, needed) {
-        to_follow.has(needed) or is_cleared(files, start, reached, needed)
+      if (is_reached(reached, id) and depends_on(files, id, needed))
+          or (seen.has(id) and may_depend_on(files, id, needed)) {
+        to_follow.has(needed) or is_cleared(files, start, reached, seen, needed)
       }
     }
 }
@@ -52,7 +69,9 @@ spec fn is_search(
 // A search from `start` has ended with nothing left to follow.
 pub spec fn may_wait(files: Files, start: FileId, prerequisites: [FileId]) -> Bool {
   opaque
-  any reached: Map<Name, Int> { is_search(files, start, prerequisites, reached, []) }
+  any reached: Map<Name, Int>, seen: Set<FileId> {
+    is_search(files, start, prerequisites, reached, seen, [])
+  }
 }
 
 pub proof fn searched_wait_closes_none(before: Files, after: Files, start: FileId) {
@@ -63,11 +82,11 @@ pub proof fn searched_wait_closes_none(before: Files, after: Files, start: FileI
 
   prerequisites = after.row(start)?.prerequisites else return
   if has_no_circle(before) {
-    prove every reached: Map<Name, Int> {
-      if is_search(before, start, prerequisites, reached, []) { has_no_circle(after) }
+    prove every reached: Map<Name, Int>, seen: Set<FileId> {
+      if is_search(before, start, prerequisites, reached, seen, []) { has_no_circle(after) }
     } by {
       prove every group: Group { not is_deadlock(after, group.ids) } by {
-        is_no_deadlock(before, after, start, prerequisites, reached, group.ids)
+        is_no_deadlock(before, after, start, prerequisites, reached, seen, group.ids)
       }
     }
   }
@@ -79,16 +98,17 @@ proof fn is_no_deadlock(
   start: FileId,
   prerequisites: [FileId],
   reached: Map<Name, Int>,
+  seen: Set<FileId>,
   ids: [FileId],
 ) {
-  require has_no_circle(before), is_search(before, start, prerequisites, reached, [])
+  require has_no_circle(before), is_search(before, start, prerequisites, reached, seen, [])
   require after.differs_only_at(before, start)
   require after.row(start) is some(file) and file.prerequisites == prerequisites
 
   claim not is_deadlock(after, ids)
 
   if not is_deadlock(after, ids) { return }
-  cleared = ids.filter(id => is_cleared(before, start, reached, id))
+  cleared = ids.filter(id => is_cleared(before, start, reached, seen, id))
   if cleared.size > 0 {
     // A cleared file waits as it did before, and only for others that are cleared.
     prove is_deadlock(before, cleared)
