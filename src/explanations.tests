@@ -1,7 +1,7 @@
 import server/scenarios { wait }
 import ./scenes {
-  accept, collect, open_channel, operator, recall, register, reject, send, send_after, set_up,
-  with_server,
+  accept, collect, correct, open_channel, operator, recall, register, reject, send, send_after,
+  set_up, with_server,
 }
 
 // Returns the channel's state, and its first explanation's message.
@@ -51,6 +51,27 @@ test "a prerequisite that's missing or void says who can mend it" with scenarios
     expect standing("payouts").1
       == "payouts:1 waits for statements:1, which was rejected or recalled, "
         + "so bank has to correct that, or paylo has to recall payouts:1."
+  })
+}
+
+test "nobody is asked to correct a prerequisite that has no revision left" with scenarios {
+  with_server(() => {
+    (paylo, bank) = set_up()
+    expect send_after(paylo, "payouts", 1, "statements:1").status() == 201
+    send(bank, "statements", 1)
+    for revision in 2..=99 {
+      expect correct(bank, "statements", 1, revision).status() == 201
+    }
+
+    expect recall(bank, "statements", 1, 99).status() == 200
+    expect operator().get("/channels/payouts").text_at("why.0.waiting_on") == "bank"
+
+    expect correct(bank, "statements", 1, 100).status() == 201
+    expect recall(bank, "statements", 1, 100).status() == 200
+    expect operator().get("/channels/payouts").text_at("why.0.waiting_on") == "paylo"
+    expect standing("payouts").1
+      == "payouts:1 waits for statements:1, which was rejected or recalled, "
+        + "and can't be corrected again, so paylo has to recall payouts:1."
   })
 }
 
