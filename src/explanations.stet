@@ -1,6 +1,7 @@
 // Says why a channel isn't moving, and who has to act.
 import json { Json }
 import ./circles
+import ./mailbox
 import ./names { FileId, Name }
 import ./revisions { Event }
 import ./state { State }
@@ -60,11 +61,13 @@ pub spec fn explains(state: State, turn: Turn, given: Explanation) -> Bool {
         } else {
           cause_of_waiting_for(state, needed)
         })
-      and state.channels.row(needed.channel) is some(ends)
       and if given.cause is :prerequisite_pending {
         given.waiting_on is none
       } else {
-        given.waiting_on == ends.sender
+        // If what it needs can never be sent, only its own recall ends the wait.
+        is_final = given.cause is :prerequisite_void and not mailbox.has_room(state, needed)
+        channel = if is_final { id.channel } else { needed.channel }
+        state.channels.row(channel) is some(ends) and given.waiting_on == ends.sender
       }
   }
 }

@@ -126,6 +126,12 @@ fn has_all(state: State, channel: Name, start: Number, end: Number) -> Bool {
 
 const max_revisions = 100
 
+// Whether new bytes can still be sent under this number.
+pub spec fn has_room(state: State, id: FileId) -> Bool {
+  file = state.files.row(id) else return true
+  file.revisions.size < 100
+}
+
 spec fn outcome_of_correcting(file: File) -> Outcome {
   if every each in file.revisions { each.status is :waiting | :replaced } { return :replaced }
   may_be_booked = any each in file.revisions {
@@ -166,7 +172,7 @@ pub fn correct(
   claim if (old state).files.row(id) is some(was) and not has_bytes(was, content) {
     succeeds
       == (revision == was.revisions.size + 1
-        and revision <= 100
+        and has_room(old state, id)
         and not circles.would_wait_for_itself(old state, id, was.prerequisites))
   }
 
