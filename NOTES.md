@@ -12,6 +12,8 @@ SPEC.md is silent on these. Each has the answer that the program gives today.
     prerequisite, and later that it's met, but not which it is.
   - From `circular_wait` on a file of its own: that a file which it named waits for that one, perhaps
     through other banks' channels. Hiding this would mean letting the circle in.
+  - From the explanation of a file of its own that waits for a void one: whether that has used all
+    its revisions. Hiding this would leave it waiting for a correction that can't come.
 - **Does a rejected file stop its channel?** No. It's settled, so the next number goes ahead. A file
   that mustn't go without it should name it as a prerequisite, which only acceptance meets.
 - **When does a file count as served?** From its pickup, which is saved before any byte can be

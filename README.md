@@ -133,7 +133,8 @@ that's on disk when the server starts.
   before it or a prerequisite that isn't accepted.
 - The explanation that operators get is empty only if all files are settled. Each step names the file
   at the front and what it needs, and the last names who has to act: the receiver of a file that's due
-  or out, or the sender of one that's missing or void.
+  or out, or the sender of one that's missing or void. If a void one has used all its revisions, it
+  names the sender of the file that's waiting, who has to recall that.
 
 **Secrets.** These are proved of those functions too. NOTES.md lists what a receiver may work out.
 

@@ -173,8 +173,13 @@ fn explain_held(state: State, id: FileId, needed: FileId) -> Explanation {
   }
 
   sender = state.stored_channel(id.channel).sender
-  words = "waits for {needed.text()}, which was rejected or recalled, so {supplier} has to correct "
-    + "that, or {sender} has to recall {id.text()}"
+  problem = "waits for {needed.text()}, which was rejected or recalled"
+  if prerequisite.revisions.size >= mailbox.max_revisions {
+    words = "{problem}, and can't be corrected again, so {sender} has to recall {id.text()}"
+    return about(state, id, :prerequisite_void, needed, sender, words)
+  }
+
+  words = "{problem}, so {supplier} has to correct that, or {sender} has to recall {id.text()}"
   about(state, id, :prerequisite_void, needed, supplier, words)
 }
 

@@ -124,7 +124,7 @@ fn has_all(state: State, channel: Name, start: Number, end: Number) -> Bool {
   rows.count() == end - start
 }
 
-const max_revisions = 100
+pub const max_revisions = 100
 
 // Whether new bytes can still be sent under this number.
 pub spec fn has_room(state: State, id: FileId) -> Bool {
