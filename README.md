@@ -128,7 +128,8 @@ that's on disk when the server starts.
   it exactly if it was still waiting. Each action succeeds exactly if it's in time or is a retry,
   records its reason, and leaves every other revision alone.
 - The reply to a deposit, a correction, a pickup or an action shows its revision as it's stored.
-- A download is allowed only to the sender, or to the receiver once its pickup is recorded.
+- A download is allowed exactly to the sender, and to the receiver once its pickup is recorded. What
+  the route sends is the revision that was allowed.
 - A pickup gets nothing only if all files are settled, or the first unsettled one has a missing number
   before it or a prerequisite that isn't accepted.
 - The explanation that operators get is empty only if all files are settled. Each step names the file

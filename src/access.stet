@@ -112,6 +112,16 @@ pub fn content(
         or (caller.id == user_id_of(ends.receiver) and asked.status.was_served))
   }
 
+  // A receiver can always get what it has picked up, and a sender what it has sent.
+  claim if state.channels.row(id.channel) is some(ends)
+      and state.files.row(id)?.revisions.get(revision - 1) is some(asked) {
+    match part_in(ends, caller.id, caller.role) {
+      some(:sender) => succeeds
+      some(:receiver) => succeeds == asked.status.was_served
+      some(:operator) | none => fails
+    }
+  }
+
   (_, part) = admit(state, id.channel, caller)
   if part is :operator {
     fail error.forbidden("operators can't read files", code: "not_allowed")

@@ -20,6 +20,7 @@ import ./state { database }
 
 // A file's bytes leave by one route only, which asks `access.content` for them.
 claim never uses attachments.send except [reading.download]
+claim never uses attachments.show
 
 // What one sender may store.
 const quotas = attachments.Options { max_bytes_per_owner: 1 << 40, max_files_per_owner: 1_000_000 }

@@ -47,6 +47,16 @@ pub fn download(
   number: Number,
   revision: Number,
 ) {
+  // It sends the bytes that `access.content` gave this caller, for the revision in the path.
+  claim before attachments.send(_, _, sent, _, _, _) {
+    any access.content(_, asker, file, asked) returned allowed {
+      sent == allowed
+        and identical(asker, caller)
+        and file == FileId { channel, number }
+        and asked == revision
+    }
+  }
+
   id = FileId { channel, number }
   content = database.read(request, state => access.content(state, caller, id, revision))
   name = "{channel}-{number}-{revision}"
