@@ -127,6 +127,8 @@ that's on disk when the server starts.
 - A recall gets 200 exactly if its revision is then stored as `withdrawn` or `recalled`, and withdraws
   it exactly if it was still waiting. Each action succeeds exactly if it's in time or is a retry,
   records its reason, and leaves every other revision alone.
+- Each action's handler passes on its own action, revision and reason. A pickup changes only the
+  revision that it hands out, and a correction changes no earlier one but to replace one that's waiting.
 - The reply to a deposit, a correction, a pickup or an action shows its revision as it's stored.
 - A download is allowed exactly to the sender, and to the receiver once its pickup is recorded. What
   the route sends is the revision that was allowed.
@@ -148,7 +150,9 @@ that's on disk when the server starts.
 
 **Only tested:**
 
-- That each route passes on its caller, its path and its action, and sends the answer.
+- That a key signs in as its own party, that each path has the right handler, and that a handler
+  passes on its caller and sends the answer. The proofs of when a change succeeds start after the
+  check of who is asking, so it's only tested that the right party gets through.
 - That `circular_wait` is given only for a real circle.
 - An explanation's wording and `since`, which answer it says is awaited, and that making it never
   panics for a reason other than a circle.

@@ -34,6 +34,10 @@ fn accept_file(
   number: Number,
   revision: Number,
 ) -> Response {
+  claim before mailbox.act(_, id, at, action, reason, _) {
+    id == FileId { channel, number } and at == revision and action is :accept and reason is none
+  }
+
   act(caller, request, FileId { channel, number }, revision, :accept)
 }
 
@@ -45,6 +49,13 @@ fn reject_file(
   revision: Number,
   body: Explained,
 ) -> Response {
+  claim before mailbox.act(_, id, at, action, reason, _) {
+    id == FileId { channel, number }
+      and at == revision
+      and action is :reject
+      and reason == body.reason
+  }
+
   act(caller, request, FileId { channel, number }, revision, :reject, body.reason)
 }
 
@@ -56,6 +67,13 @@ fn recall_file(
   revision: Number,
   body: Explained,
 ) -> Response {
+  claim before mailbox.act(_, id, at, action, reason, _) {
+    id == FileId { channel, number }
+      and at == revision
+      and action is :recall
+      and reason == body.reason
+  }
+
   act(caller, request, FileId { channel, number }, revision, :recall, body.reason)
 }
 
@@ -66,6 +84,13 @@ fn agree_recall(
   number: Number,
   revision: Number,
 ) -> Response {
+  claim before mailbox.act(_, id, at, action, reason, _) {
+    id == FileId { channel, number }
+      and at == revision
+      and action is :agree_recall
+      and reason is none
+  }
+
   act(caller, request, FileId { channel, number }, revision, :agree_recall)
 }
 
@@ -76,6 +101,13 @@ fn refuse_recall(
   number: Number,
   revision: Number,
 ) -> Response {
+  claim before mailbox.act(_, id, at, action, reason, _) {
+    id == FileId { channel, number }
+      and at == revision
+      and action is :refuse_recall
+      and reason is none
+  }
+
   act(caller, request, FileId { channel, number }, revision, :refuse_recall)
 }
 

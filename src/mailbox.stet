@@ -168,6 +168,14 @@ pub fn correct(
       and added.status is :waiting
   }
 
+  // It leaves the earlier revisions alone, apart from replacing one that's waiting.
+  claim every earlier: Number {
+    if revision_at(old state, id, earlier) is some(was) {
+      revision_at(state, id, earlier) is some(kept)
+        and (kept == was or (was.status is :waiting and kept.status is :replaced))
+    }
+  }
+
   // New bytes for the next revision are refused only at the limit, or for a circle.
   claim if (old state).files.row(id) is some(was) and not has_bytes(was, content) {
     succeeds
@@ -223,6 +231,14 @@ pub fn pick_up(edit state: State, channel: Name, now: Moment) -> Pickup? {
       and pickup.is_repeat == was.status.was_served
       and revision_at(state, pickup.id, pickup.revision) is some(sent)
       and sent.status.is_out
+  }
+
+  // It answers nothing for the receiver, in this channel or any other.
+  claim if result is some(pickup) {
+    state.files.differs_only_at(old state.files, pickup.id) and every other: Number {
+      other == pickup.revision
+        or revision_at(state, pickup.id, other) == revision_at(old state, pickup.id, other)
+    }
   }
 
   // A file whose turn it is does go out, and only a first pickup changes anything.
