@@ -104,6 +104,21 @@ test "a receiver can't tell what a file waits for, or how that stands" {
   })
 }
 
+test "a receiver can't tell that a prerequisite has arrived, or become void" {
+  with_server(() => {
+    (paylo, bank) = set_up()
+    rival = register("rival")
+    expect open_channel("fees", "paylo", "rival").status() == 201
+    expect send_after(paylo, "payouts", 1, "fees:1").status() == 201
+    shown = reads.map(path => bank.get(path).body)
+
+    send(paylo, "fees", 1)
+    expect reads.map(path => bank.get(path).body) == shown
+    expect collect(rival, "fees") == (1, 1) and reject(rival, "fees", 1).status() == 200
+    expect reads.map(path => bank.get(path).body) == shown
+  })
+}
+
 test "a bank can't tell that its sender has a channel with another" {
   set_time_limit(10m)
   two_worlds.run(with_server, worlds => {
