@@ -80,10 +80,12 @@ record a file's channel, number and revision when you process it, and on a repea
 | Earlier revisions | `outcome` | The `kind` that the receiver sees |
 |-|-|-|
 | None was picked up or recalled | `replaced` | `original` |
-| One is accepted, or picked up and unanswered | `reversal` | `reversal`: undo the revision in `reverses`, and then process this one |
+| One is accepted, or picked up and unanswered | `reversal` | `reversal`: to accept it, undo the revision in `reverses`, and then process this one |
 | Otherwise, one was rejected or recalled | `resubmission` | `resubmission`: there's nothing to undo |
 
-If the unanswered revision is then rejected or recalled, it's no longer reversed.
+If the unanswered revision is then rejected or recalled, it's no longer reversed. If the reversal
+itself is rejected or recalled, its original stands, and the next correction reverses that again. So
+check a reversal before you undo anything.
 
 **Explanations.** Each step of `why` has a `cause`, a `message`, the `file` at the front and `since`
 when, any file that it `needs`, and the party that it's `waiting_on`. The causes are `awaiting_pickup`,

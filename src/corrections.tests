@@ -53,6 +53,19 @@ test "the receiver isn't told to reverse a file that it rejected" with scenarios
   })
 }
 
+test "a rejected reversal leaves its original accepted, and still to be reversed" with scenarios {
+  with_server(() => {
+    (paylo, bank) = set_up()
+    send(paylo, "payouts", 1)
+    expect collect(bank, "payouts") == (1, 1) and accept(bank, "payouts", 1).status() == 200
+    expect correct(paylo, "payouts", 1, 2).status() == 201
+    expect collect(bank, "payouts") == (1, 2) and reject(bank, "payouts", 1, 2).status() == 200
+
+    expect bank.get("/channels/payouts/files/1").text_at("progress") == "accepted"
+    expect correct(paylo, "payouts", 1, 3).int_at("file.reverses") == 1
+  })
+}
+
 test "a withdrawn number that comes back after later ones doesn't pass for an original"
     with scenarios {
   with_server(() => {
