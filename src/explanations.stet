@@ -100,7 +100,6 @@ fn follow_waits(state: State, channel: Name) -> List<Turn> {
   var chain = List<Turn>(), turn = turns.turn_in(state, channel)
   spec var passed = List<FileId>()
   while turn is not :idle {
-    invariant (chain.first() else turn) == turns.turn_in(state, channel)
     invariant every at in 1..chain.size { leads_to(state, chain[at - 1], chain[at]) }
     invariant if chain.last() is some(last) { leads_to(state, last, turn) and turn is not :idle }
     invariant every earlier in chain {

@@ -111,6 +111,8 @@ pub proof fn listing_keeps_secrets(id: FileId, one: File, other: File) {
   }
 
   if not look_alike(one, other) { return }
+
+  // Each list has just the revisions that were picked up, in order, so the two are the same.
   known = views.known_revisions(one, :receiver)
   prove every revision: Number {
     known.has(revision) == (picked_up(one, revision) is not none)
