@@ -59,8 +59,10 @@ the `next` of the page before.
 | Anyone | `GET /healthz` | Says that the server is up |
 
 **Deposits.** A new file gets 201, and a resend 200 `unchanged`. Other bytes under a used number get
-409 `different_bytes`. A prerequisite may be in any channel that the sender is an end of, and needn't
-exist yet. It's met while it has an accepted revision and no unsettled one. A file that would end up
+409 `different_bytes`, and the same bytes with another `after` get 409 `different_prerequisites`.
+
+**Prerequisites.** One may be in any channel that the sender is an end of, and needn't exist yet.
+It's met while it has an accepted revision and no unsettled one. A file that would end up
 waiting for itself gets 409 `circular_wait`. That counts the correction that a prerequisite needs if
 it's void, or would need if it's out and then rejected.
 
@@ -116,7 +118,8 @@ request that panics or runs out of time.
 - Only operators set up parties, keys and channels. A channel's two ends differ, and never change.
 
 The proofs about lower numbers and circles start from an empty store. Neither is checked of the data
-that's on disk when the server starts.
+that's on disk when the server starts. If that has a circle through a void prerequisite, recall the
+file that waits for it.
 
 **Requests.** These are proved of the functions that the routes call.
 
@@ -160,8 +163,11 @@ that's on disk when the server starts.
   panics for a reason other than a circle.
 - Which rows a list has, and that lists, cursors, headers, pickups and uploads give no secret away.
   Nothing checks what a reply's timing tells.
+- That a change doesn't walk its channel's backlog, other than the files with prerequisites that the
+  search for a circle needs.
 - Revoking keys, and what survives a crash.
 
 The tests compare random histories and their explanations with a plain model, play scenes twice with
 different secrets, race recalls and corrections against pickups, crash the server at each write, and
-send the largest file through the built program.
+send the largest file through the built program. slow/largest_backlog.py, which is run by hand, fills
+a sender's quota of files.

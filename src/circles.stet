@@ -46,7 +46,8 @@ pub spec fn has_no_circle(files: Files) -> Bool {
 //
 // A waiting file waits for its prerequisites, and for every lower number in its channel. So once
 // the search reaches a file, it has reached a whole stretch of that channel, and it only has to
-// look at the files there that have prerequisites of their own.
+// look at the files there that have prerequisites of their own. A void file doesn't hold up
+// higher numbers, so its prerequisites only count if it's a prerequisite itself.
 pub fn would_wait_for_itself(state: State, id: FileId, prerequisites: [FileId]) -> Bool {
   claim if state.files.row(id) is none and prerequisites.is_empty() { not result }
   claim if not result { may_wait(state.files, id, prerequisites) }
