@@ -21,35 +21,48 @@ spec fn has_bytes(file: File, content: attachments.File) -> Bool {
   any each in file.revisions { each.content.sha256 == content.sha256 }
 }
 
+// Whether a request with these bytes and this cut-off is one that the revision has already met.
+spec fn is_resend(stored: Revision?, content: attachments.File, cutoff: Moment?) -> Bool {
+  stored?.content.sha256 == content.sha256 and (cutoff is none or cutoff == stored?.cutoff)
+}
+
 pub fn deposit(
   edit state: State,
   id: FileId,
   content: attachments.File,
   prerequisites: [FileId],
   now: Moment,
+  cutoff: Moment? = none,
 ) -> Receipt {
-  // A deposit under a used number changes nothing, and succeeds exactly if it's a resend.
+  // A deposit under a used number changes nothing, and succeeds exactly if it's a resend of the
+  // earliest revision that has its bytes.
   claim if (old state).files.row(id) is some(file) {
     identical(state, old state)
-      and succeeds == (has_bytes(file, content) and file.prerequisites == prerequisites)
+      and succeeds
+        == (file.find_bytes(content.sha256) is some(same)
+          and is_resend(revision_at(state, id, same), content, cutoff)
+          and file.prerequisites == prerequisites)
       and if succeeds {
-        result.outcome is :unchanged
-          and revision_at(state, id, result.revision)?.content.sha256 == content.sha256
+        result.outcome is :unchanged and file.find_bytes(content.sha256) == result.revision
       }
   }
 
-  // A new file has the bytes and all the prerequisites that it was given.
+  // A new file has the bytes, the cut-off and all the prerequisites that it was given.
   claim if succeeds and (old state).files.row(id) is none {
     result == Receipt { outcome: :deposited, revision: 1 }
       and state.files.row(id) is some(file)
       and file.prerequisites == prerequisites
       and file.revisions is [only]
       and only.content == content
+      and only.cutoff == cutoff
       and only.status is :waiting
   }
 
-  // Only its prerequisites can get a new file refused.
-  claim if (old state).files.row(id) is none and prerequisites.is_empty() { succeeds }
+  // Only its prerequisites or a cut-off that has passed can get a new file refused.
+  claim if (old state).files.row(id) is none and prerequisites.is_empty() {
+    fails == revisions.has_passed(cutoff, now)
+  }
+
   claim state.files.differs_only_at(old state.files, id)
   claim if fails { identical(state, old state) }
   claim if circles.has_no_circle(old state.files) { circles.has_no_circle(state.files) }
@@ -65,14 +78,30 @@ pub fn deposit(
       fail error.conflict("that file has other prerequisites", code: "different_prerequisites")
     }
 
-    return Receipt { outcome: :unchanged, revision }
+    return resend(file, revision, cutoff)
   }
 
+  refuse_passed(cutoff, now)
   refuse_circle(state, id, prerequisites)
-  state.files.insert(id, File(content, prerequisites, now))
+  state.files.insert(id, File(content, prerequisites, now, cutoff))
   proof circles.searched_wait_closes_none(old state.files, state.files, id)
   close_gap(edit state, id.channel)
   Receipt { outcome: :deposited, revision: 1 }
+}
+
+// Another cut-off is refused, or the sender would believe that it had moved this one.
+fn resend(file: File, revision: Number, cutoff: Moment?) -> Receipt {
+  if cutoff is not none and cutoff != file.revisions[revision - 1].cutoff {
+    fail error.conflict("revision {revision} doesn't have that cut-off", code: "different_cutoff")
+  }
+
+  Receipt { outcome: :unchanged, revision }
+}
+
+fn refuse_passed(cutoff: Moment?, now: Moment) {
+  if revisions.has_passed(cutoff, now) {
+    fail error.conflict("that cut-off has passed", code: "cutoff_passed")
+  }
 }
 
 fn refuse_circle(state: State, id: FileId, prerequisites: [FileId]) {
@@ -149,16 +178,17 @@ pub fn correct(
   revision: Number,
   content: attachments.File,
   now: Moment,
+  cutoff: Moment? = none,
 ) -> Receipt {
   // Bytes that are already under this number change nothing, and succeed exactly if it's a retry.
   claim if (old state).files.row(id) is some(was) and has_bytes(was, content) {
     identical(state, old state)
-      and succeeds == (revision_at(state, id, revision)?.content.sha256 == content.sha256)
+      and succeeds == is_resend(revision_at(state, id, revision), content, cutoff)
       and if succeeds { result == Receipt { outcome: :unchanged, revision } }
   }
 
   // Other bytes are stored as the next revision, and the outcome says what that means for the
-  // receiver.
+  // receiver. With no cut-off of its own, it keeps that of a revision which it replaces.
   claim if succeeds and (old state).files.row(id) is some(was) and not has_bytes(was, content) {
     result == Receipt { outcome: outcome_of_correcting(was), revision }
       and revision == was.revisions.size + 1
@@ -166,6 +196,8 @@ pub fn correct(
       and revision_at(state, id, revision) is some(added)
       and added.content == content
       and added.status is :waiting
+      and added.cutoff
+        == if cutoff is none and was.is_waiting() { was.latest().cutoff } else { cutoff }
   }
 
   // It leaves the earlier revisions alone, apart from replacing one that's waiting.
@@ -176,11 +208,12 @@ pub fn correct(
     }
   }
 
-  // New bytes for the next revision are refused only at the limit, or for a circle.
+  // New bytes for the next revision are refused only at the limit, too late, or for a circle.
   claim if (old state).files.row(id) is some(was) and not has_bytes(was, content) {
     succeeds
       == (revision == was.revisions.size + 1
         and has_room(old state, id)
+        and not revisions.has_passed(cutoff else inherited_cutoff(was), now)
         and not circles.would_wait_for_itself(old state, id, was.prerequisites))
   }
 
@@ -191,7 +224,7 @@ pub fn correct(
 
   var file = error.found(state.files.get(id))
   if file.find_bytes(content.sha256) is some(same) {
-    if same == revision { return Receipt { outcome: :unchanged, revision } }
+    if same == revision { return resend(file, revision, cutoff) }
     fail error.conflict("those bytes were already sent as revision {same}", code: "same_bytes")
   }
 
@@ -204,8 +237,10 @@ pub fn correct(
     fail error.conflict("a file has at most {max_revisions} revisions", code: "too_many_revisions")
   }
 
+  kept_cutoff = cutoff else inherited_cutoff(file)
+  refuse_passed(kept_cutoff, now)
   refuse_circle(state, id, file.prerequisites)
-  file.correct(content, now)
+  file.correct(content, now, kept_cutoff)
   outcome: Outcome = match file.kind_of(revision) {
     :original => :replaced
     :reversal(_) => :reversal
@@ -215,6 +250,10 @@ pub fn correct(
   state.files.put(id, file)
   proof circles.searched_wait_closes_none(old state.files, state.files, id)
   Receipt { outcome, revision }
+}
+
+fn inherited_cutoff(file: File) -> Moment? {
+  if file.latest().status is :waiting { file.latest().cutoff } else { none }
 }
 
 pub data Pickup { id: FileId, revision: Number, is_repeat: Bool }

@@ -78,10 +78,13 @@ pub type Reason = Text where 1 <= it.size <= 1_000
 
 pub data Event { status: Status, at: Moment, reason: Reason? = none }
 
+pub fn has_passed(cutoff: Moment?, now: Moment) -> Bool { cutoff is some(time) and time <= now }
+
 pub type Revision {
   pub readonly content: attachments.File,
   pub readonly status: Status,
   pub readonly history: List<Event>,
+  pub readonly cutoff: Moment? = none,
 }
   // The history starts with the revision's arrival, and ends with the status that it has now.
   claim @history.size >= 1 and @history[0].status is :waiting
@@ -89,8 +92,8 @@ pub type Revision {
 
 pub Revision is store.Row
 
-pub fn Revision.new(content: attachments.File, now: Moment) -> Revision {
-  Revision { content, status: :waiting, history: [Event { status: :waiting, at: now }] }
+pub fn Revision.new(content: attachments.File, now: Moment, cutoff: Moment?) -> Revision {
+  Revision { content, status: :waiting, history: [Event { status: :waiting, at: now }], cutoff }
 }
 
 pub fn Revision.record(edit self, event: Event) {
@@ -109,11 +112,14 @@ pub fn Revision.may_become(self, next: Revision, by: Part, now: Moment) -> Bool 
 
   if next == self { return true }
   next.content == @content
+    and next.cutoff == @cutoff
     and may_move(@status, next.status, by)
     and next.history.size == @history.size + 1
     and next.history[..@history.size] == @history
     and next.history[@history.size].at == now
 }
 
-// Returns whether nothing has happened to it but its arrival, at `now`.
-pub fn Revision.is_new(self, now: Moment) -> Bool { @history.size == 1 and @history[0].at == now }
+// Returns whether nothing has happened to it but its arrival, at `now` and before its cut-off.
+pub fn Revision.is_new(self, now: Moment) -> Bool {
+  @history.size == 1 and @history[0].at == now and not has_passed(@cutoff, now)
+}

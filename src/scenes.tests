@@ -1,6 +1,6 @@
 // Helpers for the tests that run the real server on a simulated network, disk and clock.
 import json
-import server/scenarios { Reply, TestClient, as_user }
+import server/scenarios { Reply, TestClient, as_user, checkpoint }
 import ./main
 
 const operator_token = "an-operator-token-for-tests"
@@ -95,4 +95,24 @@ pub fn correct(sender: TestClient, channel: Str, number: Int, revision: Int) -> 
 // Like `send`, for a file that waits for another, such as "statements:1".
 pub fn send_after(sender: TestClient, channel: Str, number: Int, prerequisite: Str) -> Reply {
   upload(sender, "{channel}/files/{number}?after={prerequisite}", "{channel} {number}")
+}
+
+// Returns a time this far ahead of the server's clock.
+pub fn time_in(delay: Duration) -> Moment { Moment.from_ms(checkpoint().at) + delay }
+
+// Like `send`, for a file that has a cut-off.
+pub fn send_by(sender: TestClient, channel: Str, number: Int, cutoff: Moment) -> Reply {
+  upload(sender, "{channel}/files/{number}?cutoff={cutoff}", "{channel} {number}")
+}
+
+// Like `correct`, for a revision that has a cut-off.
+pub fn correct_by(
+  sender: TestClient,
+  channel: Str,
+  number: Int,
+  revision: Int,
+  cutoff: Moment,
+) -> Reply {
+  path = "{channel}/files/{number}/revisions/{revision}?cutoff={cutoff}"
+  upload(sender, path, "{channel} {number} revision {revision}")
 }

@@ -1,7 +1,5 @@
 // The routes that a channel's sender uses.
-import error
 import json { Json }
-import url
 import server/attachments
 import server/http { Request, Response, SignedIn }
 import server/rules
@@ -10,11 +8,11 @@ import server/verbs { Verbs }
 import ./access
 import ./mailbox { Outcome, Receipt }
 import ./names { FileId, Name, Number }
+import ./queries { query_of }
 import ./state { database, State }
 import ./views { RevisionView }
 
 const max_file_bytes = 256 << 20
-const max_prerequisites = 32
 
 pub fn add_routes(edit router: http.Router<Text>) {
   router.with(http.Options { max_body: max_file_bytes, stream_body: true }, group => {
@@ -30,18 +28,16 @@ fn deposit(
   channel: Name,
   number: Number,
 ) {
-  // What's deposited has the path's number, and waits for each file that the query names.
-  claim before mailbox.deposit(_, id, _, prerequisites, _) {
-    id == FileId { channel, number } and are_named_in(query_of(request), prerequisites)
+  // What's deposited has the path's number, and the query's prerequisites and cut-off.
+  claim before mailbox.deposit(_, id, _, prerequisites, _, cutoff) {
+    id == FileId { channel, number }
+      and queries.are_named_in(query_of(request), prerequisites)
+      and queries.is_cutoff_in(query_of(request), cutoff)
   }
 
-  receive(
-    caller,
-    edit out,
-    request,
-    FileId { channel, number },
-    :deposit(prerequisites_in(query_of(request))),
-  )
+  query = query_of(request)
+  purpose = Purpose.deposit(queries.prerequisites_in(query))
+  receive(caller, edit out, request, FileId { channel, number }, purpose, queries.cutoff_in(query))
 }
 
 fn correct(
@@ -52,51 +48,14 @@ fn correct(
   number: Number,
   revision: Number,
 ) {
-  claim before mailbox.correct(_, id, added, _, _) {
-    id == FileId { channel, number } and added == revision
+  claim before mailbox.correct(_, id, added, _, _, given) {
+    id == FileId { channel, number }
+      and added == revision
+      and queries.is_cutoff_in(query_of(request), given)
   }
 
-  error.check(
-    query_of(request).is_empty(),
-    "a correction keeps its file's prerequisites",
-    code: "bad_query",
-  )
-  receive(caller, edit out, request, FileId { channel, number }, :correction(revision))
-}
-
-fn query_of(request: Request) -> List<url.Param> {
-  query = request.target().cut('?').1 else return []
-  url.parse_query(query)
-}
-
-spec fn are_named_in(query: [url.Param], ids: [FileId]) -> Bool {
-  (every parameter in query {
-    parameter.name == "after" and FileId.parse(parameter.value) is some(id) and ids.has(id)
-  })
-    and every id in ids {
-      any parameter in query { FileId.parse(parameter.value) == id }
-    }
-}
-
-// A typed query would ignore a misspelled name, and the file would then go out too early. The list
-// is sorted, so that a resend may name them in any order.
-fn prerequisites_in(query: [url.Param]) -> List<FileId> {
-  claim if succeeds { are_named_in(query, result) }
-
-  var ids = List<FileId>()
-  for parameter in query {
-    error.check(parameter.name == "after", "the only parameter is after", code: "bad_query")
-    ids.push(error.check_field("after", FileId.parse(parameter.value), "must be CHANNEL:NUMBER"))
-  }
-
-  error.check(
-    ids.size <= max_prerequisites,
-    "a file has at most {max_prerequisites} prerequisites",
-    code: "bad_query",
-  )
-  ids.sort()
-  ids.dedup()
-  ids
+  cutoff = queries.cutoff_alone_in(query_of(request))
+  receive(caller, edit out, request, FileId { channel, number }, :correction(revision), cutoff)
 }
 
 type Purpose = deposit(List<FileId>) | correction(Number)
@@ -107,6 +66,7 @@ fn receive(
   request: Request,
   id: FileId,
   purpose: Purpose,
+  cutoff: Moment?,
 ) {
   attachments.receive(
     request,
@@ -117,7 +77,7 @@ fn receive(
     edit out,
     database,
     (state, tx) => quota_owner(state, tx, id.channel),
-    (state, tx, content) => store_and_reply(edit state, tx, id, purpose, content),
+    (state, tx, content) => store_and_reply(edit state, tx, id, purpose, content, cutoff),
   )
 }
 
@@ -135,14 +95,15 @@ fn store_and_reply(
   id: FileId,
   purpose: Purpose,
   content: attachments.File,
+  cutoff: Moment?,
 ) -> Response {
   // The reply has the mailbox's outcome, and shows the revision that holds the uploaded bytes.
   claim if succeeds {
     match purpose {
-      :deposit(_) => any mailbox.deposit(_, _, _, _, _) returned receipt {
+      :deposit(_) => any mailbox.deposit(_, _, _, _, _, _) returned receipt {
         confirms(result, receipt, state, id, content)
       }
-      :correction(revision) => any mailbox.correct(_, _, _, _, _) returned receipt {
+      :correction(revision) => any mailbox.correct(_, _, _, _, _, _) returned receipt {
         receipt.revision == revision and confirms(result, receipt, state, id, content)
       }
     }
@@ -152,9 +113,9 @@ fn store_and_reply(
   receipt = match purpose {
     :deposit(prerequisites) => {
       access.require_own_channels(state, tx, prerequisites)
-      mailbox.deposit(edit state, id, content, prerequisites, tx.now)
+      mailbox.deposit(edit state, id, content, prerequisites, tx.now, cutoff)
     }
-    :correction(revision) => mailbox.correct(edit state, id, revision, content, tx.now)
+    :correction(revision) => mailbox.correct(edit state, id, revision, content, tx.now, cutoff)
   }
 
   file = views.revision_view(id, state.stored_file(id), receipt.revision)

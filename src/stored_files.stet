@@ -20,12 +20,24 @@ pub type File { pub readonly prerequisites: List<FileId>, pub readonly revisions
 
 pub File is store.Row
 
-pub fn File.new(content: attachments.File, prerequisites: [FileId], now: Moment) -> File {
-  File { prerequisites, revisions: [Revision(content, now)] }
+pub fn File.new(
+  content: attachments.File,
+  prerequisites: [FileId],
+  now: Moment,
+  cutoff: Moment? = none,
+) -> File {
+  File { prerequisites, revisions: [Revision(content, now, cutoff)] }
 }
+
+pub fn File.latest(self) -> read Revision { @revisions[@revisions.size - 1] }
 
 // Returns the revision that has these bytes.
 pub fn File.find_bytes(self, sha256: Str) -> Number? {
+  claim if result is some(found) { @revisions.get(found - 1)?.content.sha256 == sha256 }
+  claim every at in 0..@revisions.size {
+    if @revisions[at].content.sha256 == sha256 { result is some(found) and found <= at + 1 }
+  }
+
   1 + try @revisions.find_where(revision => revision.content.sha256 == sha256)
 }
 
@@ -59,7 +71,7 @@ pub fn File.record(edit self, revision: Number, event: Event) {
 }
 
 // Adds a revision, in place of one that's still waiting.
-pub fn File.correct(edit self, content: attachments.File, now: Moment) {
+pub fn File.correct(edit self, content: attachments.File, now: Moment, cutoff: Moment? = none) {
   require @find_bytes(content.sha256) is none
 
   // Higher numbers may have gone ahead of a settled file, so its correction is never an original.
@@ -70,7 +82,7 @@ pub fn File.correct(edit self, content: attachments.File, now: Moment) {
     @revisions[latest].record(Event { status: :replaced, at: now })
   }
 
-  @revisions.push(Revision(content, now))
+  @revisions.push(Revision(content, now, cutoff))
 }
 
 // What a revision is to the receiver. An original comes in its number's first turn. A reversal

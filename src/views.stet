@@ -14,6 +14,7 @@ pub data RevisionView is Json {
   reverses: Int?,
   sha256: Text,
   size: Int,
+  cutoff: Moment?,
   history: List<Event>,
 }
 
@@ -22,6 +23,7 @@ pub fn revision_view(id: FileId, file: File, revision: Number) -> RevisionView {
   claim result.channel == id.channel and result.number == id.number and result.revision == revision
   claim file.revisions.get(revision - 1) is some(stored)
     and result.status == stored.status
+    and result.cutoff == stored.cutoff
     and result.history == stored.history
     and result.sha256 == stored.content.sha256
     and result.size == stored.content.blob.size
@@ -48,6 +50,7 @@ pub fn revision_view(id: FileId, file: File, revision: Number) -> RevisionView {
     reverses,
     sha256: shown.content.sha256,
     size: shown.content.blob.size,
+    cutoff: shown.cutoff,
     history: shown.history,
   }
 }

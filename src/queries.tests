@@ -1,0 +1,51 @@
+import server/scenarios
+import ./scenes { send, set_up, upload, with_server }
+
+test "a time is in RFC 3339, with Z or an offset" {
+  text = each(
+    "2099-01-01T14:00:00Z",
+    "2099-01-01t14:00:00.000z",
+    "2099-01-01T15:00:00+01:00",
+    "2098-12-31T23:30:00-14:30",
+  )
+  expect parse_time(text) == Moment.from_seconds(4_070_959_200)
+}
+
+test "a time has no other form" {
+  text = each(
+    "",
+    "tomorrow",
+    "4070959200",
+    "2099-01-01",
+    "2099-01-01T15:00Z",
+    "2099-01-01T15:00:00",
+    "2099-01-01 15:00:00Z",
+    "2099-01-01T15:00:00+01",
+    "2099-01-01T15:00:00+0100",
+    "2099-01-01T15:00:00 01:00",
+    "2099-02-29T15:00:00Z",
+  )
+  expect parse_time(text) is none
+}
+
+test "a cut-off that's malformed, misspelled or given twice stores nothing" with scenarios {
+  with_server(() => {
+    (paylo, _) = set_up()
+    send(paylo, "payouts", 1)
+    good = "2099-01-01T15:00:00%2B01:00"
+    for path in ["payouts/files/2", "payouts/files/1/revisions/2"] {
+      queries: List<Text> = [
+        "cutoff=",
+        "cutoff=tomorrow",
+        "cut-off={good}",
+        "cutoff={good}&cutoff={good}",
+      ]
+      for query in queries {
+        expect upload(paylo, "{path}?{query}", "new").status() == 400
+      }
+
+      stored = upload(paylo, "{path}?cutoff={good}", "new")
+      expect stored.status() == 201 and stored.text_at("file.cutoff") == "2099-01-01T14:00:00.000Z"
+    }
+  })
+}
