@@ -1,14 +1,14 @@
 // The routes that act on one revision. They name it, so that a late retry can't land on another.
 import json { Json }
-import server/http { Request, Response, SignedIn }
-import server/rules
+import server/http { Response, SignedIn }
 import server/saved_state { Tx }
 import server/verbs { Verbs }
 import ./access
+import ./expiry
 import ./mailbox
 import ./names { FileId, Name, Number }
 import ./revisions { Action, Reason }
-import ./state { database, State }
+import ./state { State }
 import ./views
 
 pub fn add_routes(edit router: http.Router<Text>) {
@@ -29,7 +29,6 @@ data Explained is Json { reason: Reason }
 
 fn accept_file(
   caller: SignedIn<Text>,
-  request: Request,
   channel: Name,
   number: Number,
   revision: Number,
@@ -38,12 +37,11 @@ fn accept_file(
     id == FileId { channel, number } and at == revision and action is :accept and reason is none
   }
 
-  act(caller, request, FileId { channel, number }, revision, :accept)
+  act(caller, FileId { channel, number }, revision, :accept)
 }
 
 fn reject_file(
   caller: SignedIn<Text>,
-  request: Request,
   channel: Name,
   number: Number,
   revision: Number,
@@ -56,12 +54,11 @@ fn reject_file(
       and reason == body.reason
   }
 
-  act(caller, request, FileId { channel, number }, revision, :reject, body.reason)
+  act(caller, FileId { channel, number }, revision, :reject, body.reason)
 }
 
 fn recall_file(
   caller: SignedIn<Text>,
-  request: Request,
   channel: Name,
   number: Number,
   revision: Number,
@@ -74,12 +71,11 @@ fn recall_file(
       and reason == body.reason
   }
 
-  act(caller, request, FileId { channel, number }, revision, :recall, body.reason)
+  act(caller, FileId { channel, number }, revision, :recall, body.reason)
 }
 
 fn agree_recall(
   caller: SignedIn<Text>,
-  request: Request,
   channel: Name,
   number: Number,
   revision: Number,
@@ -91,12 +87,11 @@ fn agree_recall(
       and reason is none
   }
 
-  act(caller, request, FileId { channel, number }, revision, :agree_recall)
+  act(caller, FileId { channel, number }, revision, :agree_recall)
 }
 
 fn refuse_recall(
   caller: SignedIn<Text>,
-  request: Request,
   channel: Name,
   number: Number,
   revision: Number,
@@ -108,21 +103,18 @@ fn refuse_recall(
       and reason is none
   }
 
-  act(caller, request, FileId { channel, number }, revision, :refuse_recall)
+  act(caller, FileId { channel, number }, revision, :refuse_recall)
 }
 
 fn act(
   caller: SignedIn<Text>,
-  request: Request,
   id: FileId,
   revision: Number,
   action: Action,
   reason: Reason? = none,
 ) -> Response {
   // Each action is safe to repeat, and a stored reply could hide how a recall has ended since.
-  database.write(request, rules.caller(caller).ignore_idempotency_key(), (state, tx) => {
-    act_and_reply(edit state, tx, id, revision, action, reason)
-  })
+  expiry.write(caller, (state, tx) => act_and_reply(edit state, tx, id, revision, action, reason))
 }
 
 pub fn act_and_reply(

@@ -3,6 +3,7 @@ import error
 import server/attachments
 import ./access
 import ./circles
+import ./expiry { Overdue }
 import ./names { FileId, Name, Number }
 import ./revisions { Action, Event, Reason, Revision }
 import ./state { State }
@@ -180,6 +181,8 @@ pub fn correct(
   now: Moment,
   cutoff: Moment? = none,
 ) -> Receipt {
+  require not expiry.is_overdue(state, id, now)
+
   // Bytes that are already under this number change nothing, and succeed exactly if it's a retry.
   claim if (old state).files.row(id) is some(was) and has_bytes(was, content) {
     identical(state, old state)
@@ -213,7 +216,7 @@ pub fn correct(
     succeeds
       == (revision == was.revisions.size + 1
         and has_room(old state, id)
-        and not revisions.has_passed(cutoff else inherited_cutoff(was), now)
+        and not revisions.has_passed(cutoff, now)
         and not circles.would_wait_for_itself(old state, id, was.prerequisites))
   }
 
@@ -237,10 +240,9 @@ pub fn correct(
     fail error.conflict("a file has at most {max_revisions} revisions", code: "too_many_revisions")
   }
 
-  kept_cutoff = cutoff else inherited_cutoff(file)
-  refuse_passed(kept_cutoff, now)
+  refuse_passed(cutoff, now)
   refuse_circle(state, id, file.prerequisites)
-  file.correct(content, now, kept_cutoff)
+  file.correct(content, now, cutoff else file.latest().expires_at())
   outcome: Outcome = match file.kind_of(revision) {
     :original => :replaced
     :reversal(_) => :reversal
@@ -252,10 +254,6 @@ pub fn correct(
   Receipt { outcome, revision }
 }
 
-fn inherited_cutoff(file: File) -> Moment? {
-  if file.latest().status is :waiting { file.latest().cutoff } else { none }
-}
-
 pub data Pickup { id: FileId, revision: Number, is_repeat: Bool }
 
 // Hands out the file whose turn it is. One that's already out is handed out again, since the reply
@@ -263,7 +261,7 @@ pub data Pickup { id: FileId, revision: Number, is_repeat: Bool }
 pub fn pick_up(edit state: State, channel: Name, now: Moment) -> Pickup? {
   // What's handed out wasn't settled, is recorded as out, and is a repeat exactly if it was served
   // before.
-  claim if result is some(pickup) {
+  claim if succeeds and result is some(pickup) {
     pickup.id.channel == channel
       and revision_at(old state, pickup.id, pickup.revision) is some(was)
       and not was.status.is_settled
@@ -273,7 +271,7 @@ pub fn pick_up(edit state: State, channel: Name, now: Moment) -> Pickup? {
   }
 
   // It answers nothing for the receiver, in this channel or any other.
-  claim if result is some(pickup) {
+  claim if succeeds and result is some(pickup) {
     state.files.differs_only_at(old state.files, pickup.id) and every other: Number {
       other == pickup.revision
         or revision_at(state, pickup.id, other) == revision_at(old state, pickup.id, other)
@@ -281,11 +279,17 @@ pub fn pick_up(edit state: State, channel: Name, now: Moment) -> Pickup? {
   }
 
   // A file whose turn it is does go out, and only a first pickup changes anything.
-  claim (result is not none) == (turns.turn_in(old state, channel) is :due(_) | :out(_))
-  claim if result?.is_repeat != false { identical(state, old state) }
+  claim fails == expiry.is_stale(old state, turns.turn_in(old state, channel), now)
+  claim if succeeds {
+    (result is not none) == (turns.turn_in(old state, channel) is :due(_) | :out(_))
+  }
+
+  claim if fails or result?.is_repeat != false { identical(state, old state) }
   claim if circles.has_no_circle(old state.files) { circles.has_no_circle(state.files) }
 
-  (id, is_repeat) = match turns.turn_in(state, channel) {
+  turn = turns.turn_in(state, channel)
+  expiry.check_turn(state, turn, now)
+  (id, is_repeat) = match turn {
     :due(id) => (id, false)
     :out(id) => (id, true)
     :idle | :gap(_, _) | :held(_, _) => return none
@@ -328,7 +332,8 @@ pub fn act(
   // An action succeeds exactly if it comes in time, or is a retry.
   claim succeeds
     == (revision_at(old state, id, revision) is some(was) and match action {
-      :recall => was.status is not :accepted | :rejected | :replaced | :recall_refused
+      :recall => was.status is not :accepted | :rejected | :replaced | :recall_refused | :expired
+        and not was.is_overdue(now)
       :accept => was.status.is_out or was.status is :accepted
       :reject => was.status.is_out or was.status is :rejected
       :agree_recall => was.status is :recall_requested | :recalled
@@ -357,6 +362,7 @@ pub fn act(
   var file = error.found(state.files.get(id))
   status = error.found(file.revisions.get(revision - 1)).status
   if not access.may_know_of(action.by, status) { fail error.not_found() }
+  if file.revisions[revision - 1].is_overdue(now) { fail Overdue { id } }
   next = revisions.status_after(action, status)
     else fail error.conflict("that can't be done while its status is {status}", code: "{status}")
 

@@ -3,6 +3,7 @@
 import error
 import random
 import server/attachments { fake_file }
+import ./expiry { Overdue }
 import ./explanations
 import ./mailbox
 import ./names { FileId, Number }
@@ -17,14 +18,36 @@ fn sender_of(channel: Str) -> Text { "{channel}-sender" }
 fn receiver_of(channel: Str) -> Text { "{channel}-receiver" }
 
 // One revision. The model is a list of these, in the order that they were sent.
-data Sent { id: FileId, bytes: Int, after: List<FileId>, since: Moment, status: Text = "waiting" }
+data Sent {
+  id: FileId,
+  bytes: Int,
+  after: List<FileId>,
+  since: Moment,
+  cutoff: Moment? = none,
+  status: Text = "waiting",
+}
 
 fn Sent.is_out(self) -> Bool {
   @status is "collected" | "recall_requested" | "recall_refused"
 }
 
 fn Sent.is_open(self) -> Bool { @status == "waiting" or @is_out() }
-fn Sent.was_seen(self) -> Bool { @status is not "waiting" | "withdrawn" | "replaced" }
+
+fn Sent.was_seen(self) -> Bool {
+  @status is not "waiting" | "withdrawn" | "replaced" | "expired"
+}
+
+fn Sent.is_late(self, now: Moment) -> Bool { @cutoff is some(cutoff) and now >= cutoff }
+
+fn Sent.resend(self, cutoff: Moment?) -> Text {
+  if cutoff is none or cutoff == @cutoff { "unchanged" } else { "different_cutoff" }
+}
+
+fn model_expire(edit model: List<Sent>, now: Moment) {
+  for edit sent in model {
+    if sent.status == "waiting" and sent.is_late(now) { sent.status = "expired" }
+  }
+}
 
 fn under(model: [Sent], id: FileId) -> List<Sent> { model.filter(sent => sent.id == id) }
 
@@ -80,6 +103,7 @@ fn holds_up(first: Sent, second: Sent) -> Bool {
 }
 
 fn add_unless_deadlocked(edit model: List<Sent>, sent: Sent, outcome: Str) -> Text {
+  if sent.is_late(sent.since) { return "cutoff_passed" }
   var added = model
   for edit earlier in added {
     if earlier.id == sent.id and earlier.status == "waiting" { earlier.status = "replaced" }
@@ -94,8 +118,8 @@ fn add_unless_deadlocked(edit model: List<Sent>, sent: Sent, outcome: Str) -> Te
 fn model_deposit(edit model: List<Sent>, sent: Sent) -> Text {
   earlier = under(model, sent.id)
   if earlier.is_empty() { return add_unless_deadlocked(edit model, sent, "deposited") }
-  if not earlier.any(each => each.bytes == sent.bytes) { return "different_bytes" }
-  if earlier[0].after == sent.after { "unchanged" } else { "different_prerequisites" }
+  same = earlier.first_where(each => each.bytes == sent.bytes) else return "different_bytes"
+  if same.after == sent.after { same.resend(sent.cutoff) } else { "different_prerequisites" }
 }
 
 fn model_correct(
@@ -103,24 +127,26 @@ fn model_correct(
   id: FileId,
   revision: Int,
   bytes: Int,
+  cutoff: Moment?,
   now: Moment,
 ) -> Text {
   earlier = under(model, id)
   if earlier.is_empty() { return "404" }
-  if earlier.get(revision - 1)?.bytes == bytes { return "unchanged" }
+  if earlier.get(revision - 1)?.bytes == bytes { return earlier[revision - 1].resend(cutoff) }
   if earlier.any(each => each.bytes == bytes) { return "same_bytes" }
   if revision != earlier.size + 1 { return "wrong_revision" }
   outcome = if earlier.any(each => each.status == "accepted" or each.is_out()) {
     "reversal"
-  } else if earlier.any(each => each.status is "rejected" | "recalled" | "withdrawn") {
+  } else if earlier.any(each => each.status is "rejected" | "recalled" | "withdrawn" | "expired") {
     "resubmission"
   } else {
     "replaced"
   }
 
+  replaced = earlier.first_where(each => each.status == "waiting")
   add_unless_deadlocked(
     edit model,
-    Sent { id, bytes, after: earlier[0].after, since: now },
+    Sent { id, bytes, after: earlier[0].after, since: now, cutoff: cutoff else replaced?.cutoff },
     outcome,
   )
 }
@@ -152,6 +178,11 @@ fn draw_id(edit rng: random.Rng) -> FileId {
   FileId { channel: channels[rng.below(channels.size)], number: 1 + rng.below(highest) }
 }
 
+// Cut-offs fall on every tenth second, so that several often share one.
+fn draw_cutoff(edit rng: random.Rng, now: Moment) -> Moment? {
+  if rng.below(2) == 0 { none } else { now.round_down(10s) + 10s * rng.below(6) }
+}
+
 fn step_pickup(edit state: State, edit model: List<Sent>, channel: Text, now: Moment) {
   pickup = mailbox.pick_up(edit state, channel, now)
   at = find_out(model, channel) else find_due(model, channel) else {
@@ -179,22 +210,23 @@ fn step_pickup(edit state: State, edit model: List<Sent>, channel: Text, now: Mo
 fn step(edit state: State, edit model: List<Sent>, edit rng: random.Rng, now: Moment) {
   (id, bytes) = (draw_id(edit rng), rng.below(6))
   content = fake_file("{bytes}")
+  cutoff = draw_cutoff(edit rng, now)
   match rng.below(10) {
     0 | 1 => {
       after = List.filled_by(rng.below(3), _ => draw_id(edit rng))
-      outcome = "{mailbox.deposit(edit state, id, content, after, now).outcome}" catch e {
+      outcome = "{mailbox.deposit(edit state, id, content, after, now, cutoff).outcome}" catch e {
         refusal(e)
       }
 
-      expect outcome == model_deposit(edit model, Sent { id, bytes, after, since: now })
+      expect outcome == model_deposit(edit model, Sent { id, bytes, after, since: now, cutoff })
     }
     2 => {
       revision = max(1, under(model, id).size + [1, 1, 1, 0, 2][rng.below(5)])
-      outcome = "{mailbox.correct(edit state, id, revision, content, now).outcome}" catch e {
+      outcome = "{mailbox.correct(edit state, id, revision, content, now, cutoff).outcome}" catch e {
         refusal(e)
       }
 
-      expect outcome == model_correct(edit model, id, revision, bytes, now)
+      expect outcome == model_correct(edit model, id, revision, bytes, cutoff, now)
     }
     3 | 4 | 5 => step_pickup(edit state, edit model, id.channel, now)
     else => {
@@ -204,7 +236,7 @@ fn step(edit state: State, edit model: List<Sent>, edit rng: random.Rng, now: Mo
       outcome = {
         mailbox.act(edit state, model[at].id, revision_of(model, at), action, none, now)
         "done"
-      } catch e {
+      } catch error.Error(e) {
         refusal(e)
       }
 
@@ -272,7 +304,10 @@ test "the mailbox agrees with a plain list of what was sent" (seed: Int) {
   }
 
   for second in 0..300 {
-    step(edit state, edit model, edit rng, Moment.from_seconds(second))
+    now = Moment.from_seconds(second)
+    model_expire(edit model, now)
+    for sent in model { expiry.expire(edit state, sent.id, now) }
+    step(edit state, edit model, edit rng, now)
     expect not is_deadlocked(model)
     for channel in channels { expect_explained(state, model, channel) }
   }

@@ -5,6 +5,7 @@ import server/http { SignedIn }
 import server/saved_state { Tx }
 import ./access
 import ./actions
+import ./expiry { Overdue }
 import ./mailbox
 import ./names { FileId, Number }
 import ./reading
@@ -15,7 +16,7 @@ import ./views
 
 spec fn picked_up(file: File, revision: Number) -> Revision? {
   found = try file.revisions.get(revision - 1)
-  if found.status is :waiting | :withdrawn | :replaced { none } else { found }
+  if found.status is :waiting | :withdrawn | :replaced | :expired { none } else { found }
 }
 
 // They agree in all that their receiver may know: whether the number is pending, and each revision
@@ -50,10 +51,15 @@ spec fn differ_in_secret(one: State, other: State, user_id: Str, id: FileId) -> 
     }
 }
 
-type Outcome<T> = replied(T) | refused(error.Error)
+type Outcome<T> = replied(T) | refused(error.Error) | put_off
 
-fn outcome<T>(ask: fn() -> T fails error.Error) -> Outcome<T> {
-  :replied(ask() catch refusal { return :refused(refusal) })
+fn outcome<T>(ask: fn() -> T fails error.Error | Overdue) -> Outcome<T> {
+  :replied(ask() catch failure {
+    return match failure {
+      error.Error(refusal) => :refused(refusal)
+      Overdue(_) => :put_off
+    }
+  })
 }
 
 pub fn showing_keeps_secrets(

@@ -1,13 +1,13 @@
 // The routes that a channel's receiver uses.
 import json { Json }
-import server/http { Request, Response, SignedIn }
-import server/rules
+import server/http { Response, SignedIn }
 import server/saved_state { Tx }
 import server/verbs { Verbs }
 import ./access
+import ./expiry
 import ./mailbox
 import ./names { Name }
-import ./state { database, State }
+import ./state { State }
 import ./views { RevisionView }
 
 pub fn add_routes(edit router: http.Router<Text>) {
@@ -17,11 +17,9 @@ pub fn add_routes(edit router: http.Router<Text>) {
 data PickupView is Json { is_repeat: Bool, file: RevisionView }
 
 // The receiver doesn't name a file, so it can't ask for one out of turn.
-fn pick_up(caller: SignedIn<Text>, request: Request, channel: Name) -> Response {
+fn pick_up(caller: SignedIn<Text>, channel: Name) -> Response {
   // A stored reply could offer a file that has been settled since.
-  database.write(request, rules.caller(caller).ignore_idempotency_key(), (state, tx) => {
-    pick_up_and_reply(edit state, tx, channel)
-  })
+  expiry.write(caller, (state, tx) => pick_up_and_reply(edit state, tx, channel))
 }
 
 fn pick_up_and_reply(edit state: State, tx: Tx, channel: Name) -> Response {

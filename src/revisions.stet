@@ -15,17 +15,18 @@ pub table Status   | is_out: Bool | is_settled: Bool | was_served: Bool {
   recalled         | false        | true             | true  // The receiver agreed to its recall.
   accepted         | false        | true             | true
   rejected         | false        | true             | true
+  expired          | false        | true             | false  // It was waiting at its cut-off.
 }
 
 // The rules and the code both read those columns, so a slip in one would pass every other claim.
 claim every status: Status {
-  status.was_served == (status is not :waiting | :withdrawn | :replaced)
+  status.was_served == (status is not :waiting | :withdrawn | :replaced | :expired)
     and status.is_out == (status is :collected | :recall_requested | :recall_refused)
     and status.is_settled == (status is not :waiting and not status.is_out)
 }
 
-// Every way in which a status may change, and who may change it. `State.rules` holds each change
-// to this.
+// Every way in which a status may change, other than by expiring, and who may change it.
+// `State.rules` holds each change to this.
 pub table may_move(from: Status, to: Status, by: Part) -> Bool {
   :waiting          | :withdrawn or :replaced      | :sender   => true
   :waiting          | :collected                   | :receiver => true
@@ -96,27 +97,54 @@ pub fn Revision.new(content: attachments.File, now: Moment, cutoff: Moment?) -> 
   Revision { content, status: :waiting, history: [Event { status: :waiting, at: now }], cutoff }
 }
 
+pub fn Revision.expires_at(self) -> Moment? {
+  if @status is :waiting { @cutoff } else { none }
+}
+
+// Returns whether it has expired, though that isn't recorded yet.
+pub fn Revision.is_overdue(self, now: Moment) -> Bool { has_passed(@expires_at(), now) }
+
 pub fn Revision.record(edit self, event: Event) {
   @status = event.status
   @history.push(event)
 }
 
 // Returns whether a change that's made at `now` may turn this into `next`. A move adds one event to
-// the history, with the time of the change.
-pub fn Revision.may_become(self, next: Revision, by: Part, now: Moment) -> Bool {
+// the history, with the time of the change. But one that's overdue can only expire, as of its
+// cut-off, and a change by anyone or by nobody may record that.
+pub fn Revision.may_become(self, next: Revision, by: Part?, now: Moment) -> Bool {
   // Both sides rely on the history in a dispute, so nobody rewrites it or backdates an event.
   claim if result { @history.is_prefix_of(next.history) }
   claim if result {
-    every at in @history.size..next.history.size { next.history[at].at == now }
+    every at in @history.size..next.history.size {
+      next.history[at].at == if next.status is :expired { @cutoff } else { some(now) }
+    }
+  }
+
+  // Nothing is first picked up at or after its cut-off.
+  claim if result and next.status.was_served and not @status.was_served {
+    if @cutoff is some(cutoff) { now < cutoff }
+  }
+
+  // An expiry is final, and only befalls a revision that was waiting at its cut-off.
+  claim if result and @status is :expired { next == self }
+  claim if result and next.status is :expired and next != self {
+    @status is :waiting and @cutoff is some(cutoff) and cutoff <= now
   }
 
   if next == self { return true }
+  (is_allowed, time) = if @is_overdue(now) {
+    (next.status is :expired, @cutoff)
+  } else {
+    (by is some(part) and may_move(@status, next.status, part), some(now))
+  }
+
   next.content == @content
     and next.cutoff == @cutoff
-    and may_move(@status, next.status, by)
+    and is_allowed
     and next.history.size == @history.size + 1
     and next.history[..@history.size] == @history
-    and next.history[@history.size].at == now
+    and next.history[@history.size].at == time
 }
 
 // Returns whether nothing has happened to it but its arrival, at `now` and before its cut-off.

@@ -6,6 +6,7 @@ import server/rules
 import server/saved_state { Tx }
 import server/verbs { Verbs }
 import ./access
+import ./expiry
 import ./mailbox { Outcome, Receipt }
 import ./names { FileId, Name, Number }
 import ./queries { query_of }
@@ -110,6 +111,9 @@ fn store_and_reply(
   }
 
   access.require_part(state, tx, id.channel, :sender)
+
+  // An upload's change can't be tried again, so it saves the expiry too. No refusal here shows it.
+  expiry.expire(edit state, id, tx.now)
   receipt = match purpose {
     :deposit(prerequisites) => {
       access.require_own_channels(state, tx, prerequisites)

@@ -32,12 +32,13 @@ pub ChannelIndexes is store.Indexes<Name, Channel> {
   }
 }
 
-// Each of these finds files by their channel, so that no request walks a channel's whole past.
+// The first three find files by their channel, so that no request walks a channel's whole past.
 // `dependent` has those that are waiting and have prerequisites, by their number too.
 pub data FileIndexes {
   pending: store.Index<Name>,
   out: store.Index<Name>,
   dependent: store.Index<(Text, Int)>,
+  expires: store.Due,
 }
 
 pub FileIndexes is store.Indexes<FileId, File> {
@@ -47,6 +48,9 @@ pub FileIndexes is store.Indexes<FileId, File> {
     if file.is_waiting() and not file.prerequisites.is_empty() {
       @dependent.add((id.channel, id.number))
     }
+
+    // A change's time is in whole milliseconds, and has to have reached the cut-off.
+    @expires.add(file.latest().expires_at()?.round_up(1ms))
   }
 }
 
@@ -124,12 +128,11 @@ pub State is saved_state.Stored {
     proved require kept_ends_apart
 
     moves_are_allowed = files.all_changes(before.files, (id, was, now) => {
-      part = access.part_for(before, tx, id.channel) else return false
       file = now else return false
-      stored_files.may_change(was, file, part, tx.now)
+      stored_files.may_change(was, file, access.part_for(before, tx, id.channel), tx.now)
     })
 
-    kept_moves = tx.keeps_rule("a file changes only as its channel's ends may", moves_are_allowed)
+    kept_moves = tx.keeps_rule("a file expires, or changes as its ends may", moves_are_allowed)
     proved require kept_moves
 
     waits_are_own = files.all_changes(before.files, (_, was, now) => {

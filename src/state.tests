@@ -130,3 +130,45 @@ test "an answer adds one event to the history, and leaves the rest as it was" {
     for event in [collected] + in_between + [accepted] { record(edit state, 1, event) }
   })
 }
+
+// File 1 is waiting in "payouts", with its cut-off this long after the time of the change.
+fn cut_off_after(delay: Duration) -> State {
+  var state = two_waiting()
+  state.files.put(payout(1), File(fake_file("1"), [], Moment.epoch() - 1h, Moment.epoch() + delay))
+  state
+}
+
+test "from its cut-off on, a waiting revision can only expire, as of that time" {
+  delay = each(-1ms, 0s, 1ms)
+  before = cut_off_after(delay)
+  expect (delay > 0s)
+    == is_allowed(before, receiver, state => set_status(edit state, 1, :collected))
+  expect (delay > 0s) == is_allowed(before, sender, state => set_status(edit state, 1, :withdrawn))
+  expect (delay == 0s) == is_allowed(before, "", state => set_status(edit state, 1, :expired))
+  expect (delay <= 0s) == is_allowed(before, "", state => {
+    record(edit state, 1, Event { status: :expired, at: Moment.epoch() + delay })
+  })
+}
+
+test "what was picked up never expires, and what has expired is never picked up" {
+  (first, second): (Status, Status) = each((:collected, :expired), (:expired, :collected))
+  var before = cut_off_after(0s)
+  set_status(edit before, 1, first)
+  expect not is_allowed(
+    before,
+    each(sender, receiver, ""),
+    state => set_status(edit state, 1, second),
+  )
+}
+
+test "a cut-off starts in the future, and never moves" {
+  expect not is_allowed(two_waiting(), sender, state => {
+    state.files.put(payout(3), File(fake_file("3"), [], Moment.epoch(), Moment.epoch()))
+  })
+
+  delay = each(1s, 2s)
+  expect (delay == 1s) == is_allowed(cut_off_after(1s), receiver, state => {
+    state.files.put(payout(1), cut_off_after(delay).stored_file(payout(1)))
+    set_status(edit state, 1, :collected)
+  })
+}

@@ -70,6 +70,14 @@ pub fn File.record(edit self, revision: Number, event: Event) {
   @revisions[revision - 1].record(event)
 }
 
+pub fn File.is_overdue(self, now: Moment) -> Bool {
+  claim result == any each in @revisions {
+    each.status is :waiting and each.cutoff is some(cutoff) and cutoff <= now
+  }
+
+  @latest().is_overdue(now)
+}
+
 // Adds a revision, in place of one that's still waiting.
 pub fn File.correct(edit self, content: attachments.File, now: Moment, cutoff: Moment? = none) {
   require @find_bytes(content.sha256) is none
@@ -128,14 +136,14 @@ pub fn is_pickup(was: File, now: File) -> Bool {
 
 // Returns whether `part` may turn `was` into `next` at `now`. The prerequisites stay, no revision
 // is lost, each changes only as `may_become` allows, and only the sender adds one.
-pub fn may_change(was: File?, next: File, part: Part, now: Moment) -> Bool {
+pub fn may_change(was: File?, next: File, part: Part?, now: Moment) -> Bool {
   if was is some(file) and file.prerequisites != next.prerequisites { return false }
   earlier: [Revision] = if was is some(file) { file.revisions } else { [] }
   earlier.size <= next.revisions.size and every at in 0..next.revisions.size {
     if at < earlier.size {
       earlier[at].may_become(next.revisions[at], part, now)
     } else {
-      part is :sender and next.revisions[at].is_new(now)
+      part is some(:sender) and next.revisions[at].is_new(now)
     }
   }
 }

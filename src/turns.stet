@@ -12,7 +12,7 @@ pub type Turn =
 // These are for claims, and don't share the code's own tests.
 pub spec fn is_settled(state: State, id: FileId) -> Bool {
   state.files.row(id) is some(file) and every each in file.revisions {
-    each.status is :accepted | :rejected | :withdrawn | :recalled | :replaced
+    each.status is :accepted | :rejected | :withdrawn | :recalled | :replaced | :expired
   }
 }
 

@@ -1,0 +1,85 @@
+// Saves the expiry of each revision that was still waiting at its cut-off. Until then it's overdue.
+//
+// No reply rests on an expiry that isn't saved. A pickup that came just in time may still be on its
+// way to the disk, and the clock may be set back, so the time alone doesn't decide it. A job saves
+// them all, however many there are, and a request only stops for those that it meets.
+import server/http { Response, SignedIn }
+import server/jobs
+import server/rules
+import server/saved_state
+import ./circles
+import ./names { FileId }
+import ./revisions { Event }
+import ./state { database, State }
+import ./turns { Turn }
+
+pub fn add_job(edit router: http.Router<Text>) {
+  router.background(
+    () => jobs.when_due(
+      database,
+      state => state.files.times(it => it.expires),
+      (state, tx, id) => expire(edit state, id, tx.now),
+    )
+  )
+}
+
+// Does nothing unless there's such a file, and it's overdue.
+pub fn expire(edit state: State, id: FileId, now: Moment) {
+  claim not is_overdue(state, id, now)
+  claim if not is_overdue(old state, id, now) { identical(state, old state) }
+  claim state.files.differs_only_at(old state.files, id)
+  claim if circles.has_no_circle(old state.files) { circles.has_no_circle(state.files) }
+
+  if not is_overdue(state, id, now) { return }
+  var file = state.stored_file(id)
+  cutoff = file.latest().cutoff else panic("an overdue revision has no cut-off")
+  file.record(file.revisions.size, Event { status: :expired, at: cutoff })
+  state.files.put(id, file)
+}
+
+pub fn is_overdue(state: State, id: FileId, now: Moment) -> Bool {
+  state.files.read(id, file => file.is_overdue(now)) == true
+}
+
+// The request can't be answered until this file's expiry is saved.
+pub data Overdue { id: FileId }
+
+pub fn check_file(state: State, id: FileId, now: Moment) {
+  if is_overdue(state, id, now) { fail Overdue { id } }
+}
+
+// An expiry only settles a waiting revision, so it can't change a turn that doesn't name its file.
+pub fn check_turn(state: State, turn: Turn, now: Moment) {
+  claim fails == is_stale(state, turn, now)
+
+  match turn {
+    :idle | :out(_) => {}
+    :due(id) | :gap(id, _) => check_file(state, id, now)
+    :held(id, needed) => {
+      check_file(state, id, now)
+      check_file(state, needed, now)
+    }
+  }
+}
+
+pub spec fn is_stale(state: State, turn: Turn, now: Moment) -> Bool {
+  match turn {
+    :idle | :out(_) => false
+    :due(id) | :gap(id, _) => is_overdue(state, id, now)
+    :held(id, needed) => is_overdue(state, id, now) or is_overdue(state, needed, now)
+  }
+}
+
+// Makes a request's change, after saving each expiry that it meets. Those take changes of their
+// own, since a refusal such as `expired` saves nothing. It doesn't look at an idempotency key.
+pub fn write(
+  caller: SignedIn<Text>,
+  change: saved_state.Edit<State, Response, Overdue>,
+) -> Response {
+  loop {
+    return database.change(caller, change) catch Overdue(overdue) {
+      database.change(rules.no_caller(), (state, tx) => expire(edit state, overdue.id, tx.now))
+      continue
+    }
+  }
+}
