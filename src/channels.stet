@@ -4,6 +4,7 @@ import json { Json }
 import server/http { Created, Reply, Request, Response, SignedIn, Staff }
 import server/verbs { Verbs }
 import ./access
+import ./expiry
 import ./explanations { Explanation }
 import ./names { Name }
 import ./paging { PageSize }
@@ -84,6 +85,12 @@ fn view_of(state: State, name: Name, caller: SignedIn<Text>) -> ChannelView {
   }
 }
 
+fn view_at(state: State, name: Name, caller: SignedIn<Text>, now: Moment) -> ChannelView {
+  view = view_of(state, name, caller)
+  explanations.check_current(state, name, now)
+  view
+}
+
 data Filter is http.Query { state: ChannelState? = none, from: Text = "", limit: PageSize = 50 }
 
 fn view_if_wanted(
@@ -91,19 +98,28 @@ fn view_if_wanted(
   name: Name,
   caller: SignedIn<Text>,
   filter: Filter,
+  now: Moment,
 ) -> ChannelView? {
-  view = view_of(state, name, caller)
+  view = view_at(state, name, caller, now)
   if filter.state is some(wanted) and wanted != view.state { none } else { view }
 }
 
 fn list_channels(caller: SignedIn<Text>, request: Request, filter: Filter) -> ChannelPage {
-  database.read(request, state => {
+  expiry.read(request, (state, now) => {
     page = if access.is_operator(caller.role) {
       all = state.channels.all()
-      all.page(filter.from, filter.limit, (name, _) => view_if_wanted(state, name, caller, filter))
+      all.page(
+        filter.from,
+        filter.limit,
+        (name, _) => view_if_wanted(state, name, caller, filter, now),
+      )
     } else {
       own = state.channels.all_with_key(it => it.user, caller.id)
-      own.page(filter.from, filter.limit, (name, _) => view_if_wanted(state, name, caller, filter))
+      own.page(
+        filter.from,
+        filter.limit,
+        (name, _) => view_if_wanted(state, name, caller, filter, now),
+      )
     }
 
     ChannelPage { channels: page.items, next: page.next }
@@ -111,5 +127,5 @@ fn list_channels(caller: SignedIn<Text>, request: Request, filter: Filter) -> Ch
 }
 
 fn show_channel(caller: SignedIn<Text>, request: Request, channel: Name) -> ChannelView {
-  database.read(request, state => view_of(state, channel, caller))
+  expiry.read(request, (state, now) => view_at(state, channel, caller, now))
 }

@@ -1,10 +1,10 @@
 // Each of these runs many times, with a crash, a power loss, a full disk or a failed sync at each
 // write in turn.
 import tasks
-import server/scenarios { power_loss, start }
+import server/scenarios { move_clock, power_loss, start }
 import ./scenes {
   accept, collect, correct, fetch, has_nothing_due, key_path, open_channel, operator, recall,
-  reject, send, send_after, set_up, upload, with_server,
+  reject, send, send_after, send_by, set_up, time_in, upload, with_server,
 }
 
 test "whatever fails, a confirmed deposit is kept whole, and a retry doesn't add to it"
@@ -84,5 +84,23 @@ test "after a power loss, files keep their histories and their waits" with scena
     expect bank.get("/channels/statements/files/1").json_at("revisions.0.history") == history
     expect has_nothing_due(bank, "payouts")
     expect send_after(bank, "statements", 2, "payouts:1").text_at("error") == "circular_wait"
+  })
+}
+
+test "whatever fails, a file that was shown as expired is never served" with scenarios {
+  with_server(() => {
+    (paylo, bank) = set_up()
+    expect send_by(paylo, "payouts", 1, time_in(5h)).status() == 201
+    (shown, refused) = simulate(() => {
+      move_clock(6h)
+      tasks.all(() => paylo.get("/channels/payouts/files/1"), () => recall(paylo, "payouts", 1))
+    })
+
+    power_loss()
+    move_clock(-6h)
+    start([])
+    if shown.end is :status(200) or refused.end is :status(409) {
+      expect has_nothing_due(bank, "payouts") and fetch(bank, "payouts", 1).status() == 404
+    }
   })
 }

@@ -3,10 +3,12 @@
 // No reply rests on an expiry that isn't saved. A pickup that came just in time may still be on its
 // way to the disk, and the clock may be set back, so the time alone doesn't decide it. A job saves
 // them all, however many there are, and a request only stops for those that it meets.
-import server/http { Response, SignedIn }
+import error
+import server/http { Request, Response, SignedIn }
 import server/jobs
 import server/rules
-import server/saved_state
+import server/saved_state { Tx }
+import server/store
 import ./circles
 import ./names { FileId }
 import ./revisions { Event }
@@ -15,12 +17,13 @@ import ./turns { Turn }
 
 pub fn add_job(edit router: http.Router<Text>) {
   router.background(
-    () => jobs.when_due(
-      database,
-      state => state.files.times(it => it.expires),
-      (state, tx, id) => expire(edit state, id, tx.now),
-    )
+    () => jobs.when_due(database, state => state.files.times(it => it.expires), save)
   )
+}
+
+fn save(edit state: State, edit tx: Tx, id: FileId) {
+  tx.allow_when_full()  // Reads wait for this.
+  expire(edit state, id, tx.now)
 }
 
 // Does nothing unless there's such a file, and it's overdue.
@@ -39,6 +42,10 @@ pub fn expire(edit state: State, id: FileId, now: Moment) {
 
 pub fn is_overdue(state: State, id: FileId, now: Moment) -> Bool {
   state.files.read(id, file => file.is_overdue(now)) == true
+}
+
+pub fn is_any_overdue(state: State, now: Moment) -> Bool {
+  state.files.all_by(it => it.expires.index).through(now.round_up(1ms)).count() > 0
 }
 
 // The request can't be answered until this file's expiry is saved.
@@ -78,7 +85,26 @@ pub fn write(
 ) -> Response {
   loop {
     return database.change(caller, change) catch Overdue(overdue) {
-      database.change(rules.no_caller(), (state, tx) => expire(edit state, overdue.id, tx.now))
+      database.change(rules.no_caller(), (state, tx) => save(edit state, edit tx, overdue.id))
+      continue
+    }
+  }
+}
+
+// Reads the state as it stands now. A read can't save, so it waits for the job to save each expiry
+// that it meets, for as long as its request may take.
+pub fn read<T: Copy + Owned>(
+  request: Request,
+  view: pure fn(State, Moment) -> T fails error.Error | Overdue,
+) -> T {
+  loop {
+    now = Clock.now()
+    return database.read(request, state => view(state, now)) catch Overdue(overdue) {
+      is_saved = store.on_sync.wait_until(
+        forever,
+        () => not is_overdue(database.state(), overdue.id, Clock.now()),
+      )
+      if not is_saved { fail error.new(503, "an expiry hasn't been saved") }
       continue
     }
   }

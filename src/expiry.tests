@@ -1,4 +1,5 @@
-import server/scenarios { day, kill, start, wait }
+import tasks
+import server/scenarios { day, kill, move_clock, power_loss, set_disk_fault, start, wait }
 import ./scenes {
   accept, collect, correct, correct_by, fetch, has_nothing_due, open_channel, operator, recall,
   send, send_after, send_by, set_up, time_in, upload, with_server,
@@ -85,5 +86,96 @@ test "an expired reversal leaves its original accepted" with scenarios {
 
     expect paylo.get("/channels/payouts/files/1").text_at("progress") == "accepted"
     expect collect(paylo, "statements") == (1, 1)
+  })
+}
+
+// The job takes a while to notice that the clock has moved, so each of these calls comes before it.
+test "the first reply after a cut-off agrees, and setting the clock back doesn't undo it"
+    with scenarios {
+  with_server(() => {
+    (paylo, bank) = set_up()
+    expect send_by(paylo, "payouts", 1, time_in(1h)).status() == 201
+    expect send_after(bank, "statements", 1, "payouts:1").status() == 201
+    move_clock(2h)
+    expect match each(0..10) {
+      0 => paylo.get("/channels/payouts/files/1").text_at("revisions.0.status") == "expired"
+      1 => bank.get("/channels/payouts/files").text_at("files.0.progress") == "void"
+      2 => bank.get("/channels/payouts").text_at("state") == "idle"
+      3 => operator().get("/channels?state=idle").int_at("channels.size") == 1
+      4 => operator().get("/channels?state=ready").int_at("channels.size") == 0
+      5 => bank.get("/channels/statements").text_at("why.0.cause") == "prerequisite_void"
+      6 => has_nothing_due(bank, "payouts")
+      7 => recall(paylo, "payouts", 1).text_at("error") == "expired"
+      8 => upload(paylo, "payouts/files/1", "payouts 1").text_at("file.status") == "expired"
+      else => correct(paylo, "payouts", 1, 2).text_at("outcome") == "resubmission"
+    }
+
+    move_clock(-2h)
+    power_loss()
+    start([])
+    expect bank.post("/channels/payouts/pickup", "").contains(`"revision":1`) == false
+    expect recall(paylo, "payouts", 1).text_at("error") == "expired"
+  })
+}
+
+test "a pickup that races a cut-off, a read and a recall has one outcome for all" with scenarios {
+  with_server(() => {
+    (paylo, bank) = set_up()
+    cutoff = time_in(1s)
+    expect send_by(paylo, "payouts", 1, cutoff).status() == 201
+
+    // So a pickup that's in time reaches the disk after the cut-off.
+    set_disk_fault(:slow(200ms))
+    lead = each(100ms, 2ms, 0s)
+    wait(cutoff - time_in(lead))
+    (pickup, shown, recalled) = simulate(
+      only: [],
+      () => tasks.all(
+        () => bank.post("/channels/payouts/pickup", "").status(),
+        () => {
+          wait(lead)
+          paylo.get("/channels/payouts/files/1").text_at("revisions.0.history.1.status")
+        },
+        () => {
+          wait(lead)
+          recall(paylo, "payouts", 1).status()
+        },
+      ),
+    )
+
+    expect (pickup, shown, recalled) is (200, "collected", 202) | (204, "expired", 409)
+    if lead == 0s { expect pickup == 204 }
+  })
+}
+
+test "a correction whose upload outlasts the cut-off replaces nothing" with scenarios {
+  with_server(() => {
+    (paylo, _) = set_up()
+    cutoff = time_in(2s)
+    expect send_by(paylo, "payouts", 1, cutoff).status() == 201
+    slow = paylo.with_slow_body(4s)
+    if each(false, true) {
+      expect correct_by(slow, "payouts", 1, 2, cutoff).text_at("error") == "cutoff_passed"
+    } else {
+      expect correct(slow, "payouts", 1, 2).text_at("outcome") == "resubmission"
+    }
+  })
+}
+
+// This disk refuses every write, even those that the store keeps a reserve for.
+test "an expiry that can't be saved holds up only the calls that depend on it" with scenarios {
+  with_server(() => {
+    (paylo, bank) = set_up()
+    expect send_by(paylo, "payouts", 1, time_in(1m)).status() == 201
+    send(bank, "statements", 1)
+    set_disk_fault(:full)
+    wait(2m)
+    expect paylo.get("/channels/statements").text_at("state") == "ready"
+    expect fetch(paylo, "payouts", 1).status() == 200
+    expect paylo.get("/channels/payouts/files/1").status() == 504
+    expect bank.post("/channels/payouts/pickup", "").status() == 507
+
+    set_disk_fault(:ok)
+    expect paylo.get("/channels/payouts/files/1").text_at("progress") == "void"
   })
 }

@@ -1,6 +1,7 @@
 // Says why a channel isn't moving, and who has to act.
 import json { Json }
 import ./circles
+import ./expiry
 import ./mailbox
 import ./names { FileId, Name }
 import ./revisions { Event }
@@ -38,6 +39,12 @@ pub fn explain(state: State, channel: Name) -> List<Explanation> {
   claim if result.last() is some(last) { last.waiting_on is not none }
 
   follow_waits(state, channel).map(turn => explain_turn(state, turn))
+}
+
+// Fails if an expiry that isn't saved yet would change the channel's explanation.
+pub fn check_current(state: State, channel: Name, now: Moment) {
+  if not expiry.is_any_overdue(state, now) { return }
+  for turn in follow_waits(state, channel) { expiry.check_turn(state, turn, now) }
 }
 
 // Whether it gives the turn's true cause, its files, and the party that can end the wait.

@@ -5,6 +5,7 @@ import server/attachments
 import server/http { Request, SignedIn }
 import server/verbs { Verbs }
 import ./access
+import ./expiry
 import ./names { FileId, Name, Number }
 import ./paging { Paging }
 import ./state { database, State }
@@ -20,17 +21,26 @@ data FilePage is Json { files: List<FileView>, next: Text? }
 
 // The highest numbers come first.
 fn list_files(caller: SignedIn<Text>, request: Request, channel: Name, paging: Paging) -> FilePage {
-  database.read(request, state => {
+  expiry.read(request, (state, now) => {
     (_, part) = access.admit(state, channel, caller)
     (first, last) = (FileId { channel, number: 1 }, FileId { channel, number: Int.max_value() })
     rows = state.files.all().from(first).through(last).reversed()
-    page = rows.page(paging.from, paging.limit, (id, file) => some(views.file_view(id, file, part)))
+    page = rows.page(paging.from, paging.limit, (id, file) => {
+      if file.is_overdue(now) { fail expiry.Overdue { id } }
+      some(views.file_view(id, file, part))
+    })
+
     FilePage { files: page.items, next: page.next }
   })
 }
 
 fn show_file(caller: SignedIn<Text>, request: Request, channel: Name, number: Number) -> FileView {
-  database.read(request, state => view_of(state, caller, FileId { channel, number }))
+  id = FileId { channel, number }
+  expiry.read(request, (state, now) => {
+    view = view_of(state, caller, id)
+    expiry.check_file(state, id, now)
+    view
+  })
 }
 
 pub fn view_of(state: State, caller: SignedIn<Text>, id: FileId) -> FileView {

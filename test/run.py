@@ -5,7 +5,9 @@ import http.client
 import json
 import os
 import subprocess
+import time
 from concurrent.futures import ThreadPoolExecutor
+from datetime import datetime, timezone
 
 OPERATOR = "an-operator-token-for-this-script"
 LARGEST_FILE = 256 << 20
@@ -82,6 +84,42 @@ def check_most_prerequisites_and_revisions(paylo):
     assert call(OPERATOR, "GET", channel)[1]["why"][0]["cause"] == "missing_file"
 
 
+def rfc3339(seconds):
+    return datetime.fromtimestamp(seconds, timezone.utc).strftime("%Y-%m-%dT%H:%M:%S.%fZ")
+
+
+def deposit_by(paylo, channel, numbers, cutoff):
+    """Returns whether they were all in time."""
+    with ThreadPoolExecutor(8) as pool:
+        replies = pool.map(lambda n: call(paylo, "PUT", f"{channel}/files/{n}?cutoff={rfc3339(cutoff)}", b""), numbers)
+        refusals = {body["error"] for status, body in replies if status != 201}
+    assert refusals <= {"cutoff_passed"}, refusals
+    return not refusals
+
+
+def check_many_expiring(paylo, bank, count=10_000):
+    # A machine that's too slow to deposit them all by the cut-off starts again, with a later one.
+    for lead in [15, 45, 135]:
+        channel, cutoff = open_channel(f"friday-{lead}"), time.time() + lead
+        if deposit_by(paylo, channel, range(1, count + 1), cutoff):
+            break
+    assert call(paylo, "PUT", f"{channel}/files/{count + 1}", b"Monday")[0] == 201
+
+    last = f"{channel}/files/{count}"
+    checks = [
+        lambda: call(bank, "POST", f"{channel}/pickup")[1]["file"]["number"] == count + 1,
+        lambda: call(paylo, "GET", last)[1]["revisions"][0]["status"] == "expired",
+        lambda: call(paylo, "PUT", last, b"")[1]["file"]["status"] == "expired",
+        lambda: call(paylo, "POST", f"{last}/revisions/1/recall", {"reason": "late"})[1]["error"] == "expired",
+        lambda: {file["progress"] for file in call(bank, "GET", f"{channel}/files")[1]["files"][1:]} == {"void"},
+        lambda: call(OPERATOR, "GET", channel)[1]["why"][0]["file"].endswith(f":{count + 1}"),
+    ] * 8
+    time.sleep(max(0, cutoff - time.time()))
+    with ThreadPoolExecutor(len(checks)) as pool:
+        agreed = list(pool.map(lambda check: check(), checks))
+    assert all(agreed), agreed
+
+
 def main():
     server = start()
     try:
@@ -89,6 +127,7 @@ def main():
         check_broken_uploads(paylo)
         check_races(paylo, bank)
         check_most_prerequisites_and_revisions(paylo)
+        check_many_expiring(paylo, bank)
 
         channel = open_channel("payouts")
         largest = os.urandom(1 << 20) * (LARGEST_FILE >> 20)
