@@ -74,6 +74,21 @@ pub fn require_own_channels(state: State, tx: Tx, prerequisites: [FileId]) {
   error.check(are_own, "a prerequisite isn't in one of your channels", code: "unknown_channel")
 }
 
+// Returns whether a new revision would get past those two checks, without being in a change.
+pub fn may_send(
+  state: State,
+  caller: http.SignedIn<Text>,
+  channel: Name,
+  prerequisites: [FileId],
+) -> Bool {
+  part_of(state, caller, channel) is some(:sender)
+    and prerequisites.all(id => part_of(state, caller, id.channel) is not none)
+}
+
+fn part_of(state: State, caller: http.SignedIn<Text>, channel: Name) -> Part? {
+  part_in(try state.channels.get(channel), caller.id, caller.role)
+}
+
 // They may name the sender's channels with other banks.
 pub fn may_see_prerequisites(part: Part) -> Bool { part is not :receiver }
 

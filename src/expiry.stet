@@ -44,8 +44,13 @@ pub fn is_overdue(state: State, id: FileId, now: Moment) -> Bool {
   state.files.read(id, file => file.is_overdue(now)) == true
 }
 
-pub fn is_any_overdue(state: State, now: Moment) -> Bool {
-  state.files.all_by(it => it.expires.index).through(now.round_up(1ms)).count() > 0
+// Returns the overdue file that the job will come to last.
+pub fn last_overdue(state: State, now: Moment) -> FileId? {
+  for row in state.files.all_by(it => it.expires.index).through(now.round_up(1ms)).reversed() {
+    if row.read(file => file.is_overdue(now)) { return row.key() }
+  }
+
+  none
 }
 
 // The request can't be answered until this file's expiry is saved.
@@ -91,8 +96,10 @@ pub fn write(
   }
 }
 
+const longest_wait = 25s  // This is within a request's own time limit.
+
 // Reads the state as it stands now. A read can't save, so it waits for the job to save each expiry
-// that it meets, for as long as its request may take.
+// that it meets.
 pub fn read<T: Copy + Owned>(
   request: Request,
   view: pure fn(State, Moment) -> T fails error.Error | Overdue,
@@ -101,7 +108,7 @@ pub fn read<T: Copy + Owned>(
     now = Clock.now()
     return database.read(request, state => view(state, now)) catch Overdue(overdue) {
       is_saved = store.on_sync.wait_until(
-        forever,
+        longest_wait,
         () => not is_overdue(database.state(), overdue.id, Clock.now()),
       )
       if not is_saved { fail error.new(503, "an expiry hasn't been saved") }

@@ -172,10 +172,21 @@ test "an expiry that can't be saved holds up only the calls that depend on it" w
     wait(2m)
     expect paylo.get("/channels/statements").text_at("state") == "ready"
     expect fetch(paylo, "payouts", 1).status() == 200
-    expect paylo.get("/channels/payouts/files/1").status() == 504
+    expect paylo.get("/channels/payouts/files/1").status() == 503
     expect bank.post("/channels/payouts/pickup", "").status() == 507
 
     set_disk_fault(:ok)
     expect paylo.get("/channels/payouts/files/1").text_at("progress") == "void"
+  })
+}
+
+test "an expiry breaks a circle at once" with scenarios {
+  with_server(() => {
+    (paylo, bank) = set_up()
+    expect upload(paylo, "payouts/files/1?after=statements:1&cutoff={time_in(1h)}", "1").status()
+      == 201
+    expect send_after(bank, "statements", 1, "payouts:2").text_at("error") == "circular_wait"
+    move_clock(2h)
+    expect send_after(bank, "statements", 1, "payouts:2").status() == 201
   })
 }

@@ -43,7 +43,7 @@ pub fn explain(state: State, channel: Name) -> List<Explanation> {
 
 // Fails if an expiry that isn't saved yet would change the channel's explanation.
 pub fn check_current(state: State, channel: Name, now: Moment) {
-  if not expiry.is_any_overdue(state, now) { return }
+  if expiry.last_overdue(state, now) is none { return }
   for turn in follow_waits(state, channel) { expiry.check_turn(state, turn, now) }
 }
 

@@ -111,6 +111,13 @@ fn refuse_circle(state: State, id: FileId, prerequisites: [FileId]) {
   }
 }
 
+// Fails if a new revision would be refused for a circle, which an unsaved expiry may have broken.
+pub fn check_circle_is_current(state: State, id: FileId, prerequisites: [FileId], now: Moment) {
+  overdue = expiry.last_overdue(state, now) else return
+  waits: List<FileId> = state.files.get(id)?.prerequisites else copy prerequisites
+  if circles.would_wait_for_itself(state, id, waits) { fail Overdue { id: overdue } }
+}
+
 fn close_gap(edit state: State, name: Name) {
   var channel = state.stored_channel(name)
   channel.first_gap = next_gap(state, name, channel.first_gap)

@@ -174,6 +174,26 @@ fn refusal(e: error.Error) -> Text {
   if e.status == 404 { "404" } else { e.code }
 }
 
+// Does what a request does when it meets an expiry that the job hasn't saved.
+fn caught_up<T>(
+  edit state: State,
+  now: Moment,
+  ask: fn(edit State) -> T fails Overdue | error.Error,
+) -> T {
+  loop {
+    return ask(edit state) catch Overdue(overdue) {
+      expect expiry.is_overdue(state, overdue.id, now)
+      expiry.expire(edit state, overdue.id, now)
+      continue
+    }
+  }
+}
+
+fn prepare_to_send(edit state: State, id: FileId, after: [FileId], now: Moment) {
+  caught_up(edit state, now, current => mailbox.check_circle_is_current(current, id, after, now))
+  expiry.expire(edit state, id, now)
+}
+
 fn draw_id(edit rng: random.Rng) -> FileId {
   FileId { channel: channels[rng.below(channels.size)], number: 1 + rng.below(highest) }
 }
@@ -184,7 +204,7 @@ fn draw_cutoff(edit rng: random.Rng, now: Moment) -> Moment? {
 }
 
 fn step_pickup(edit state: State, edit model: List<Sent>, channel: Text, now: Moment) {
-  pickup = mailbox.pick_up(edit state, channel, now)
+  pickup = caught_up(edit state, now, current => mailbox.pick_up(edit current, channel, now))
   at = find_out(model, channel) else find_due(model, channel) else {
     expect pickup is none
     return
@@ -214,6 +234,7 @@ fn step(edit state: State, edit model: List<Sent>, edit rng: random.Rng, now: Mo
   match rng.below(10) {
     0 | 1 => {
       after = List.filled_by(rng.below(3), _ => draw_id(edit rng))
+      prepare_to_send(edit state, id, after, now)
       outcome = "{mailbox.deposit(edit state, id, content, after, now, cutoff).outcome}" catch e {
         refusal(e)
       }
@@ -222,6 +243,7 @@ fn step(edit state: State, edit model: List<Sent>, edit rng: random.Rng, now: Mo
     }
     2 => {
       revision = max(1, under(model, id).size + [1, 1, 1, 0, 2][rng.below(5)])
+      prepare_to_send(edit state, id, [], now)
       outcome = "{mailbox.correct(edit state, id, revision, content, now, cutoff).outcome}" catch e {
         refusal(e)
       }
@@ -234,7 +256,10 @@ fn step(edit state: State, edit model: List<Sent>, edit rng: random.Rng, now: Mo
       at = find_out(model, id.channel) else rng.below(model.size)
       action = Action.all[rng.below(Action.all.size)]
       outcome = {
-        mailbox.act(edit state, model[at].id, revision_of(model, at), action, none, now)
+        caught_up(edit state, now, current => {
+          mailbox.act(edit current, model[at].id, revision_of(model, at), action, none, now)
+        })
+
         "done"
       } catch error.Error(e) {
         refusal(e)
@@ -277,8 +302,10 @@ fn model_explain(model: [Sent], channel: Str) -> List<Why> {
 }
 
 // Every channel with an unsettled file is explained, down to a party that can act.
-fn expect_explained(state: State, model: [Sent], channel: Text) {
-  chain = explanations.explain(state, channel)
+fn expect_explained(state: State, model: [Sent], channel: Text, now: Moment) {
+  var shown = copy state
+  caught_up(edit shown, now, current => explanations.check_current(current, channel, now))
+  chain = explanations.explain(shown, channel)
   expect model_explain(model, channel) == chain.map(each => Why {
     cause: each.cause.name,
     file: each.file,
@@ -297,6 +324,7 @@ fn expect_explained(state: State, model: [Sent], channel: Text) {
   }
 }
 
+// No job runs here, so an expiry is only saved if a request asks for it.
 test "the mailbox agrees with a plain list of what was sent" (seed: Int) {
   var rng = random.new(seed), state = State {}, model = List<Sent>()
   for name in channels {
@@ -306,13 +334,13 @@ test "the mailbox agrees with a plain list of what was sent" (seed: Int) {
   for second in 0..300 {
     now = Moment.from_seconds(second)
     model_expire(edit model, now)
-    for sent in model { expiry.expire(edit state, sent.id, now) }
     step(edit state, edit model, edit rng, now)
     expect not is_deadlocked(model)
-    for channel in channels { expect_explained(state, model, channel) }
+    for channel in channels { expect_explained(state, model, channel, now) }
   }
 
   for at, sent in model {
+    expiry.expire(edit state, sent.id, Moment.from_seconds(299))
     expect state.stored_file(sent.id).revisions[revision_of(model, at) - 1].status.name
       == sent.status
   }

@@ -69,6 +69,8 @@ fn receive(
   purpose: Purpose,
   cutoff: Moment?,
 ) {
+  prerequisites: [FileId] = if purpose is :deposit(named) { named } else { [] }
+  wait_out_circle(caller, request, id, prerequisites)
   attachments.receive(
     request,
     // The number and the bytes identify a repeat. A reused key mustn't hide that the bytes differ.
@@ -80,6 +82,16 @@ fn receive(
     (state, tx) => quota_owner(state, tx, id.channel),
     (state, tx, content) => store_and_reply(edit state, tx, id, purpose, content, cutoff),
   )
+}
+
+// A circle may run through more overdue files than one change can save, and an upload's change
+// can't be tried again. So this waits beforehand, for those that were overdue when it was asked.
+fn wait_out_circle(caller: SignedIn<Text>, request: Request, id: FileId, prerequisites: [FileId]) {
+  asked_at = Clock.now()
+  expiry.read(request, (state, now) => {
+    if not access.may_send(state, caller, id.channel, prerequisites) { return }
+    mailbox.check_circle_is_current(state, id, prerequisites, min(asked_at, now))
+  })
 }
 
 // This refuses anyone but the sender before the body is read.

@@ -88,28 +88,34 @@ def rfc3339(seconds):
     return datetime.fromtimestamp(seconds, timezone.utc).strftime("%Y-%m-%dT%H:%M:%S.%fZ")
 
 
-def deposit_by(paylo, channel, numbers, cutoff):
+def deposit_by(paylo, channel, numbers, query):
     """Returns whether they were all in time."""
     with ThreadPoolExecutor(8) as pool:
-        replies = pool.map(lambda n: call(paylo, "PUT", f"{channel}/files/{n}?cutoff={rfc3339(cutoff)}", b""), numbers)
+        replies = pool.map(lambda n: call(paylo, "PUT", f"{channel}/files/{n}?{query}", b""), numbers)
         refusals = {body["error"] for status, body in replies if status != 201}
     assert refusals <= {"cutoff_passed"}, refusals
     return not refusals
 
 
 def check_many_expiring(paylo, bank, count=10_000):
+    funding = "f" * 64
+    open_channel(funding)
+
     # A machine that's too slow to deposit them all by the cut-off starts again, with a later one.
     for lead in [15, 45, 135]:
         channel, cutoff = open_channel(f"friday-{lead}"), time.time() + lead
-        if deposit_by(paylo, channel, range(1, count + 1), cutoff):
+        after = "&".join(f"after={funding}:{number}" for number in range(1, 33))
+        if deposit_by(paylo, channel, range(1, count + 1), f"{after}&cutoff={rfc3339(cutoff)}"):
             break
     assert call(paylo, "PUT", f"{channel}/files/{count + 1}", b"Monday")[0] == 201
 
     last = f"{channel}/files/{count}"
+    was_a_circle = f"/channels/{funding}/files/1?after=friday-{lead}:{count + 1}"
     checks = [
+        lambda: call(paylo, "PUT", was_a_circle, b"")[1]["file"]["status"] == "waiting",
         lambda: call(bank, "POST", f"{channel}/pickup")[1]["file"]["number"] == count + 1,
         lambda: call(paylo, "GET", last)[1]["revisions"][0]["status"] == "expired",
-        lambda: call(paylo, "PUT", last, b"")[1]["file"]["status"] == "expired",
+        lambda: call(paylo, "PUT", f"{last}?{after}", b"")[1]["file"]["status"] == "expired",
         lambda: call(paylo, "POST", f"{last}/revisions/1/recall", {"reason": "late"})[1]["error"] == "expired",
         lambda: {file["progress"] for file in call(bank, "GET", f"{channel}/files")[1]["files"][1:]} == {"void"},
         lambda: call(OPERATOR, "GET", channel)[1]["why"][0]["file"].endswith(f":{count + 1}"),
