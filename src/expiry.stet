@@ -21,9 +21,20 @@ pub fn add_job(edit router: http.Router<Text>) {
   )
 }
 
+// A batch is measured in revisions, since a change writes the whole of each file.
+const batch_size = 200
+
+// Saves this file's expiry, and a batch of the earliest others, so that they share a sync.
 fn save(edit state: State, edit tx: Tx, id: FileId) {
   tx.allow_when_full()  // Reads wait for this.
   expire(edit state, id, tx.now)
+
+  var written = 0
+  for other in state.files.all_by(it => it.expires.index).through(tx.now).limit(batch_size).keys() {
+    expire(edit state, other, tx.now)
+    written += state.stored_file(other).revisions.size
+    if written >= batch_size { break }
+  }
 }
 
 // Does nothing unless there's such a file, and it's overdue.

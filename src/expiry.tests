@@ -190,3 +190,19 @@ test "an expiry breaks a circle at once" with scenarios {
     expect send_after(bank, "statements", 1, "payouts:2").status() == 201
   })
 }
+
+// Ten thousand are 25 times as many, and a read waits for 25 s.
+test "many expiries share a sync, so a slow disk saves them in time" with scenarios {
+  with_server(() => {
+    (paylo, bank) = set_up()
+    cutoff = time_in(1m)
+    for number in 1..=400 {
+      expect send_by(paylo, "payouts", number, cutoff).status() == 201
+    }
+
+    set_disk_fault(:slow(50ms))
+    wait(cutoff - time_in(0s))
+    expect bank.get("/channels/payouts").text_at("state") == "idle"
+    expect time_in(0s) - cutoff < 1s
+  })
+}
