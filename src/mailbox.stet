@@ -5,7 +5,7 @@ import ./access
 import ./circles
 import ./expiry { Overdue }
 import ./names { FileId, Name, Number }
-import ./revisions { Action, Event, Reason, Revision }
+import ./revisions { Action, Event, Reason, Revision, Status }
 import ./state { State }
 import ./stored_files { File }
 import ./turns
@@ -233,8 +233,11 @@ pub fn correct(
   claim if circles.has_no_circle(old state.files) { circles.has_no_circle(state.files) }
 
   var file = error.found(state.files.get(id))
+  if file.revisions.get(revision - 1)?.content.sha256 == content.sha256 {
+    return resend(file, revision, cutoff)
+  }
+
   if file.find_bytes(content.sha256) is some(same) {
-    if same == revision { return resend(file, revision, cutoff) }
     fail error.conflict("those bytes were already sent as revision {same}", code: "same_bytes")
   }
 
@@ -243,22 +246,109 @@ pub fn correct(
     fail error.conflict("the next revision is {next}", code: "wrong_revision")
   }
 
-  if revision > max_revisions {
+  check_new_revision(state, id, file, cutoff, now)
+  file.correct(content, now, cutoff else file.latest().expires_at())
+  receipt = receipt_for_latest(file)
+  state.files.put(id, file)
+  proof circles.searched_wait_closes_none(old state.files, state.files, id)
+  receipt
+}
+
+fn check_new_revision(state: State, id: FileId, file: File, cutoff: Moment?, now: Moment) {
+  if file.revisions.size >= max_revisions {
     fail error.conflict("a file has at most {max_revisions} revisions", code: "too_many_revisions")
   }
 
   refuse_passed(cutoff, now)
   refuse_circle(state, id, file.prerequisites)
-  file.correct(content, now, cutoff else file.latest().expires_at())
+}
+
+fn receipt_for_latest(file: File) -> Receipt {
+  revision = file.revisions.size
   outcome: Outcome = match file.kind_of(revision) {
     :original => :replaced
     :reversal(_) => :reversal
     :resubmission => :resubmission
   }
 
+  Receipt { outcome, revision }
+}
+
+// The sender names the revision whose bytes are to go again, so a late retry can't send them once
+// more.
+pub fn reoffer(
+  edit state: State,
+  id: FileId,
+  revision: Number,
+  reason: Reason,
+  now: Moment,
+  cutoff: Moment? = none,
+) -> Receipt {
+  require not expiry.is_overdue(state, id, now)
+
+  spec made = (old state).files.row(id)?.revisions.get(revision)
+  spec is_repeat = revision_at(old state, id, revision) is some(named)
+    and made?.content.sha256 == named.content.sha256
+
+  // A repeat changes nothing, and succeeds unless it gives another cut-off.
+  claim if is_repeat {
+    identical(state, old state)
+      and succeeds == (cutoff is none or cutoff == made?.cutoff)
+      and if succeeds {
+        result.outcome is :unchanged and result.revision == revision + 1
+      }
+  }
+
+  // Otherwise it takes a latest revision that came to nothing, and all that a correction needs.
+  claim if not is_repeat {
+    succeeds
+      == ((old state).files.row(id) is some(was)
+        and revision == was.revisions.size
+        and was.revisions[revision - 1].status is :expired | :withdrawn | :rejected | :recalled
+        and has_room(old state, id)
+        and not revisions.has_passed(cutoff, now)
+        and not circles.would_wait_for_itself(old state, id, was.prerequisites))
+  }
+
+  // It adds one revision, with the same bytes, its reason, and no cut-off but its own.
+  claim if succeeds and not is_repeat {
+    (old state).files.row(id) is some(was)
+      and state.files.row(id) is some(file)
+      and result.outcome == outcome_of_correcting(was)
+      and result.revision == revision + 1
+      and file.revisions.size == revision + 1
+      and was.revisions.is_prefix_of(file.revisions)
+      and file.revisions[revision].content == was.revisions[revision - 1].content
+      and file.revisions[revision].cutoff == cutoff
+      and file.revisions[revision].history == [Event { status: :waiting, at: now, reason }]
+  }
+
+  claim state.files.differs_only_at(old state.files, id)
+  claim if fails { identical(state, old state) }
+  claim if circles.has_no_circle(old state.files) { circles.has_no_circle(state.files) }
+
+  var file = error.found(state.files.get(id))
+  offered = error.found(file.revisions.get(revision - 1))
+  if file.revisions.get(revision)?.content.sha256 == offered.content.sha256 {
+    return resend(file, revision + 1, cutoff)
+  }
+
+  if not offered.status.allows_reoffer() { fail refusal_for(offered.status) }
+  if revision != file.revisions.size {
+    fail error.conflict("the latest revision is {file.revisions.size}", code: "wrong_revision")
+  }
+
+  check_new_revision(state, id, file, cutoff, now)
+  file.reoffer(reason, now, cutoff)
+  receipt = receipt_for_latest(file)
   state.files.put(id, file)
   proof circles.searched_wait_closes_none(old state.files, state.files, id)
-  Receipt { outcome, revision }
+  receipt
+}
+
+// Its code is the status that stands in the way.
+fn refusal_for(status: Status) -> error.Error {
+  error.conflict("that can't be done while its status is {status}", code: "{status}")
 }
 
 pub data Pickup { id: FileId, revision: Number, is_repeat: Bool }
@@ -312,7 +402,6 @@ pub fn pick_up(edit state: State, channel: Name, now: Moment) -> Pickup? {
   Pickup { id, revision, is_repeat }
 }
 
-// A refusal's code is the status that stands in the way.
 pub fn act(
   edit state: State,
   id: FileId,
@@ -370,9 +459,7 @@ pub fn act(
   status = error.found(file.revisions.get(revision - 1)).status
   if not access.may_know_of(action.by, status) { fail error.not_found() }
   if file.revisions[revision - 1].is_overdue(now) { fail Overdue { id } }
-  next = revisions.status_after(action, status)
-    else fail error.conflict("that can't be done while its status is {status}", code: "{status}")
-
+  next = revisions.status_after(action, status) else fail refusal_for(status)
   if next == status { return }
   file.record(revision, Event { status: next, at: now, reason })
   state.files.put(id, file)

@@ -135,6 +135,29 @@ fn model_correct(
   if earlier.get(revision - 1)?.bytes == bytes { return earlier[revision - 1].resend(cutoff) }
   if earlier.any(each => each.bytes == bytes) { return "same_bytes" }
   if revision != earlier.size + 1 { return "wrong_revision" }
+  model_add(edit model, id, bytes, cutoff, now)
+}
+
+fn model_reoffer(
+  edit model: List<Sent>,
+  id: FileId,
+  revision: Int,
+  cutoff: Moment?,
+  now: Moment,
+) -> Text {
+  earlier = under(model, id)
+  named = earlier.get(revision - 1) else return "404"
+  if earlier.get(revision) is some(next) and next.bytes == named.bytes {
+    return next.resend(cutoff)
+  }
+
+  if named.status is not "expired" | "withdrawn" | "rejected" | "recalled" { return named.status }
+  if revision != earlier.size { return "wrong_revision" }
+  model_add(edit model, id, named.bytes, cutoff, now)
+}
+
+fn model_add(edit model: List<Sent>, id: FileId, bytes: Int, cutoff: Moment?, now: Moment) -> Text {
+  earlier = under(model, id)
   outcome = if earlier.any(each => each.status == "accepted" or each.is_out()) {
     "reversal"
   } else if earlier.any(each => each.status is "rejected" | "recalled" | "withdrawn" | "expired") {
@@ -231,7 +254,7 @@ fn step(edit state: State, edit model: List<Sent>, edit rng: random.Rng, now: Mo
   (id, bytes) = (draw_id(edit rng), rng.below(6))
   content = fake_file("{bytes}")
   cutoff = draw_cutoff(edit rng, now)
-  match rng.below(10) {
+  match rng.below(11) {
     0 | 1 => {
       after = List.filled_by(rng.below(3), _ => draw_id(edit rng))
       prepare_to_send(edit state, id, after, now)
@@ -251,6 +274,15 @@ fn step(edit state: State, edit model: List<Sent>, edit rng: random.Rng, now: Mo
       expect outcome == model_correct(edit model, id, revision, bytes, cutoff, now)
     }
     3 | 4 | 5 => step_pickup(edit state, edit model, id.channel, now)
+    6 => {
+      revision = max(1, under(model, id).size + [0, 0, 0, -1, 1][rng.below(5)])
+      prepare_to_send(edit state, id, [], now)
+      outcome = "{mailbox.reoffer(edit state, id, revision, "again", now, cutoff).outcome}" catch e {
+        refusal(e)
+      }
+
+      expect outcome == model_reoffer(edit model, id, revision, cutoff, now)
+    }
     else => {
       if model.is_empty() { return }
       at = find_out(model, id.channel) else rng.below(model.size)

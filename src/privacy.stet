@@ -10,6 +10,7 @@ import ./mailbox
 import ./names { FileId, Number }
 import ./reading
 import ./revisions { Action, Reason, Revision }
+import ./sending
 import ./state { State }
 import ./stored_files { File }
 import ./views
@@ -108,6 +109,22 @@ pub fn refusing_keeps_secrets(
   first = outcome(() => actions.act_and_reply(edit one, tx, id, revision, action, reason))
   second = outcome(() => actions.act_and_reply(edit other, tx, id, revision, action, reason))
   proof_only((first, second) is (:replied(_), :replied(_)) or identical(first, second))
+}
+
+pub fn reoffering_keeps_secrets(
+  edit one: State,
+  edit other: State,
+  tx: Tx,
+  id: FileId,
+  revision: Number,
+  reason: Reason,
+  cutoff: Moment?,
+) -> ProofOnly<Bool> fails nothing {
+  claim if tx.role == 0 and differ_in_secret(old one, old other, tx.user_id, id) { result }
+
+  first = outcome(() => sending.reoffer_and_reply(edit one, tx, id, revision, reason, cutoff))
+  second = outcome(() => sending.reoffer_and_reply(edit other, tx, id, revision, reason, cutoff))
+  proof_only(identical(first, second))
 }
 
 // This is one item of a channel's list of files.

@@ -25,6 +25,9 @@ claim every status: Status {
     and status.is_settled == (status is not :waiting and not status.is_out)
 }
 
+// Whether its bytes came to nothing, and its sender hasn't put others in their place.
+pub fn Status.allows_reoffer(self) -> Bool { self is :expired | :withdrawn | :rejected | :recalled }
+
 // Every way in which a status may change, other than by expiring, and who may change it.
 // `State.rules` holds each change to this.
 pub table may_move(from: Status, to: Status, by: Part) -> Bool {
@@ -93,9 +96,22 @@ pub type Revision {
 
 pub Revision is store.Row
 
-pub fn Revision.new(content: attachments.File, now: Moment, cutoff: Moment?) -> Revision {
-  Revision { content, status: :waiting, history: [Event { status: :waiting, at: now }], cutoff }
+pub fn Revision.new(
+  content: attachments.File,
+  now: Moment,
+  cutoff: Moment?,
+  reason: Reason? = none,
+) -> Revision {
+  Revision {
+    content,
+    status: :waiting,
+    history: [Event { status: :waiting, at: now, reason }],
+    cutoff,
+  }
 }
+
+// Only a reoffer gives a reason for its arrival.
+pub fn Revision.is_reoffer(self) -> Bool { @history[0].reason is not none }
 
 pub fn Revision.expires_at(self) -> Moment? {
   if @status is :waiting { @cutoff } else { none }

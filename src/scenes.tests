@@ -116,3 +116,16 @@ pub fn correct_by(
   path = "{channel}/files/{number}/revisions/{revision}?cutoff={cutoff}"
   upload(sender, path, "{channel} {number} revision {revision}")
 }
+
+pub fn reoffer(
+  sender: TestClient,
+  channel: Str,
+  number: Int,
+  revision: Int = 1,
+  query: Str = "",
+) -> Reply {
+  sender.post(
+    "{revision_path(channel, number, revision)}/reoffer{query}",
+    `{"reason":"funded now"}`,
+  )
+}

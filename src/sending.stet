@@ -10,6 +10,7 @@ import ./expiry
 import ./mailbox { Outcome, Receipt }
 import ./names { FileId, Name, Number }
 import ./queries { query_of }
+import ./revisions { Reason }
 import ./state { database, State }
 import ./views { RevisionView }
 
@@ -20,6 +21,8 @@ pub fn add_routes(edit router: http.Router<Text>) {
     group.write_stream("PUT /channels/:channel/files/:number", deposit)
     group.write_stream("PUT /channels/:channel/files/:number/revisions/:revision", correct)
   })
+
+  router.write("POST /channels/:channel/files/:number/revisions/:revision/reoffer", reoffer)
 }
 
 fn deposit(
@@ -57,6 +60,52 @@ fn correct(
 
   cutoff = queries.cutoff_alone_in(query_of(request))
   receive(caller, edit out, request, FileId { channel, number }, :correction(revision), cutoff)
+}
+
+data Reoffer is Json { reason: Reason }
+
+fn reoffer(
+  caller: SignedIn<Text>,
+  request: Request,
+  channel: Name,
+  number: Number,
+  revision: Number,
+  body: Reoffer,
+) -> Response {
+  claim before mailbox.reoffer(_, file, named, reason, _, given) {
+    file == FileId { channel, number }
+      and named == revision
+      and reason == body.reason
+      and queries.is_cutoff_in(query_of(request), given)
+  }
+
+  id = FileId { channel, number }
+  cutoff = queries.cutoff_alone_in(query_of(request))
+  wait_out_circle(caller, request, id, [])
+  database.write(request, rules.caller(caller).ignore_idempotency_key(), (state, tx) => {
+    reoffer_and_reply(edit state, tx, id, revision, body.reason, cutoff)
+  })
+}
+
+pub fn reoffer_and_reply(
+  edit state: State,
+  tx: Tx,
+  id: FileId,
+  revision: Number,
+  reason: Reason,
+  cutoff: Moment?,
+) -> Response {
+  claim if succeeds {
+    any mailbox.reoffer(_, _, _, _, _, _) returned receipt {
+      mailbox.revision_at(state, id, revision) is some(named)
+        and confirms(result, receipt, state, id, named.content)
+    }
+  }
+
+  access.require_part(state, tx, id.channel, :sender)
+  expiry.expire(edit state, id, tx.now)
+  receipt = mailbox.reoffer(edit state, id, revision, reason, tx.now, cutoff)
+  reply_with(state, id, receipt)
 }
 
 type Purpose = deposit(List<FileId>) | correction(Number)
@@ -134,6 +183,10 @@ fn store_and_reply(
     :correction(revision) => mailbox.correct(edit state, id, revision, content, tx.now, cutoff)
   }
 
+  reply_with(state, id, receipt)
+}
+
+fn reply_with(state: State, id: FileId, receipt: Receipt) -> Response {
   file = views.revision_view(id, state.stored_file(id), receipt.revision)
   status: u16 = if receipt.outcome is :unchanged { 200 } else { 201 }
   http.json_of(status, ReceiptView { outcome: receipt.outcome, file })

@@ -172,3 +172,12 @@ test "a cut-off starts in the future, and never moves" {
     set_status(edit state, 1, :collected)
   })
 }
+
+test "only the sender reoffers" {
+  var before = two_waiting()
+  set_status(edit before, 1, :withdrawn)
+  user_id = each(sender, receiver, "ops", "")
+  expect (user_id == sender) == is_allowed(before, user_id, state => {
+    _ = mailbox.reoffer(edit state, payout(1), 1, "again", Moment.epoch())
+  })
+}

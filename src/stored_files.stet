@@ -3,7 +3,7 @@ import server/attachments
 import server/store
 import ./access { Part }
 import ./names { FileId, Number }
-import ./revisions { Event, Revision }
+import ./revisions { Event, Reason, Revision }
 
 // Its prerequisites have to be accepted before any of its revisions is handed out.
 pub type File { pub readonly prerequisites: List<FileId>, pub readonly revisions: List<Revision> }
@@ -12,13 +12,24 @@ pub type File { pub readonly prerequisites: List<FileId>, pub readonly revisions
   claim every at in 0..@revisions.size - 1 { @revisions[at].status is not :waiting }
   // What's replaced has a replacement, so a silent correction never settles its number.
   claim @revisions[@revisions.size - 1].status is not :replaced
-  // The same bytes are never sent twice under one number.
-  // allow(slow-guard): `mailbox.correct` keeps a file to 100 revisions.
+  // The same bytes come again only by a reoffer, straight after they've come to nothing.
+  // allow(slow-guard): mailbox.stet keeps a file to 100 revisions.
   claim every later in 0..@revisions.size, at in 0..later {
     @revisions[at].content.sha256 != @revisions[later].content.sha256
+      or (@revisions[at].status.allows_reoffer()
+        and @revisions[later].is_reoffer()
+        and @revisions[later - 1].content.sha256 == @revisions[later].content.sha256)
   }
 
 pub File is store.Row
+
+pub proof fn no_bytes_are_accepted_twice(file: File) {
+  claim every later in 0..file.revisions.size, at in 0..later {
+    if file.revisions[at].status is :accepted and file.revisions[later].status is :accepted {
+      file.revisions[at].content.sha256 != file.revisions[later].content.sha256
+    }
+  }
+}
 
 pub fn File.new(
   content: attachments.File,
@@ -31,7 +42,7 @@ pub fn File.new(
 
 pub fn File.latest(self) -> read Revision { @revisions[@revisions.size - 1] }
 
-// Returns the revision that has these bytes.
+// Returns the earliest revision that has these bytes.
 pub fn File.find_bytes(self, sha256: Str) -> Number? {
   claim if result is some(found) { @revisions.get(found - 1)?.content.sha256 == sha256 }
   claim every at in 0..@revisions.size {
@@ -66,6 +77,7 @@ pub fn File.first_unsettled(self) -> Number? {
 
 pub fn File.record(edit self, revision: Number, event: Event) {
   require revision <= @revisions.size, event.status is not :waiting | :replaced
+  require revision == @revisions.size or not @revisions[revision - 1].status.is_settled
 
   @revisions[revision - 1].record(event)
 }
@@ -91,6 +103,13 @@ pub fn File.correct(edit self, content: attachments.File, now: Moment, cutoff: M
   }
 
   @revisions.push(Revision(content, now, cutoff))
+}
+
+// Adds a revision that has the latest one's bytes.
+pub fn File.reoffer(edit self, reason: Reason, now: Moment, cutoff: Moment?) {
+  require @latest().status.allows_reoffer()
+
+  @revisions.push(Revision(@latest().content, now, cutoff, reason))
 }
 
 // What a revision is to the receiver. An original comes in its number's first turn. A reversal
