@@ -14,6 +14,7 @@ import ./channels
 import ./expiry
 import ./parties
 import ./privacy
+import ./quotas
 import ./reading
 import ./receiving
 import ./sending
@@ -22,9 +23,6 @@ import ./state { database }
 // A file's bytes leave by one route only, which asks `access.content` for them.
 claim never uses attachments.send except [reading.download]
 claim never uses attachments.show
-
-// What one sender may store.
-const quotas = attachments.Options { max_bytes_per_owner: 1 << 40, max_files_per_owner: 1_000_000 }
 
 fn add_routes(edit router: http.Router<Text>) {
   parties.add_routes(edit router)
@@ -46,7 +44,7 @@ pub fn main() {
 
   // Check the settings first, since opening the data may upgrade it, and that can't be undone.
   http_config.validate(host)
-  with saved_state.Store = database.open(saved_state.Options { files: quotas }) {
+  with saved_state.Store = database.open(saved_state.Options { files: quotas.limits }) {
     cores.each(config.core_count(port), _ => {
       http.serve(
         host,

@@ -10,6 +10,7 @@ import ./expiry
 import ./mailbox { Outcome, Receipt }
 import ./names { FileId, Name, Number }
 import ./queries { query_of }
+import ./quotas
 import ./revisions { Reason }
 import ./state { database, State }
 import ./views { RevisionView }
@@ -105,6 +106,7 @@ pub fn reoffer_and_reply(
   access.require_part(state, tx, id.channel, :sender)
   expiry.expire(edit state, id, tx.now)
   receipt = mailbox.reoffer(edit state, id, revision, reason, tx.now, cutoff)
+  if receipt.outcome is not :unchanged { quotas.check(state, tx, uploaded: 0) }
   reply_with(state, id, receipt)
 }
 
@@ -183,6 +185,7 @@ fn store_and_reply(
     :correction(revision) => mailbox.correct(edit state, id, revision, content, tx.now, cutoff)
   }
 
+  if receipt.outcome is not :unchanged { quotas.check(state, tx, uploaded: content.blob.size) }
   reply_with(state, id, receipt)
 }
 

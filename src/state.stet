@@ -39,7 +39,12 @@ pub data FileIndexes {
   out: store.Index<Name>,
   dependent: store.Index<(Text, Int)>,
   expires: store.Due,
+  // These are totals for quotas.stet, by channel and for `all_channels`.
+  later_revisions: store.Index<Text>,
+  reoffered_bytes: store.Index<Text>,
 }
+
+pub const all_channels = ""  // No channel has this name.
 
 pub FileIndexes is store.Indexes<FileId, File> {
   fn add_keys(edit self, id: FileId, file: File) {
@@ -51,6 +56,18 @@ pub FileIndexes is store.Indexes<FileId, File> {
 
     // A change's time is in whole milliseconds, and has to have reached the cut-off.
     @expires.add(file.latest().expires_at()?.round_up(1ms))
+
+    later = file.revisions.size - 1
+    if later > 0 {
+      @later_revisions.add_amount(id.channel, later)
+      @later_revisions.add_amount(all_channels, later)
+    }
+
+    reoffered = file.reoffered_bytes()
+    if reoffered > 0 {
+      @reoffered_bytes.add_amount(id.channel, reoffered)
+      @reoffered_bytes.add_amount(all_channels, reoffered)
+    }
   }
 }
 

@@ -112,6 +112,10 @@ pub fn File.reoffer(edit self, reason: Reason, now: Moment, cutoff: Moment?) {
   @revisions.push(Revision(@latest().content, now, cutoff, reason))
 }
 
+pub fn File.reoffered_bytes(self) -> Size {
+  @revisions.sum(revision => if revision.is_reoffer() { revision.content.blob.size } else { 0 })
+}
+
 // What a revision is to the receiver. An original comes in its number's first turn. A reversal
 // takes the place of the revision that it holds. A resubmission reopens a number that was rejected
 // or recalled, so there's nothing to undo, but higher numbers may have gone ahead of it.
