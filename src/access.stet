@@ -85,7 +85,7 @@ pub fn may_send(
     and prerequisites.all(id => part_of(state, caller, id.channel) is not none)
 }
 
-fn part_of(state: State, caller: http.SignedIn<Text>, channel: Name) -> Part? {
+pub fn part_of(state: State, caller: http.SignedIn<Text>, channel: Name) -> Part? {
   part_in(try state.channels.get(channel), caller.id, caller.role)
 }
 
@@ -107,6 +107,12 @@ pub fn explanations_for(part: Part, chain: [Explanation]) -> List<Explanation> {
 // nothing to undo.
 pub fn may_know_of(part: Part, status: Status) -> Bool {
   part is not :receiver or status.was_served
+}
+
+pub fn parties_who_know_of(channel: Channel, status: Status) -> List<Text> {
+  var users: List<Text> = [user_id_of(channel.sender)]
+  if may_know_of(:receiver, status) { users.push(user_id_of(channel.receiver)) }
+  users
 }
 
 // Returns the bytes that the caller asks to download. Operators see what becomes of a file, but not

@@ -97,7 +97,7 @@ test "the first reply after a cut-off agrees, and setting the clock back doesn't
     expect send_by(paylo, "payouts", 1, time_in(1h)).status() == 201
     expect send_after(bank, "statements", 1, "payouts:1").status() == 201
     move_clock(2h)
-    expect match each(0..10) {
+    expect match each(0..11) {
       0 => paylo.get("/channels/payouts/files/1").text_at("revisions.0.status") == "expired"
       1 => bank.get("/channels/payouts/files").text_at("files.0.progress") == "void"
       2 => bank.get("/channels/payouts").text_at("state") == "idle"
@@ -107,6 +107,7 @@ test "the first reply after a cut-off agrees, and setting the clock back doesn't
       6 => has_nothing_due(bank, "payouts")
       7 => recall(paylo, "payouts", 1).text_at("error") == "expired"
       8 => upload(paylo, "payouts/files/1", "payouts 1").text_at("file.status") == "expired"
+      9 => operator().get("/cutoffs").text_at("revisions.0.status") == "expired"
       else => correct(paylo, "payouts", 1, 2).text_at("outcome") == "resubmission"
     }
 

@@ -3,6 +3,7 @@ import error
 import server/attachments
 import ./access
 import ./circles
+import ./cutoff_list
 import ./expiry { Overdue }
 import ./names { FileId, Name, Number }
 import ./revisions { Action, Event, Reason, Revision, Status }
@@ -87,6 +88,7 @@ pub fn deposit(
   state.files.insert(id, File(content, prerequisites, now, cutoff))
   proof circles.searched_wait_closes_none(old state.files, state.files, id)
   close_gap(edit state, id.channel)
+  cutoff_list.relist(edit state, id, 1)
   Receipt { outcome: :deposited, revision: 1 }
 }
 
@@ -251,6 +253,8 @@ pub fn correct(
   receipt = receipt_for_latest(file)
   state.files.put(id, file)
   proof circles.searched_wait_closes_none(old state.files, state.files, id)
+  cutoff_list.relist(edit state, id, revision - 1)
+  cutoff_list.relist(edit state, id, revision)
   receipt
 }
 
@@ -343,6 +347,7 @@ pub fn reoffer(
   receipt = receipt_for_latest(file)
   state.files.put(id, file)
   proof circles.searched_wait_closes_none(old state.files, state.files, id)
+  cutoff_list.relist(edit state, id, receipt.revision)
   receipt
 }
 
@@ -397,6 +402,7 @@ pub fn pick_up(edit state: State, channel: Name, now: Moment) -> Pickup? {
   if not is_repeat {
     file.record(revision, Event { status: :collected, at: now })
     state.files.put(id, file)
+    cutoff_list.relist(edit state, id, revision)
   }
 
   Pickup { id, revision, is_repeat }

@@ -11,6 +11,7 @@ import server/saved_state
 import ./access
 import ./actions
 import ./channels
+import ./cutoff_list
 import ./expiry
 import ./parties
 import ./privacy
@@ -31,6 +32,7 @@ fn add_routes(edit router: http.Router<Text>) {
   receiving.add_routes(edit router)
   actions.add_routes(edit router)
   reading.add_routes(edit router)
+  cutoff_list.add_routes(edit router)
   expiry.add_job(edit router)
   router.health("/healthz", () => true)
 }

@@ -8,7 +8,7 @@ import ./explanations
 import ./mailbox
 import ./names { FileId, Number }
 import ./revisions { Action }
-import ./state { Channel, State }
+import ./state { Channel, ListingKey, State }
 import ./views
 
 const channels: List<Text> = ["a", "b", "c"]
@@ -376,4 +376,15 @@ test "the mailbox agrees with a plain list of what was sent" (seed: Int) {
     expect state.stored_file(sent.id).revisions[revision_of(model, at) - 1].status.name
       == sent.status
   }
+
+  var listed = List<ListingKey>(), seen = List<ListingKey>()
+  for at, sent in model {
+    key: ListingKey =
+      (sent.cutoff else continue, sent.id.channel, sent.id.number, revision_of(model, at))
+    if sent.status != "replaced" { listed.push(key) }
+    if sent.was_seen() and sent.id.channel == "a" { seen.push(key) }
+  }
+
+  expect state.cutoffs.all().keys() == listed.sorted()
+  expect state.cutoffs.all_with_key(it => it.user, "party:a-receiver").keys() == seen.sorted()
 }

@@ -5,13 +5,14 @@ import server/http { SignedIn }
 import server/saved_state { Tx }
 import ./access
 import ./actions
+import ./cutoff_list
 import ./expiry { Overdue }
 import ./mailbox
 import ./names { FileId, Number }
 import ./reading
 import ./revisions { Action, Reason, Revision }
 import ./sending
-import ./state { State }
+import ./state { ListingKey, State }
 import ./stored_files { File }
 import ./views
 
@@ -77,6 +78,24 @@ pub fn showing_keeps_secrets(
     proof listing_keeps_secrets(id, file, other_file)
   }
 
+  proof_only(identical(first, second))
+}
+
+// This is one item of the list of cut-offs, whatever rows its table has.
+pub fn listing_cutoffs_keeps_secrets(
+  one: State,
+  other: State,
+  caller: SignedIn<Text>,
+  key: ListingKey,
+  now: Moment,
+) -> ProofOnly<Bool> fails nothing {
+  claim if caller.role == 0
+      and differ_in_secret(one, other, caller.id, FileId { channel: key.1, number: key.2 }) {
+    result
+  }
+
+  first = outcome(() => cutoff_list.view_of(one, caller, key, now))
+  second = outcome(() => cutoff_list.view_of(other, caller, key, now))
   proof_only(identical(first, second))
 }
 

@@ -3,8 +3,8 @@
 import server/scenarios { TestClient, wait }
 import server/two_worlds
 import ./scenes {
-  revision_path, collect, correct, fetch, open_channel, recall, register, reject, send, send_after,
-  set_up, upload, with_server,
+  revision_path, collect, correct, fetch, open_channel, recall, register, reject, reoffer, send,
+  send_after, send_by, time_in, set_up, upload, with_server,
 }
 
 with scenarios
@@ -20,6 +20,8 @@ const reads: List<Text> = [
   "/channels/payouts/files/1/revisions/1/content",
   "/channels/payouts/files/1/revisions/2/content",
   "/channels/payouts/files/1/revisions/3/content",
+  "/cutoffs",
+  "/cutoffs?limit=1",
   "/channels/fees",
   "/channels/fees/files/1",
   "/channels/fees/files/1/revisions/1/content",
@@ -80,6 +82,30 @@ test "a receiver can't tell what was in a withdrawn file, or why it was withdraw
     send(paylo, "payouts", 2)
     expect collect(bank, "payouts") == (2, 1) and fetch(bank, "payouts", 2).status() == 200
     for revision in [1, 2] { try_answers(bank, revision_path("payouts", 1, revision)) }
+    expect correct(bank, "payouts", 1, 2).status() == 403
+    expect reoffer(bank, "payouts", 1, 2).status() == 403
+    worlds.also_get(reads)
+  })
+}
+
+test "a receiver can't tell an expired file from a withdrawn one, or that it was reoffered" {
+  set_time_limit(10m)
+  two_worlds.run(with_server, worlds => {
+    (paylo, bank) = set_up()
+    expect send_by(paylo, "payouts", 1, time_in(30s)).status() == 201
+    expect collect(bank, "payouts") == (1, 1) and reject(bank, "payouts", 1).status() == 200
+    send(paylo, "payouts", 2)
+    expect recall(paylo, "payouts", 2).status() == 200
+    expect send_after(bank, "statements", 1, "payouts:2").status() == 201
+    _ = worlds.secretly(owner: paylo, outsiders: [bank], () => {
+      again = reoffer(paylo, "payouts", 2, 1, "?cutoff={time_in(1s)}")
+      wait(2s)
+      again
+    })
+
+    try_answers(bank, revision_path("payouts", 2, 2))
+    expect correct(bank, "payouts", 2, 2).status() == 403
+    expect reoffer(bank, "payouts", 2, 2).status() == 403
     worlds.also_get(reads)
   })
 }
@@ -129,7 +155,7 @@ test "a bank can't tell that its sender has a channel with another" {
     send(bank, "statements", 2)
     _ = worlds.secretly(owner: paylo, outsiders: [bank], () => {
       expect open_channel("fees", "paylo", "rival").status() == 201
-      expect upload(paylo, "fees/files/1", "payouts 1").status() == 201
+      expect upload(paylo, "fees/files/1?cutoff=2099-01-01T00:00:00Z", "payouts 1").status() == 201
       expect collect(rival, "fees") == (1, 1)
       send_after(paylo, "fees", 2, "statements:1")
     })
@@ -138,6 +164,7 @@ test "a bank can't tell that its sender has a channel with another" {
     expect collect(bank, "payouts") == (1, 1)
     expect send_after(bank, "statements", 1, "fees:2").text_at("error") == "unknown_channel"
     try_answers(bank, revision_path("fees", 1))
+    expect correct(bank, "fees", 1, 2).status() == 404 and reoffer(bank, "fees", 1).status() == 404
     worlds.also_get(reads)
   })
 }

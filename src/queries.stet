@@ -50,24 +50,28 @@ pub fn prerequisites_in(query: [url.Param]) -> List<FileId> {
   ids
 }
 
-pub spec fn is_cutoff_in(query: [url.Param], cutoff: Moment?) -> Bool {
-  (cutoff is none) == (every parameter in query { parameter.name != "cutoff" })
+pub spec fn is_time_in(query: [url.Param], name: Str, found: Moment?) -> Bool {
+  (found is none) == (every parameter in query { parameter.name != name })
     and every parameter in query {
-      if parameter.name == "cutoff" { parse_time(parameter.value) == cutoff }
+      if parameter.name == name { parse_time(parameter.value) == found }
     }
 }
 
-pub fn cutoff_in(query: [url.Param]) -> Moment? {
-  claim if succeeds { is_cutoff_in(query, result) }
+pub fn time_in(query: [url.Param], name: Str) -> Moment? {
+  claim if succeeds { is_time_in(query, name, result) }
 
-  var cutoff: Moment? = none
+  var found: Moment? = none
   for parameter in query {
-    if parameter.name != "cutoff" { continue }
-    error.check(cutoff is none, "a revision has only one cut-off", code: "bad_query")
-    cutoff = read_time("cutoff", parameter.value)
+    if parameter.name != name { continue }
+    error.check(found is none, "a time may be given only once", code: "bad_query")
+    found = error.check_field(
+      name,
+      parse_time(parameter.value),
+      "must be in RFC 3339, with Z or an offset such as %2B01:00",
+    )
   }
 
-  cutoff
+  found
 }
 
 pub fn cutoff_alone_in(query: [url.Param]) -> Moment? {
@@ -76,15 +80,7 @@ pub fn cutoff_alone_in(query: [url.Param]) -> Moment? {
     "the only parameter is cutoff, since a file keeps its prerequisites",
     code: "bad_query",
   )
-  cutoff_in(query)
-}
-
-fn read_time(name: Str, text: Str) -> Moment {
-  error.check_field(
-    name,
-    parse_time(text),
-    "must be in RFC 3339, with Z or an offset such as %2B01:00",
-  )
+  time_in(query, "cutoff")
 }
 
 // `time.parse` also takes a space for the T, and offsets such as +01 and +0100.

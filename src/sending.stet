@@ -37,12 +37,13 @@ fn deposit(
   claim before mailbox.deposit(_, id, _, prerequisites, _, cutoff) {
     id == FileId { channel, number }
       and queries.are_named_in(query_of(request), prerequisites)
-      and queries.is_cutoff_in(query_of(request), cutoff)
+      and queries.is_time_in(query_of(request), "cutoff", cutoff)
   }
 
   query = query_of(request)
   purpose = Purpose.deposit(queries.prerequisites_in(query))
-  receive(caller, edit out, request, FileId { channel, number }, purpose, queries.cutoff_in(query))
+  given = queries.time_in(query, "cutoff")
+  receive(caller, edit out, request, FileId { channel, number }, purpose, given)
 }
 
 fn correct(
@@ -56,7 +57,7 @@ fn correct(
   claim before mailbox.correct(_, id, added, _, _, given) {
     id == FileId { channel, number }
       and added == revision
-      and queries.is_cutoff_in(query_of(request), given)
+      and queries.is_time_in(query_of(request), "cutoff", given)
   }
 
   cutoff = queries.cutoff_alone_in(query_of(request))
@@ -77,7 +78,7 @@ fn reoffer(
     file == FileId { channel, number }
       and named == revision
       and reason == body.reason
-      and queries.is_cutoff_in(query_of(request), given)
+      and queries.is_time_in(query_of(request), "cutoff", given)
   }
 
   id = FileId { channel, number }

@@ -71,12 +71,26 @@ pub FileIndexes is store.Indexes<FileId, File> {
   }
 }
 
+// A revision in the list of cut-offs, by its cut-off, channel, number and revision. `users` are the
+// parties who may see it.
+pub type ListingKey = (Moment, Name, Number, Number)
+pub data Listing { users: List<Text> }
+
+pub data ListingIndexes { user: store.Index<Text> }
+
+pub ListingIndexes is store.Indexes<ListingKey, Listing> {
+  fn add_keys(edit self, _key: ListingKey, listing: Listing) {
+    for user in listing.users { @user.add(user) }
+  }
+}
+
 pub type State {
   pub parties: store.Table<Name, Party> = store.Table(),
   // By party and the key's id.
   pub keys: store.Table<(Name, Text), ApiKey, store.InMemory, KeyIndexes> = store.Table(),
   pub channels: store.Table<Name, Channel, store.InMemory, ChannelIndexes> = store.Table(),
   pub files: store.Table<FileId, File, store.InMemory, FileIndexes> = store.Table(),
+  pub cutoffs: store.Table<ListingKey, Listing, store.InMemory, ListingIndexes> = store.Table(),
 }
 
 pub State is store.Tables
@@ -120,7 +134,8 @@ pub State is saved_state.Stored {
   }
 
   fn rules(before: State, after: State, edit tx: Tx) {
-    State { parties, keys, channels, files } = after
+    // The list of cut-offs only finds revisions, so no rule depends on it.
+    State { parties, keys, channels, files, cutoffs: _ } = after
 
     is_set_up_by_operators = access.is_operator(tx.role)
       or (parties.all_changes(before.parties, (_, _, _) => false)

@@ -119,6 +119,8 @@ def check_many_expiring(paylo, bank, count=10_000):
         lambda: call(paylo, "POST", f"{last}/revisions/1/recall", {"reason": "late"})[1]["error"] == "expired",
         lambda: {file["progress"] for file in call(bank, "GET", f"{channel}/files")[1]["files"][1:]} == {"void"},
         lambda: call(OPERATOR, "GET", channel)[1]["why"][0]["file"].endswith(f":{count + 1}"),
+        lambda: call(paylo, "GET", "/cutoffs?limit=100")[1]["revisions"][99]["status"] == "expired",
+        lambda: call(bank, "GET", "/cutoffs") == (200, {"revisions": []}),
     ] * 8
     time.sleep(max(0, cutoff - time.time()))
     with ThreadPoolExecutor(len(checks)) as pool:

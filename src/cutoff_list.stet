@@ -1,0 +1,65 @@
+// The day's list, of the revisions that have a cut-off. It has a table of its own, since a page of
+// an index on files couldn't tell one of a file's revisions from another, or who may see it.
+import json { Json }
+import server/http { Request, SignedIn }
+import server/verbs { Verbs }
+import ./access
+import ./expiry
+import ./names { FileId, Number }
+import ./paging { Paging }
+import ./queries
+import ./state { Listing, ListingKey, State }
+import ./views { RevisionView }
+
+pub fn add_routes(edit router: http.Router<Text>) { router.read("GET /cutoffs", list_cutoffs) }
+
+// Call this when a revision is added, replaced or first picked up.
+pub fn relist(edit state: State, id: FileId, revision: Number) {
+  listed =
+    state.files.read(id, file => copy file.revisions[revision - 1]) else panic("the file is gone")
+  cutoff = listed.cutoff else return
+  key: ListingKey = (cutoff, id.channel, id.number, revision)
+  if listed.status is :replaced {
+    state.cutoffs.remove(key)
+  } else {
+    users = access.parties_who_know_of(state.stored_channel(id.channel), listed.status)
+    state.cutoffs.put(key, Listing { users })
+  }
+}
+
+data CutoffPage is Json { revisions: List<RevisionView>, next: Text? }
+
+fn list_cutoffs(caller: SignedIn<Text>, request: Request, paging: Paging) -> CutoffPage {
+  query = queries.query_of(request)
+
+  // Every cut-off was once in the future.
+  since = queries.time_in(query, "since") else Moment.epoch()
+  until = queries.time_in(query, "until")
+  expiry.read(request, (state, now) => {
+    page = if access.is_operator(caller.role) {
+      all = state.cutoffs.all().from(since).before(until)
+      all.page(paging.from, paging.limit, (key, _) => view_of(state, caller, key, now))
+    } else {
+      own = state.cutoffs.all_with_key(it => it.user, caller.id).from(since).before(until)
+      own.page(paging.from, paging.limit, (key, _) => view_of(state, caller, key, now))
+    }
+
+    CutoffPage { revisions: page.items, next: page.next }
+  })
+}
+
+// The table only finds a revision. What the caller may see is decided as it is for the file.
+pub fn view_of(
+  state: State,
+  caller: SignedIn<Text>,
+  key: ListingKey,
+  now: Moment,
+) -> RevisionView? {
+  (_, channel, number, revision) = key
+  part = try access.part_of(state, caller, channel)
+  id = FileId { channel, number }
+  file = state.stored_file(id)
+  if not access.may_know_of(part, file.revisions[revision - 1].status) { return none }
+  if file.revisions[revision - 1].is_overdue(now) { fail expiry.Overdue { id } }
+  views.revision_view(id, file, revision)
+}
