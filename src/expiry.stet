@@ -21,18 +21,26 @@ pub fn add_job(edit router: http.Router<Text>) {
   )
 }
 
-// A batch is measured in revisions, since a change writes the whole of each file.
-const batch_size = 200
-
 // Saves this file's expiry, and a batch of the earliest others, so that they share a sync.
 fn save(edit state: State, edit tx: Tx, id: FileId) {
   tx.allow_when_full()  // Reads wait for this.
-  expire(edit state, id, tx.now)
+  earliest = state.files.all_by(it => it.expires.index).through(tx.now).limit(batch_size).keys()
+  expire_batch(edit state, [id] + earliest, tx.now)
+}
+
+// A batch is measured in revisions, since a change writes the whole of each file.
+const batch_size = 200
+
+fn expire_batch(edit state: State, ids: [FileId], now: Moment) {
+  claim every id: FileId {
+    state.files.row(id) == (old state).files.row(id)
+      or (is_overdue(old state, id, now) and has_expired(old state, state, id))
+  }
 
   var written = 0
-  for other in state.files.all_by(it => it.expires.index).through(tx.now).limit(batch_size).keys() {
-    expire(edit state, other, tx.now)
-    written += state.stored_file(other).revisions.size
+  for id in ids {
+    expire(edit state, id, now)
+    written += state.stored_file(id).revisions.size
     if written >= batch_size { break }
   }
 }
@@ -40,7 +48,12 @@ fn save(edit state: State, edit tx: Tx, id: FileId) {
 // Does nothing unless there's such a file, and it's overdue.
 pub fn expire(edit state: State, id: FileId, now: Moment) {
   claim not is_overdue(state, id, now)
-  claim if not is_overdue(old state, id, now) { identical(state, old state) }
+  claim if is_overdue(old state, id, now) {
+    has_expired(old state, state, id)
+  } else {
+    identical(state, old state)
+  }
+
   claim state.files.differs_only_at(old state.files, id)
   claim if circles.has_no_circle(old state.files) { circles.has_no_circle(state.files) }
 
@@ -49,6 +62,21 @@ pub fn expire(edit state: State, id: FileId, now: Moment) {
   cutoff = file.latest().cutoff else panic("an overdue revision has no cut-off")
   file.record(file.revisions.size, Event { status: :expired, at: cutoff })
   state.files.put(id, file)
+}
+
+// Its latest revision has gained one event, dated at its cut-off, and nothing else has changed.
+spec fn has_expired(before: State, after: State, id: FileId) -> Bool {
+  (some(was), some(file)) = (before.files.row(id), after.files.row(id)) else return false
+  last = was.revisions.size - 1
+  file.prerequisites == was.prerequisites
+    and file.revisions.size == was.revisions.size
+    and (every at in 0..last { file.revisions[at] == was.revisions[at] })
+    and was.revisions[last].cutoff is some(cutoff)
+    and file.revisions[last].cutoff == cutoff
+    and file.revisions[last].content == was.revisions[last].content
+    and file.revisions[last].status is :expired
+    and file.revisions[last].history
+      == was.revisions[last].history + [Event { status: :expired, at: cutoff }]
 }
 
 pub fn is_overdue(state: State, id: FileId, now: Moment) -> Bool {

@@ -372,6 +372,11 @@ pub fn pick_up(edit state: State, channel: Name, now: Moment) -> Pickup? {
       and sent.status.is_out
   }
 
+  // A first pickup comes before the cut-off.
+  claim if succeeds and result is some(pickup) and not pickup.is_repeat {
+    if revision_at(old state, pickup.id, pickup.revision)?.cutoff is some(cutoff) { now < cutoff }
+  }
+
   // It answers nothing for the receiver, in this channel or any other.
   claim if succeeds and result is some(pickup) {
     state.files.differs_only_at(old state.files, pickup.id) and every other: Number {

@@ -30,7 +30,9 @@ pub fn prerequisites_in(query: [url.Param]) -> List<FileId> {
   claim if succeeds { are_named_in(query, result) }
 
   var ids = List<FileId>()
-  for parameter in query {
+  for at, parameter in query {
+    invariant are_named_in(query[..at], ids)
+
     if parameter.name == "cutoff" { continue }
     error.check(
       parameter.name == "after",

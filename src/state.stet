@@ -48,6 +48,11 @@ pub const all_channels = ""  // No channel has this name.
 
 pub FileIndexes is store.Indexes<FileId, File> {
   fn add_keys(edit self, id: FileId, file: File) {
+    // The search for a circle relies on this.
+    claim if file.is_waiting() and file.prerequisites.size > 0 {
+      @dependent.has((id.channel, id.number))
+    }
+
     if not file.is_settled() { @pending.add(id.channel) }
     if file.is_out() { @out.add_unique(id.channel) }
     if file.is_waiting() and not file.prerequisites.is_empty() {
@@ -56,19 +61,16 @@ pub FileIndexes is store.Indexes<FileId, File> {
 
     // A change's time is in whole milliseconds, and has to have reached the cut-off.
     @expires.add(file.latest().expires_at()?.round_up(1ms))
-
-    later = file.revisions.size - 1
-    if later > 0 {
-      @later_revisions.add_amount(id.channel, later)
-      @later_revisions.add_amount(all_channels, later)
-    }
-
-    reoffered = file.reoffered_bytes()
-    if reoffered > 0 {
-      @reoffered_bytes.add_amount(id.channel, reoffered)
-      @reoffered_bytes.add_amount(all_channels, reoffered)
-    }
+    add_to_totals(edit @later_revisions, id.channel, file.revisions.size - 1)
+    add_to_totals(edit @reoffered_bytes, id.channel, file.reoffered_bytes())
   }
+}
+
+// Most files add nothing, and then take no room in the index.
+fn add_to_totals(edit totals: store.Index<Text>, channel: Text, amount: Size) {
+  if amount == 0 { return }
+  totals.add_amount(channel, amount)
+  totals.add_amount(all_channels, amount)
 }
 
 // A revision in the list of cut-offs, by its cut-off, channel, number and revision. `users` are the
