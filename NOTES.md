@@ -40,13 +40,16 @@ The ticket on cut-offs is silent on these. Each has the answer that the program 
   been picked up.
 - If a reversal is rejected or expires, its original is still accepted, and files that wait for it go.
 - A revision's cut-off can't be changed. To move one, recall the revision and reoffer it.
-- A time is kept to the microsecond. Its `T` and `Z` may be in lower case.
+- A cut-off is kept to the microsecond, and takes effect from the start of its millisecond.
+- A time's `T` and `Z` may be in lower case, and one that's empty or given twice gets 400.
 - A repeated reoffer keeps its first reason, whatever the repeat gives. The receiver sees that reason
   once it has picked the revision up.
 - The same bytes under two numbers are two files, since two days' files may well be equal.
 - A file may be empty, so a `PUT` whose body was forgotten is deposited and handed out.
 - A correction can get `circular_wait` for a while, if its prerequisites wait for a higher number in
   its channel. It gets in once that number is accepted.
+- An upload that began before a cut-off, and ends just after, can still get `circular_wait` for a
+  circle through the file that expired. Sent again, it gets in.
 - A download that has begun may go on for 30 seconds after its key is revoked.
 - A number that's skipped by mistake blocks its channel until a file is deposited under it.
 - A file's prerequisites can't be changed. To drop one, recall the file and use a new number.

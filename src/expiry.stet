@@ -85,11 +85,7 @@ pub fn is_overdue(state: State, id: FileId, now: Moment) -> Bool {
 
 // Returns the overdue file that the job will come to last.
 pub fn last_overdue(state: State, now: Moment) -> FileId? {
-  for row in state.files.all_by(it => it.expires.index).through(now.round_up(1ms)).reversed() {
-    if row.read(file => file.is_overdue(now)) { return row.key() }
-  }
-
-  none
+  state.files.all_by(it => it.expires.index).through(now).reversed().limit(1).keys().first()
 }
 
 // The request can't be answered until this file's expiry is saved.

@@ -321,7 +321,8 @@ pub fn reoffer(
       and result.outcome == outcome_of_correcting(was)
       and result.revision == revision + 1
       and file.revisions.size == revision + 1
-      and was.revisions.is_prefix_of(file.revisions)
+      and file.prerequisites == was.prerequisites
+      and (every at in 0..revision { file.revisions[at] == was.revisions[at] })
       and file.revisions[revision].content == was.revisions[revision - 1].content
       and file.revisions[revision].cutoff == cutoff
       and file.revisions[revision].history == [Event { status: :waiting, at: now, reason }]

@@ -82,7 +82,15 @@ pub type Reason = Text where 1 <= it.size <= 1_000
 
 pub data Event { status: Status, at: Moment, reason: Reason? = none }
 
-pub fn has_passed(cutoff: Moment?, now: Moment) -> Bool { cutoff is some(time) and time <= now }
+// A change's time is in whole milliseconds, so a cut-off within that millisecond may be past.
+pub fn has_passed(cutoff: Moment?, now: Moment) -> Bool {
+  claim if cutoff is some(time) and time <= now { result }
+  claim if result {
+    cutoff is some(time) and time.micros() < now.micros() + 1_000
+  }
+
+  cutoff is some(time) and time.round_down(1ms) <= now
+}
 
 pub type Revision {
   pub readonly content: attachments.File,
@@ -145,7 +153,7 @@ pub fn Revision.may_become(self, next: Revision, by: Part?, now: Moment) -> Bool
   // An expiry is final, and only befalls a revision that was waiting at its cut-off.
   claim if result and @status is :expired { next == self }
   claim if result and next.status is :expired and next != self {
-    @status is :waiting and @cutoff is some(cutoff) and cutoff <= now
+    @status is :waiting and has_passed(@cutoff, now)
   }
 
   if next == self { return true }

@@ -84,7 +84,7 @@ fn reoffer(
   id = FileId { channel, number }
   cutoff = queries.cutoff_alone_in(query_of(request))
   wait_out_circle(caller, request, id, [])
-  database.write(request, rules.caller(caller).ignore_idempotency_key(), (state, tx) => {
+  expiry.write(caller, (state, tx) => {
     reoffer_and_reply(edit state, tx, id, revision, body.reason, cutoff)
   })
 }
@@ -105,7 +105,7 @@ pub fn reoffer_and_reply(
   }
 
   access.require_part(state, tx, id.channel, :sender)
-  expiry.expire(edit state, id, tx.now)
+  expiry.check_file(state, id, tx.now)
   receipt = mailbox.reoffer(edit state, id, revision, reason, tx.now, cutoff)
   if receipt.outcome is not :unchanged { quotas.check(state, tx, uploaded: 0) }
   reply_with(state, id, receipt)

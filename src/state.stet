@@ -59,8 +59,7 @@ pub FileIndexes is store.Indexes<FileId, File> {
       @dependent.add((id.channel, id.number))
     }
 
-    // A change's time is in whole milliseconds, and has to have reached the cut-off.
-    @expires.add(file.latest().expires_at()?.round_up(1ms))
+    @expires.add(file.latest().expires_at()?.round_down(1ms))  // as in `has_passed`
     add_to_totals(edit @later_revisions, id.channel, file.revisions.size - 1)
     add_to_totals(edit @reoffered_bytes, id.channel, file.reoffered_bytes())
   }

@@ -181,3 +181,11 @@ test "only the sender reoffers" {
     _ = mailbox.reoffer(edit state, payout(1), 1, "again", Moment.epoch())
   })
 }
+
+test "nothing is picked up in its cut-off's millisecond, since a change's time is no finer" {
+  expect not is_allowed(
+    cut_off_after(500us),
+    receiver,
+    state => set_status(edit state, 1, :collected),
+  )
+}

@@ -84,7 +84,7 @@ pub fn File.record(edit self, revision: Number, event: Event) {
 
 pub fn File.is_overdue(self, now: Moment) -> Bool {
   claim result == any each in @revisions {
-    each.status is :waiting and each.cutoff is some(cutoff) and cutoff <= now
+    each.status is :waiting and revisions.has_passed(each.cutoff, now)
   }
 
   @latest().is_overdue(now)
