@@ -28,8 +28,9 @@ fn save(edit state: State, edit tx: Tx, id: FileId) {
   expire_batch(edit state, [id] + earliest, tx.now)
 }
 
-// A batch is measured in revisions, since a change writes the whole of each file.
-const batch_size = 200
+// This counts revisions and prerequisites, since a change writes the whole of each file. A server
+// whose memory is full has little to give a change, and would never save a much larger batch.
+const batch_size = 64
 
 fn expire_batch(edit state: State, ids: [FileId], now: Moment) {
   claim every id: FileId {
@@ -40,7 +41,8 @@ fn expire_batch(edit state: State, ids: [FileId], now: Moment) {
   var written = 0
   for id in ids {
     expire(edit state, id, now)
-    written += state.stored_file(id).revisions.size
+    file = state.stored_file(id)
+    written += file.revisions.size + file.prerequisites.size
     if written >= batch_size { break }
   }
 }

@@ -1,0 +1,49 @@
+#!/usr/bin/env python3
+"""Has small and large files expire together on a server whose memory is full. It takes a minute.
+
+    stet build
+    PROGRAM=tmp/main PORT=8099 slow/full_memory.py 2>&1 | grep -v audit:
+"""
+import itertools
+import os
+import sys
+import tempfile
+import time
+
+sys.dont_write_bytecode = True
+sys.path.append(os.path.join(os.path.dirname(__file__), "../test"))
+from run import call, deposit_by, open_channel, register, rfc3339, start
+
+
+def check_full_memory():
+    paylo, bank = register("paylo"), register("bank")
+    channel, cutoff = open_channel("c" * 64), time.time() + 60
+    open_channel("f" * 64)
+    assert deposit_by(paylo, channel, range(1, 10_001), f"cutoff={rfc3339(cutoff)}")
+
+    after = "&".join(f"after={'f' * 64}:{number}" for number in range(1, 33))
+    for number in itertools.count(10_001):
+        status, _ = call(paylo, "PUT", f"{channel}/files/{number}?{after}&cutoff={rfc3339(cutoff)}", b"")
+        if status != 201:
+            break
+    assert status == 507, status
+
+    time.sleep(max(0, cutoff - time.time()))
+    assert call(paylo, "GET", channel)[1].get("state") == "idle"
+    assert call(bank, "POST", f"{channel}/pickup")[0] == 204
+
+
+def main():
+    with tempfile.TemporaryDirectory() as folder:
+        os.environ.update(DATA=folder, STET_MEMORY="64M")
+        server = start()
+        try:
+            check_full_memory()
+        finally:
+            server.kill()
+            server.wait()
+    print("passed")
+
+
+if __name__ == "__main__":
+    main()
