@@ -12,7 +12,7 @@ from multiprocessing import Pool
 
 sys.dont_write_bytecode = True
 sys.path.append(os.path.join(os.path.dirname(__file__), "../test"))
-from run import PORT, call, open_channel, register, start
+from run import OPERATOR, PORT, call, open_channel, register, start
 
 MOST_FILES = 1_000_000
 SENDERS = 12
@@ -21,7 +21,8 @@ SENDERS = 12
 def deposit_all(token, channel, numbers):
     connection = http.client.HTTPConnection("127.0.0.1", PORT, timeout=120)
     for number in numbers:
-        connection.request("PUT", f"{channel}/files/{number}", b"", {"Authorization": f"Bearer {token}"})
+        path = f"{channel}/files/{number}?cutoff=2099-01-01T00:00:00Z"
+        connection.request("PUT", path, b"", {"Authorization": f"Bearer {token}"})
         response = connection.getresponse()
         content = response.read()
         assert response.status == 201, content
@@ -30,7 +31,7 @@ def deposit_all(token, channel, numbers):
 def check_largest_backlog():
     paylo, bank = register("paylo"), register("bank")
     channel = open_channel("c" * 64)
-    shares = [(paylo, channel, range(2 + at, MOST_FILES + 1, SENDERS)) for at in range(SENDERS)]
+    shares = [(paylo, channel, range(2 + at, MOST_FILES, SENDERS)) for at in range(SENDERS)]
     with Pool(SENDERS) as pool:
         pool.starmap(deposit_all, shares)
 
@@ -38,7 +39,14 @@ def check_largest_backlog():
     assert closing[0] == 201, closing
     assert call(bank, "POST", f"{channel}/pickup")[1]["file"]["number"] == 1
 
-    # The quota is now used up, which stops a new file but not a resend.
+    for token, count in [(OPERATOR, 100), (paylo, 100), (bank, 0)]:
+        assert len(call(token, "GET", "/cutoffs?limit=100")[1]["revisions"]) == count
+
+    # A reoffer uses the last of the quota, which stops a new revision but not a repeat or a resend.
+    for number, status in [(2, 201), (3, 507), (2, 200)]:
+        revision = f"{channel}/files/{number}/revisions/1"
+        assert call(paylo, "POST", f"{revision}/recall", {"reason": "early"})[0] == 200
+        assert call(paylo, "POST", f"{revision}/reoffer", {"reason": "now"})[0] == status
     assert call(paylo, "PUT", f"{channel}/files/{MOST_FILES + 1}", b"")[0] == 507
     assert call(paylo, "PUT", f"{channel}/files/1", b"late")[0] == 200
 
