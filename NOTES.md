@@ -8,8 +8,9 @@ The ticket on cut-offs is silent on these. Each has the answer that the program 
   nothing to inherit. A sender that gives the cut-off again gets `cutoff_passed` instead.
 - **Should an explanation say that a prerequisite expired?** It says "rejected or recalled", as for
   a withdrawn one. Its reader may be that prerequisite's receiver, who isn't to tell the two apart.
-- **What if an expiry can't be saved, as on a failed disk?** The calls whose answers depend on it get
-  a 5xx until it is. Showing it unsaved would let the file be served after all, if the clock went back.
+- **What if an expiry can't be saved, because the disk has failed or no room is left at all?** The
+  calls whose answers depend on it get a 5xx until it is, a read after waiting for 25 s. Showing it
+  unsaved would let the file be served after all, if the clock went back.
 
 ## Rules that must always hold
 1. No file is handed out before every lower number in its channel is settled and every file that it

@@ -3,7 +3,8 @@
 An HTTP mailbox that passes settlement files between a payments company and its banks. Each channel
 goes one way, and hands out its files one at a time in the order of their numbers. A recall that
 races a pickup has one winner, a correction is either silent or marked as a reversal, and every
-blocked channel says why. NOTES.md has the rules, and the choices that SPEC.md left open.
+blocked channel says why. A file can have a cut-off, and be offered again if it came to nothing.
+NOTES.md has the rules, and the choices that SPEC.md left open.
 
 ## Running it
 
@@ -50,16 +51,32 @@ the `next` of the page before.
 | Sender | `PUT FILE?after=CHANNEL:NUMBER` | Deposits the body. `after` is optional, and may be repeated |
 | Sender | `PUT REVISION` | Corrects a file, by sending its next revision |
 | Sender | `POST REVISION/recall` `{reason}` | Recalls it |
+| Sender | `POST REVISION/reoffer` `{reason}` | Offers its bytes again, as the next revision |
 | Receiver | `POST /channels/:channel/pickup` | Takes the file whose turn it is, or gets 204 |
 | Receiver | `POST REVISION/accept`, `POST REVISION/reject` `{reason}` | Settles it |
 | Receiver | `POST REVISION/agree-recall`, `POST REVISION/refuse-recall` | Answers a request to recall it |
 | Either end | `GET REVISION/content` | Downloads it. The receiver has to have picked it up |
 | All three | `GET /channels/:channel/files`, `GET FILE` | Shows files, with each revision's history |
 | All three | `GET /channels?state=blocked`, `GET /channels/:channel` | Shows channels as `idle`, `ready` or `blocked`, and `why` |
+| All three | `GET /cutoffs?since=TIME&until=TIME` | Lists the `revisions` that have a cut-off |
 | Anyone | `GET /healthz` | Says that the server is up |
 
 **Deposits.** A new file gets 201, and a resend 200 `unchanged`. Other bytes under a used number get
 409 `different_bytes`, and the same bytes with another `after` get 409 `different_prerequisites`.
+If several revisions have the bytes, a resent deposit is about the earliest, and a resent correction
+about the one that it names.
+
+**Cut-offs.** A deposit, a correction or a reoffer may have `cutoff=TIME` in its query, in RFC 3339
+with `Z` or an offset, as in `2099-01-01T15:00:00%2B01:00`. The revision shows it in UTC. A correction
+that gives none keeps that of a waiting revision which it replaces. A new revision whose cut-off isn't
+in the future gets 409 `cutoff_passed`. A resend or a repeat may give the stored cut-off or none, and
+gets 409 `different_cutoff` for another.
+
+A revision that's still waiting at its cut-off is `expired` as of then, even if the server was down,
+and counts as a withdrawn one does. One that was picked up in time carries on.
+
+`GET /cutoffs` goes by cut-off, channel, number and revision. It leaves out `replaced` revisions, and
+those that the caller may not see. Its bounds are optional, and include `since` but not `until`.
 
 **Prerequisites.** One may be in any channel that the sender is an end of, and needn't exist yet.
 It's met while it has an accepted revision and no unsettled one. A file that would end up
@@ -75,19 +92,24 @@ record a file's channel, number and revision when you process it, and on a repea
 |-|-|
 | `waiting` | 200 `withdrawn`. The receiver never gets it |
 | `collected` | 202 `recall_requested`, which the receiver sees on a pickup or in `GET FILE`. It agrees (`recalled`), refuses (`recall_refused`), or accepts or rejects the file anyway |
-| `accepted`, `rejected`, `replaced` or `recall_refused` | 409 |
+| `accepted`, `rejected`, `replaced`, `expired` or `recall_refused` | 409 |
 
 **Corrections.** The reply's `outcome` says what the service decided.
 
 | Earlier revisions | `outcome` | The `kind` that the receiver sees |
 |-|-|-|
-| None was picked up or recalled | `replaced` | `original` |
+| None was picked up, was recalled or expired | `replaced` | `original` |
 | One is accepted, or picked up and unanswered | `reversal` | `reversal`: to accept it, undo the revision in `reverses`, and then process this one |
-| Otherwise, one was rejected or recalled | `resubmission` | `resubmission`: there's nothing to undo |
+| Otherwise, one was rejected, was recalled or expired | `resubmission` | `resubmission`: there's nothing to undo |
 
 If the unanswered revision is then rejected or recalled, it's no longer reversed. If the reversal
 itself is rejected or recalled, its original stands, and the next correction reverses that again. So
 check a reversal before you undo anything.
+
+**Reoffers.** A file's latest revision can be reoffered if it's `expired`, `withdrawn`, `rejected` or
+`recalled`. That's a correction with the same bytes, and the reason in its first event. A repeat gets
+200 `unchanged`, with the revision that it made. Otherwise another status gets 409 with that status as
+its code, and failing that, an earlier revision gets 409 `wrong_revision`.
 
 **Explanations.** Each step of `why` has a `cause`, a `message`, the `file` at the front and `since`
 when, any file that it `needs`, and the party that it's `waiting_on`. The causes are `awaiting_pickup`,
@@ -97,7 +119,8 @@ prerequisite's own channel, and so on down to the party that has to act. A recei
 step about a prerequisite, and no `since` until it has picked the file up.
 
 **Limits.** A file may have 256 MiB, 32 prerequisites and 100 revisions, and a reason 1,000 bytes. A
-sender may store 1 TiB in a million revisions. A name is 1 to 64 of `a-z`, `0-9` and `-`.
+sender may store 1 TiB in a million revisions, and a reoffer counts in full. A name is
+1 to 64 of `a-z`, `0-9` and `-`.
 
 ## What's proved and what's tested
 
@@ -109,10 +132,15 @@ request that panics or runs out of time.
 - A revision is first picked up only when every lower number is settled, its prerequisites are
   accepted, and no other file of its channel is out. A settled revision is never picked up.
 - Only the sender adds or recalls a revision, and only the receiver picks one up. From then on, only
-  the receiver can settle it. What's settled stays so, and no file is removed or has its bytes or its
-  prerequisites changed.
-- No two revisions of a file have the same SHA-256, and one that's `replaced` has a later one.
-- A history only grows, by one event that has the time of its change, and it ends with the status.
+  the receiver can settle it. What's settled stays so, and no file is removed or has its bytes, its
+  cut-offs or its prerequisites changed.
+- No revision is added, first picked up, withdrawn or replaced at or after its cut-off. Only one
+  that's still waiting then expires, and it's never picked up afterward.
+- A SHA-256 comes again under a number only in the very next revision, with a reason, and only once
+  it has expired or been withdrawn, rejected or recalled. So it's never accepted twice.
+- A revision that's `replaced` has a later one.
+- A history only grows, by one event that has the time of its change, or the cut-off for an expiry.
+  It ends with the status.
 - Files never wait for each other in a circle, through any number of channels, or through the
   correction of a void prerequisite. A file waits only for files in its sender's own channels.
 - Only operators set up parties, keys and channels. A channel's two ends differ, and never change.
@@ -121,20 +149,26 @@ The proofs about lower numbers and circles start from an empty store. Neither is
 that's on disk when the server starts. If that has a circle through a void prerequisite, recall the
 file that waits for it.
 
-**Requests.** These are proved of the functions that the routes call.
+**Requests.** These are proved of the functions that the routes call. They're about what's stored,
+and leave out the quota.
 
-- A new deposit stores its bytes, and exactly the prerequisites in `after`. With none, it's never
-  refused as a circle. One under a used number changes nothing, and succeeds exactly if its bytes and
-  its prerequisites are already there.
+- A new deposit stores its bytes, its cut-off, and exactly the prerequisites in `after`. With none,
+  it's never refused as a circle. One under a used number changes nothing, and succeeds exactly if its
+  bytes, its prerequisites and any cut-off that it gives are already there.
 - A correction stores new bytes as the next revision, with the `outcome` in the table above, unless
-  that's past the limit or the search finds a circle. Bytes that are already there change nothing. A
-  reversal names the latest earlier revision that's accepted or still out.
+  that's past the limit, its cut-off has passed or the search finds a circle. It inherits a cut-off
+  only as described above. Bytes that are already there change nothing. A reversal names the latest
+  earlier revision that's accepted or still out.
+- A reoffer adds one revision with the same bytes, its reason and its own cut-off, exactly if it names
+  a latest revision that may be reoffered and a correction would get in. A repeat changes nothing.
+- Recording an expiry adds one event to that revision, and changes nothing else in the file.
 - A recall gets 200 exactly if its revision is then stored as `withdrawn` or `recalled`, and withdraws
   it exactly if it was still waiting. Each action succeeds exactly if it's in time or is a retry,
   records its reason, and leaves every other revision alone.
 - Each action's handler passes on its own action, revision and reason. A pickup changes only the
   revision that it hands out, and a correction changes no earlier one but to replace one that's waiting.
-- The reply to a deposit, a correction, a pickup or an action shows its revision as it's stored.
+- The reply to a deposit, a correction, a reoffer, a pickup or an action shows its revision as it's
+  stored.
 - A download is allowed exactly to the sender, and to the receiver once its pickup is recorded. What
   the route sends is the revision that was allowed.
 - A pickup gets nothing only if all files are settled, or the first unsettled one has a missing number
@@ -150,6 +184,7 @@ file that waits for it.
   answer, whatever its prerequisites and the revisions that weren't picked up. Only whether it's
   pending, and the numbers and kinds of those that were picked up, may depend on them.
 - Those three give any other party the same refusal as if the channel didn't exist.
+- The same goes for refusing a reoffer, and for showing or leaving out an item of `GET /cutoffs`.
 - A party's explanation stops at its own channel. A receiver's has no step about a prerequisite, and
   has a time only while a file is out.
 
@@ -158,6 +193,9 @@ file that waits for it.
 - That a key signs in as its own party, that each path has the right handler, and that a handler
   passes on its caller and sends the answer. The proofs of when a change succeeds start after the
   check of who is asking, so it's only tested that the right party gets through.
+- That every reply from a cut-off on agrees that the revision has expired, that an expiry is on disk
+  before it's shown, and that ten thousand at once make no call fail.
+- Which forms of a time are accepted, and the quota.
 - That `circular_wait` is given only for a real circle.
 - An explanation's wording and `since`, which answer it says is awaited, and that making it never
   panics for a reason other than a circle.
@@ -168,6 +206,7 @@ file that waits for it.
 - Revoking keys, and what survives a crash.
 
 The tests compare random histories and their explanations with a plain model, play scenes twice with
-different secrets, race recalls and corrections against pickups, crash the server at each write, and
-send the largest file through the built program. slow/largest_backlog.py, which is run by hand, fills
-a sender's quota of files.
+different secrets, race recalls, corrections and cut-offs against pickups, set the clock back, crash
+the server at each write, and send the largest file and ten thousand expiries through the built
+program. The scripts in slow/, which are run by hand, fill a sender's quota of revisions, and have
+files expire while memory is full.
