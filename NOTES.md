@@ -1,16 +1,12 @@
 # Notes
 
 ## Open questions
-The ticket on cut-offs is silent on these. Each has the answer that the program gives today.
-
-- **Should a correction that arrives just too late go out with no cut-off?** It does, if it gives
-  none. The revision that it was meant to replace has expired, perhaps during the upload, so there's
-  nothing to inherit. A sender that gives the cut-off again gets `cutoff_passed` instead.
-- **Should an explanation say that a prerequisite expired?** It says "rejected or recalled", as for
-  a withdrawn one. Its reader may be that prerequisite's receiver, who isn't to tell the two apart.
-- **What if an expiry can't be saved, because the disk has failed or no room is left at all?** The
-  calls whose answers depend on it get a 5xx until it is, a read after waiting for 25 s. Showing it
-  unsaved would let the file be served after all, if the clock went back.
+- **May a prerequisite's receiver be told how a revision ended that it never picked up?** It gets that
+  step if it sends the file that waits, as when a bank's statement waits for a payout to that bank.
+  The ticket on `ended` would tell it, but rule 8 forbids that, so the rule is kept. Its `ended` and
+  its message are about the latest revision that it picked up. If there's none, the step has no
+  `ended`, and says only that the file "came to nothing". Leaving `ended` out whenever the latest
+  revision is hidden would give that revision away. Operators and the prerequisite's sender get it all.
 
 ## Rules that must always hold
 1. No file is handed out before every lower number in its channel is settled and every file that it
@@ -22,8 +18,8 @@ The ticket on cut-offs is silent on these. Each has the answer that the program 
 4. Different bytes get in under a used number only as an explicit correction, and the receiver is
    told when it has to reverse what it accepted.
 5. Only a channel's sender sends, only its receiver answers, and no other party sees its files.
-6. A channel that's stuck always has an explanation, and files never wait for each other in a circle,
-   even through the correction or reoffer that a void prerequisite needs.
+6. A channel that's stuck always has an explanation, which tells staff who has to act. Files never wait
+   for each other in a circle, even through the correction or reoffer that a void prerequisite needs.
 7. Whatever the service has confirmed survives a crash.
 8. Both ends of a channel can see that a number is pending, but its receiver is never shown the
    file's prerequisites, or anything of a revision that it didn't pick up, not even its time.
@@ -32,6 +28,7 @@ The ticket on cut-offs is silent on these. Each has the answer that the program 
 10. No revision is first picked up at or after its cut-off. One that anybody was shown as expired is
     never served, and one that was picked up never expires.
 11. A revision that's still waiting at its cut-off is expired in every reply from then on.
+12. What an explanation says of how a revision ended agrees with that revision's history.
 
 ## Other rules
 - A file counts as served from its pickup, even if no byte has been downloaded.
@@ -41,6 +38,8 @@ The ticket on cut-offs is silent on these. Each has the answer that the program 
   been picked up.
 - If a reversal is rejected or expires, its original is still accepted, and files that wait for it go.
 - A revision's cut-off can't be changed. To move one, recall the revision and reoffer it.
+- If an expiry can't be saved, as on a failed disk, the calls that depend on it get a 5xx until it is,
+  a read after waiting for 25 s.
 - A cut-off is kept to the microsecond, and takes effect from the start of its millisecond.
 - A time's `T` and `Z` may be in lower case, and one that's empty or given twice gets 400.
 - A repeated reoffer keeps its first reason, whatever the repeat gives. The receiver sees that reason

@@ -72,6 +72,10 @@ that gives none keeps that of a waiting revision which it replaces. A new revisi
 in the future gets 409 `cutoff_passed`. A resend or a repeat may give the stored cut-off or none, and
 gets 409 `different_cutoff` for another.
 
+Give the cut-off again with a correction. If the revision that it's meant to replace expires first,
+even during the upload, there's no cut-off left to keep, so the correction goes out late with none.
+One that gives the cut-off gets `cutoff_passed` instead.
+
 A revision that's still waiting at its cut-off is `expired` as of then, even if the server was down,
 and counts as a withdrawn one does. One that was picked up in time carries on.
 
