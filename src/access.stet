@@ -92,6 +92,15 @@ pub fn part_of(state: State, caller: http.SignedIn<Text>, channel: Name) -> Part
 // They may name the sender's channels with other banks.
 pub fn may_see_prerequisites(part: Part) -> Bool { part is not :receiver }
 
+// Whom an explanation is for.
+pub data Reader { user_id: Text, role: Int }
+
+pub fn Reader.new(caller: http.SignedIn<Text>) -> Reader {
+  Reader { user_id: caller.id, role: caller.role }
+}
+
+pub fn Reader.part_in(self, channel: Channel) -> Part? { part_in(channel, @user_id, @role) }
+
 // Past its first step, an explanation is about other channels, which may not be the party's.
 pub fn explanations_for(part: Part, chain: [Explanation]) -> List<Explanation> {
   if part is :operator { return chain }

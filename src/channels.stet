@@ -3,7 +3,7 @@ import error
 import json { Json }
 import server/http { Created, Reply, Request, Response, SignedIn, Staff }
 import server/verbs { Verbs }
-import ./access
+import ./access { Reader }
 import ./expiry
 import ./explanations { Explanation }
 import ./names { Name }
@@ -52,7 +52,7 @@ fn view_of(state: State, name: Name, caller: SignedIn<Text>) -> ChannelView {
 
   // Operators get the whole explanation of every channel.
   claim if access.is_operator(caller.role) and state.channels.row(name) is not none {
-    succeeds and result.why == explanations.explain(state, name)
+    succeeds and result.why == explanations.explain(state, name, Reader(caller))
   }
 
   // A party sees only its own channels, and only the step that's about this one. The receiver gets
@@ -60,7 +60,7 @@ fn view_of(state: State, name: Name, caller: SignedIn<Text>) -> ChannelView {
   claim if succeeds and not access.is_operator(caller.role) {
     state.channels.row(name) is some(ends)
       and if caller.id == access.user_id_of(ends.sender) {
-        result.why == explanations.explain(state, name).first_items(1)
+        result.why == explanations.explain(state, name, Reader(caller)).first_items(1)
       } else {
         caller.id == access.user_id_of(ends.receiver)
           and result.why.size == (if turn is :idle | :held(_, _) { 0 } else { 1 })
@@ -71,7 +71,7 @@ fn view_of(state: State, name: Name, caller: SignedIn<Text>) -> ChannelView {
   }
 
   (channel, part) = access.admit(state, name, caller)
-  chain = explanations.explain(state, name)
+  chain = explanations.explain(state, name, Reader(caller))
   ChannelView {
     name,
     sender: channel.sender,

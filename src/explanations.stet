@@ -1,6 +1,8 @@
 // Says why a channel isn't moving, and who has to act.
 import json { Json }
+import ./access { Reader }
 import ./circles
+import ./endings { Ending }
 import ./expiry
 import ./mailbox
 import ./names { FileId, Name }
@@ -20,25 +22,26 @@ pub table Cause          | is_about_prerequisite: Bool {
 
 // `file` is the one at the front of the channel, which has had its status `since` then. `needs` is
 // the file that it's waiting for, if any. `waiting_on` is the party that has to act, unless the
-// next explanation tells that.
+// next explanation tells that. `ended` is how a void prerequisite came to be so.
 pub data Explanation is Json {
   cause: Cause,
   file: Text,
   since: Moment?,
   needs: Text?,
   waiting_on: Text?,
+  ended: Ending? = none,
   message: Text,
 }
 
 // Returns a channel's explanation, and then those of the channels that it's waiting for, down to
 // the one where somebody has to act. It's empty only for a channel whose files are all settled.
-pub fn explain(state: State, channel: Name) -> List<Explanation> {
+pub fn explain(state: State, channel: Name, reader: Reader) -> List<Explanation> {
   spec chain = follow_waits(state, channel)
   claim result.size == chain.size and every at, each in result { explains(state, chain[at], each) }
   claim result.is_empty() == (turns.turn_in(state, channel) is :idle)
   claim if result.last() is some(last) { last.waiting_on is not none }
 
-  follow_waits(state, channel).map(turn => explain_turn(state, turn))
+  follow_waits(state, channel).map(turn => explain_turn(state, turn, reader))
 }
 
 // Fails if an expiry that isn't saved yet would change the channel's explanation.
@@ -136,7 +139,7 @@ fn follow_waits(state: State, channel: Name) -> List<Turn> {
 
 fn panic_at_circle() -> never { panic("files wait for each other in a circle") }
 
-fn explain_turn(state: State, turn: Turn) -> Explanation {
+fn explain_turn(state: State, turn: Turn, reader: Reader) -> Explanation {
   claim explains(state, turn, result)
 
   match turn {
@@ -151,7 +154,7 @@ fn explain_turn(state: State, turn: Turn) -> Explanation {
       words = "comes after {missing.text()}, which {sender} hasn't deposited"
       about(state, id, :missing_file, missing, sender, words)
     }
-    :held(id, needed) => explain_held(state, id, needed)
+    :held(id, needed) => explain_held(state, id, needed, reader)
   }
 }
 
@@ -166,8 +169,9 @@ fn explain_out(state: State, id: FileId) -> Explanation {
   about(state, id, :awaiting_answer, none, receiver, words)
 }
 
-fn explain_held(state: State, id: FileId, needed: FileId) -> Explanation {
-  supplier = state.stored_channel(needed.channel).sender
+fn explain_held(state: State, id: FileId, needed: FileId, reader: Reader) -> Explanation {
+  ends = state.stored_channel(needed.channel)
+  supplier = ends.sender
   prerequisite = state.files.get(needed) else {
     words = "waits for {needed.text()}, which {supplier} hasn't deposited"
     return about(state, id, :prerequisite_missing, needed, supplier, words)
@@ -179,14 +183,15 @@ fn explain_held(state: State, id: FileId, needed: FileId) -> Explanation {
   }
 
   sender = state.stored_channel(id.channel).sender
+  ended = endings.latest_known(prerequisite, reader.part_in(ends))
   problem = "waits for {needed.text()}, which was rejected or recalled"
   if prerequisite.revisions.size >= mailbox.max_revisions {
     words = "{problem}, and can't be corrected again, so {sender} has to recall {id.text()}"
-    return about(state, id, :prerequisite_void, needed, sender, words)
+    return about(state, id, :prerequisite_void, needed, sender, words, ended)
   }
 
   words = "{problem}, so {supplier} has to correct that, or {sender} has to recall {id.text()}"
-  about(state, id, :prerequisite_void, needed, supplier, words)
+  about(state, id, :prerequisite_void, needed, supplier, words, ended)
 }
 
 fn about(
@@ -196,6 +201,7 @@ fn about(
   needs: FileId?,
   waiting_on: Text?,
   words: Str,
+  ended: Ending? = none,
 ) -> Explanation {
   Explanation {
     cause,
@@ -203,6 +209,7 @@ fn about(
     since: latest_event(state, id).at,
     needs: needs?.text(),
     waiting_on,
+    ended,
     message: "{id.text()} {words}.",
   }
 }

@@ -3,6 +3,7 @@
 import error
 import random
 import server/attachments { fake_file }
+import ./access { Reader }
 import ./expiry { Overdue }
 import ./explanations
 import ./mailbox
@@ -337,7 +338,7 @@ fn model_explain(model: [Sent], channel: Str) -> List<Why> {
 fn expect_explained(state: State, model: [Sent], channel: Text, now: Moment) {
   var shown = copy state
   caught_up(edit shown, now, current => explanations.check_current(current, channel, now))
-  chain = explanations.explain(shown, channel)
+  chain = explanations.explain(shown, channel, Reader { user_id: "ops", role: 1 })
   expect model_explain(model, channel) == chain.map(each => Why {
     cause: each.cause.name,
     file: each.file,

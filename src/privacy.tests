@@ -20,6 +20,7 @@ const reads: List<Text> = [
   "/channels/payouts/files/1/revisions/1/content",
   "/channels/payouts/files/1/revisions/2/content",
   "/channels/payouts/files/1/revisions/3/content",
+  "/channels/statements",
   "/cutoffs",
   "/cutoffs?limit=1",
   "/channels/fees",
@@ -106,6 +107,26 @@ test "a receiver can't tell an expired file from a withdrawn one, or that it was
     try_answers(bank, revision_path("payouts", 2, 2))
     expect correct(bank, "payouts", 2, 2).status() == 403
     expect reoffer(bank, "payouts", 2, 2).status() == 403
+    worlds.also_get(reads)
+  })
+}
+
+test "a receiver whose own file waits for one that it rejected isn't told of a later revision" {
+  set_time_limit(10m)
+  two_worlds.run(with_server, worlds => {
+    (paylo, bank) = set_up()
+    send(paylo, "payouts", 1)
+    expect collect(bank, "payouts") == (1, 1) and reject(bank, "payouts", 1).status() == 200
+    expect send_after(bank, "statements", 1, "payouts:1").status() == 201
+    _ = worlds.secretly(owner: paylo, outsiders: [bank], () => {
+      expect correct(paylo, "payouts", 1, 2).status() == 201
+      recall(paylo, "payouts", 1, 2)
+    })
+
+    expect bank.get("/channels/statements").int_at("why.0.ended.revision") == 1
+    try_answers(bank, revision_path("payouts", 1, 2))
+    expect correct(bank, "payouts", 1, 2).status() == 403
+    expect reoffer(bank, "payouts", 1, 2).status() == 403
     worlds.also_get(reads)
   })
 }
