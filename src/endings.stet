@@ -9,6 +9,12 @@ import ./views
 // A revision got this status `at` that time.
 pub data Ending is Json { revision: Number, status: Status, at: Moment, reason: Reason? }
 
+// A reason is one party's free text, so it stays out of the service's own words.
+pub fn Ending.words(self) -> Text {
+  verb = if @status is :expired { "expired" } else { "was {@status}" }
+  "whose revision {@revision} {verb} at {@at}"
+}
+
 // Returns how the latest revision that `part` may know of ended. So a receiver gets the last one
 // that it picked up, and can't tell whether others followed.
 pub fn latest_known(file: File, part: Part?) -> Ending? {

@@ -1,8 +1,8 @@
 import json
 import server/scenarios { TestClient, kill, move_clock, start, wait }
 import ./scenes {
-  accept, collect, correct, open_channel, operator, recall, register, reject, reoffer,
-  revision_path, send, send_after, send_by, set_up, time_in, upload, with_server,
+  collect, correct, open_channel, operator, recall, register, reject, reoffer, revision_path,
+  send_after, time_in, upload, with_server,
 }
 
 with scenarios
@@ -42,6 +42,14 @@ fn ending(revision: Int, status: Str, at: Str, reason: Str? = none) -> Text {
   if reason is some(text) { fields.put("reason", text).finish() } else { fields.finish() }
 }
 
+// The whole message of pay's step, while fund:1 has revisions left.
+fn expect_message(paylo: TestClient, how_it_ended: Str) {
+  at = paylo.get("/channels/pay").text_at("why.0.ended.at")
+  message = "pay:1 waits for fund:1, whose {how_it_ended} at {at}, "
+    + "so paylo has to correct or reoffer that, or paylo has to recall pay:1."
+  expect step(paylo, "message") == json.quote(message)
+}
+
 // Returns a field of one of fund:1's revisions.
 fn stored(revision: Int, field: Str) -> Text {
   operator().get("/channels/fund/files/1").text_at("revisions.{revision - 1}.{field}")
@@ -55,6 +63,7 @@ test "an expired prerequisite ended at its cut-off, for no reason" {
     move_clock(2h)
     expect step(paylo, "ended") == ending(1, "expired", stored(1, "cutoff"))
     expect step(paylo, "cause") == `"prerequisite_void"` and step(paylo, "waiting_on") == `"paylo"`
+    expect_message(paylo, "revision 1 expired")
     shown = zenith.get("/channels/pay")
     expect shown.text_at("state") == "blocked" and shown.int_at("why.size") == 0
   })
@@ -66,6 +75,7 @@ test "a rejection's reason is in the list of channels, and in an operator's late
     expect collect(gtb, "fund") == (1, 1) and act(gtb, "reject", "account not funded") == 200
     expect step(paylo, "ended")
       == ending(1, "rejected", stored(1, "history.2.at"), "account not funded")
+    expect_message(paylo, "revision 1 was rejected")
 
     void = operator().get("/channels/pay").json_at("why.0")
     for client in [paylo, operator()] {
@@ -101,6 +111,7 @@ test "a withdrawn correction has its sender's reason, even after a restart" {
     expect act(paylo, "recall", "wrong account", 2) == 200
     withdrawn = ending(2, "withdrawn", stored(2, "history.1.at"), "wrong account")
     expect step(paylo, "ended") == withdrawn
+    expect_message(paylo, "revision 2 was withdrawn")
 
     kill()
     start([])
@@ -114,6 +125,7 @@ test "a recall has the sender's first reason, and the time at which the receiver
     expect collect(gtb, "fund") == (1, 1) and act(paylo, "recall", "sent twice") == 202
     expect act(paylo, "recall", "a retry") == 202 and act(gtb, "agree-recall") == 200
     expect step(paylo, "ended") == ending(1, "recalled", stored(1, "history.3.at"), "sent twice")
+    expect_message(paylo, "revision 1 was recalled")
   })
 }
 
@@ -144,6 +156,9 @@ test "a prerequisite that has used all its revisions still says how it ended" {
     expect act(paylo, "recall", "giving up", 100) == 200
     expect step(paylo, "ended")
       == ending(100, "withdrawn", stored(100, "history.1.at"), "giving up")
+    message = step(paylo, "message")
+    expect message.contains("withdrawn") and message.contains("paylo has to recall pay:1")
+    expect not message.contains("reoffer")
   })
 }
 
@@ -157,6 +172,10 @@ test "a prerequisite's receiver is told only how the revisions that it picked up
     for path in ["/channels/advice", "/channels"] {
       expect gtb.get(path).contains("prerequisite_void") and not gtb.get(path).contains("ended")
     }
+
+    expect gtb.get("/channels/advice").text_at("why.0.message")
+      == "advice:1 waits for fund:1, which came to nothing, "
+        + "so paylo has to correct or reoffer that, or gtb has to recall advice:1."
 
     expect correct(paylo, "fund", 1, 2).status() == 201 and collect(gtb, "fund") == (1, 2)
     expect act(gtb, "reject", "bad checksum", 2) == 200

@@ -184,13 +184,14 @@ fn explain_held(state: State, id: FileId, needed: FileId, reader: Reader) -> Exp
 
   sender = state.stored_channel(id.channel).sender
   ended = endings.latest_known(prerequisite, reader.part_in(ends))
-  problem = "waits for {needed.text()}, which was rejected or recalled"
+  problem = "waits for {needed.text()}, {ended?.words() else "which came to nothing"}"
   if prerequisite.revisions.size >= mailbox.max_revisions {
     words = "{problem}, and can't be corrected again, so {sender} has to recall {id.text()}"
     return about(state, id, :prerequisite_void, needed, sender, words, ended)
   }
 
-  words = "{problem}, so {supplier} has to correct that, or {sender} has to recall {id.text()}"
+  words = "{problem}, so {supplier} has to correct or reoffer that, "
+    + "or {sender} has to recall {id.text()}"
   about(state, id, :prerequisite_void, needed, supplier, words, ended)
 }
 

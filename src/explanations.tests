@@ -10,6 +10,10 @@ fn standing(channel: Str) -> (Text, Text) {
   (reply.text_at("state"), reply.text_at("why.0.message"))
 }
 
+fn ended_at() -> Text {
+  operator().get("/channels/payouts").text_at("why.0.ended.at")
+}
+
 test "a channel is explained at each step of a file's way" with scenarios {
   with_server(() => {
     (paylo, bank) = set_up()
@@ -49,8 +53,8 @@ test "a prerequisite that's missing or void says who can mend it" with scenarios
     send(bank, "statements", 1)
     expect collect(paylo, "statements") == (1, 1) and reject(paylo, "statements", 1).status() == 200
     expect standing("payouts").1
-      == "payouts:1 waits for statements:1, which was rejected or recalled, "
-        + "so bank has to correct that, or paylo has to recall payouts:1."
+      == "payouts:1 waits for statements:1, whose revision 1 was rejected at {ended_at()}, "
+        + "so bank has to correct or reoffer that, or paylo has to recall payouts:1."
   })
 }
 
@@ -70,7 +74,12 @@ test "nobody is asked to correct a prerequisite that has no revision left" with 
     expect recall(bank, "statements", 1, 100).status() == 200
     expect operator().get("/channels/payouts").text_at("why.0.waiting_on") == "paylo"
     expect standing("payouts").1
-      == "payouts:1 waits for statements:1, which was rejected or recalled, "
+      == "payouts:1 waits for statements:1, whose revision 100 was withdrawn at {ended_at()}, "
+        + "and can't be corrected again, so paylo has to recall payouts:1."
+
+    // It's the receiver of statements:1, and picked up none of its revisions.
+    expect paylo.get("/channels/payouts").text_at("why.0.message")
+      == "payouts:1 waits for statements:1, which came to nothing, "
         + "and can't be corrected again, so paylo has to recall payouts:1."
   })
 }
