@@ -4,11 +4,12 @@ import error
 import random
 import server/attachments { fake_file }
 import ./access { Reader }
+import ./endings { Ending }
 import ./expiry { Overdue }
 import ./explanations
 import ./mailbox
 import ./names { FileId, Number }
-import ./revisions { Action }
+import ./revisions { Action, Reason }
 import ./state { Channel, ListingKey, State }
 import ./views
 
@@ -26,6 +27,8 @@ data Sent {
   since: Moment,
   cutoff: Moment? = none,
   status: Text = "waiting",
+  recall_reason: Text? = none,
+  reject_reason: Text? = none,
 }
 
 fn Sent.is_out(self) -> Bool {
@@ -46,7 +49,9 @@ fn Sent.resend(self, cutoff: Moment?) -> Text {
 
 fn model_expire(edit model: List<Sent>, now: Moment) {
   for edit sent in model {
-    if sent.status == "waiting" and sent.is_late(now) { sent.status = "expired" }
+    if sent.status == "waiting" and sent.is_late(now) {
+      (sent.status, sent.since) = ("expired", sent.cutoff else panic("it has no cut-off"))
+    }
   }
 }
 
@@ -176,7 +181,7 @@ fn model_add(edit model: List<Sent>, id: FileId, bytes: Int, cutoff: Moment?, no
 }
 
 // Returns "done", or else why not.
-fn model_act(edit sent: Sent, action: Action, now: Moment) -> Text {
+fn model_act(edit sent: Sent, action: Action, reason: Text?, now: Moment) -> Text {
   if action is not :recall and not sent.was_seen() { return "404" }
   (may_change, result) = match action {
     :accept => (sent.is_out(), "accepted")
@@ -189,6 +194,8 @@ fn model_act(edit sent: Sent, action: Action, now: Moment) -> Text {
   }
 
   if may_change { (sent.status, sent.since) = (result, now) }
+  if may_change and action is :recall { sent.recall_reason = reason }
+  if may_change and action is :reject { sent.reject_reason = reason }
   if sent.status == result { "done" } else { sent.status }
 }
 
@@ -288,9 +295,10 @@ fn step(edit state: State, edit model: List<Sent>, edit rng: random.Rng, now: Mo
       if model.is_empty() { return }
       at = find_out(model, id.channel) else rng.below(model.size)
       action = Action.all[rng.below(Action.all.size)]
+      reason: Reason? = if action is :recall | :reject { "{action} at {now}" } else { none }
       outcome = {
         caught_up(edit state, now, current => {
-          mailbox.act(edit current, model[at].id, revision_of(model, at), action, none, now)
+          mailbox.act(edit current, model[at].id, revision_of(model, at), action, reason, now)
         })
 
         "done"
@@ -298,7 +306,7 @@ fn step(edit state: State, edit model: List<Sent>, edit rng: random.Rng, now: Mo
         refusal(e)
       }
 
-      expect outcome == model_act(edit model[at], action, now)
+      expect outcome == model_act(edit model[at], action, reason, now)
     }
   }
 }
@@ -334,11 +342,44 @@ fn model_explain(model: [Sent], channel: Str) -> List<Why> {
   why(front, cause, needed, sender_of(needed.channel))
 }
 
+// A revision's number, its status, when it got that, and why.
+type Ended = (Int, Text, Moment, Text?)
+
+fn model_ended(model: [Sent], needed: FileId, is_for_receiver: Bool) -> Ended? {
+  sent = under(model, needed)
+  at = try sent.find_last_where(each => each.was_seen() or not is_for_receiver)
+  reason = match sent[at].status {
+    "rejected" => sent[at].reject_reason
+    "withdrawn" | "recalled" => sent[at].recall_reason
+    else => none
+  }
+
+  (at + 1, sent[at].status, sent[at].since, reason)
+}
+
+fn Ending.plain(self) -> Ended { (@revision, @status.name, @at, @reason) }
+
+const staff = Reader { user_id: "ops", role: 1 }
+
+// The last step of the channel's explanation is about a void prerequisite, which is `needed`.
+fn expect_ended(state: State, model: [Sent], channel: Text, needed: FileId) {
+  sender = Reader { user_id: "party:{sender_of(needed.channel)}", role: 0 }
+  receiver = Reader { user_id: "party:{receiver_of(needed.channel)}", role: 0 }
+  for reader in [staff, sender, receiver] {
+    last = explanations.explain(state, channel, reader).last() else panic("it has no step")
+    expected = model_ended(model, needed, reader == receiver)
+    expect last.ended?.plain() == expected
+    for status in ["expired", "withdrawn", "rejected", "recalled"] {
+      expect last.message.contains(status) == (expected is some(ended) and ended.1 == status)
+    }
+  }
+}
+
 // Every channel with an unsettled file is explained, down to a party that can act.
 fn expect_explained(state: State, model: [Sent], channel: Text, now: Moment) {
   var shown = copy state
   caught_up(edit shown, now, current => explanations.check_current(current, channel, now))
-  chain = explanations.explain(shown, channel, Reader { user_id: "ops", role: 1 })
+  chain = explanations.explain(shown, channel, staff)
   expect model_explain(model, channel) == chain.map(each => Why {
     cause: each.cause.name,
     file: each.file,
@@ -351,7 +392,10 @@ fn expect_explained(state: State, model: [Sent], channel: Text, now: Moment) {
   expect (chain.first()?.cause == some(:awaiting_pickup)) == (find_due(model, channel) is not none)
   for at, each in chain {
     expect (each.waiting_on is not none) == (at == chain.size - 1)
-    needed = under(model, FileId.parse(each.needs else continue) else panic("it isn't a file's id"))
+    expect (each.ended is not none) == (each.cause is :prerequisite_void)
+    id = FileId.parse(each.needs else continue) else panic("it isn't a file's id")
+    if each.cause is :prerequisite_void { expect_ended(shown, model, channel, id) }
+    needed = under(model, id)
     expect needed.is_empty() == (each.cause is :missing_file | :prerequisite_missing)
     expect needed.any(sent => sent.is_open()) == (each.cause is :prerequisite_pending)
   }
