@@ -96,6 +96,9 @@ pub fn may_see_prerequisites(part: Part) -> Bool { part is not :receiver }
 pub data Reader { user_id: Text, role: Int }
 
 pub fn Reader.new(caller: http.SignedIn<Text>) -> Reader {
+  // What's proved of a reader's explanation says nothing unless the reader is the caller.
+  claim result.user_id == caller.id and result.role == caller.role
+
   Reader { user_id: caller.id, role: caller.role }
 }
 

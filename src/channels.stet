@@ -65,7 +65,9 @@ fn view_of(state: State, name: Name, caller: SignedIn<Text>) -> ChannelView {
         caller.id == access.user_id_of(ends.receiver)
           and result.why.size == (if turn is :idle | :held(_, _) { 0 } else { 1 })
           and every step in result.why {
-            explanations.explains(state, turn, step) and (turn is :out(_) or step.since is none)
+            explanations.explains(state, turn, step)
+              and step.ended is none
+              and (turn is :out(_) or step.since is none)
           }
       }
   }

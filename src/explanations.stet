@@ -38,6 +38,13 @@ pub data Explanation is Json {
 pub fn explain(state: State, channel: Name, reader: Reader) -> List<Explanation> {
   spec chain = follow_waits(state, channel)
   claim result.size == chain.size and every at, each in result { explains(state, chain[at], each) }
+  claim every at, each in result { tells_ending(state, chain[at], reader, each) }
+  claim every each in result {
+    if each.ended is some(ending) {
+      ending.status is :expired | :withdrawn | :rejected | :recalled
+    }
+  }
+
   claim result.is_empty() == (turns.turn_in(state, channel) is :idle)
   claim if result.last() is some(last) { last.waiting_on is not none }
 
@@ -80,6 +87,16 @@ pub spec fn explains(state: State, turn: Turn, given: Explanation) -> Bool {
         state.channels.row(channel) is some(ends) and given.waiting_on == ends.sender
       }
   }
+}
+
+// Whether it says how a void prerequisite ended, as far as its reader may know, and no other
+// ending.
+spec fn tells_ending(state: State, turn: Turn, reader: Reader, given: Explanation) -> Bool {
+  if given.cause is not :prerequisite_void { return given.ended is none }
+  turn is :held(_, needed)
+    and state.files.row(needed) is some(file)
+    and state.channels.row(needed.channel) is some(ends)
+    and endings.is_right_for(file, access.part_in(ends, reader.user_id, reader.role), given.ended)
 }
 
 spec fn cause_of_waiting_for(state: State, needed: FileId) -> Cause {
@@ -139,8 +156,8 @@ fn follow_waits(state: State, channel: Name) -> List<Turn> {
 
 fn panic_at_circle() -> never { panic("files wait for each other in a circle") }
 
-fn explain_turn(state: State, turn: Turn, reader: Reader) -> Explanation {
-  claim explains(state, turn, result)
+pub fn explain_turn(state: State, turn: Turn, reader: Reader) -> Explanation {
+  claim explains(state, turn, result) and tells_ending(state, turn, reader, result)
 
   match turn {
     :idle => panic("an idle channel has nothing to explain")

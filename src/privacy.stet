@@ -3,10 +3,12 @@
 import error
 import server/http { SignedIn }
 import server/saved_state { Tx }
-import ./access
+import ./access { Reader }
 import ./actions
 import ./cutoff_list
+import ./endings
 import ./expiry { Overdue }
+import ./explanations
 import ./mailbox
 import ./names { FileId, Number }
 import ./reading
@@ -146,10 +148,53 @@ pub fn reoffering_keeps_secrets(
   proof_only(identical(first, second))
 }
 
+// This is the step for a file of the party's own, `id`, that waits for one which it receives. It
+// may tell whether that has used all its revisions.
+pub fn explaining_keeps_secrets(
+  one: State,
+  other: State,
+  reader: Reader,
+  id: FileId,
+  needed: FileId,
+) -> ProofOnly<Bool> {
+  claim if reader.role == 0
+      and is_receiver(one, reader.user_id, needed)
+      and differ_in_secret(one, other, reader.user_id, needed)
+      and mailbox.has_room(one, needed) == mailbox.has_room(other, needed)
+      and identical(one.channels, other.channels)
+      and one.files.row(id) == other.files.row(id) {
+    result
+  }
+
+  first = explanations.explain_turn(one, :held(id, needed), reader)
+  second = explanations.explain_turn(other, :held(id, needed), reader)
+  if (one.files.get(needed), other.files.get(needed)) is (some(file), some(other_file)) {
+    proof ending_keeps_secrets(file, other_file)
+  }
+
+  proof_only(first == second)
+}
+
+proof fn ending_keeps_secrets(one: File, other: File) {
+  claim if look_alike(one, other) {
+    endings.latest_known(one, some(:receiver)) == endings.latest_known(other, some(:receiver))
+  }
+
+  same_revisions_are_known(one, other)
+}
+
 // This is one item of a channel's list of files.
 pub proof fn listing_keeps_secrets(id: FileId, one: File, other: File) {
   claim if look_alike(one, other) {
     views.file_view(id, one, :receiver) == views.file_view(id, other, :receiver)
+  }
+
+  same_revisions_are_known(one, other)
+}
+
+proof fn same_revisions_are_known(one: File, other: File) {
+  claim if look_alike(one, other) {
+    views.known_revisions(one, :receiver) == views.known_revisions(other, :receiver)
   }
 
   if not look_alike(one, other) { return }
