@@ -84,6 +84,31 @@ def check_most_prerequisites_and_revisions(paylo):
     assert call(OPERATOR, "GET", channel)[1]["why"][0]["cause"] == "missing_file"
 
 
+def check_largest_endings(paylo):
+    """Lists 100 channels that each wait for the one before, and so for the largest void file."""
+    name, reason = "v" * 64, {"reason": "\x01" * 1000}  # JSON takes six bytes for each of these.
+    file = open_channel(name) + "/files/1"
+    assert call(paylo, "PUT", file, b"1")[0] == 201
+    for revision in range(1, 101):
+        assert call(paylo, "POST", f"{file}/revisions/{revision}/recall", reason)[0] == 200
+        if revision < 100:
+            assert call(paylo, "POST", f"{file}/revisions/{revision}/reoffer", reason)[0] == 201
+    for at in range(100):
+        needed, name = name, f"{at:064}"
+        assert call(paylo, "PUT", f"{open_channel(name)}/files/1?after={needed}:1", b"1")[0] == 201
+
+    last = call(paylo, "GET", file)[1]["revisions"][99]["history"][-1]
+    ended = {"revision": 100, "status": "withdrawn", "at": last["at"], **reason}
+    listed, page = [], {"next": ""}
+    while "next" in page and len(listed) < 100:  # A page ends early once it's large.
+        page = call(OPERATOR, "GET", f"/channels?state=blocked&limit=100&from={page['next']}")[1]
+        listed += page["channels"]
+    listed = listed[:100]  # The other checks' channels come after these.
+    assert [len(channel["why"]) for channel in listed] == list(range(1, 101))
+    assert all(channel["why"][-1]["ended"] == ended for channel in listed)
+    assert call(paylo, "GET", f"/channels/{0:064}")[1]["why"][0]["ended"] == ended
+
+
 def rfc3339(seconds):
     return datetime.fromtimestamp(seconds, timezone.utc).strftime("%Y-%m-%dT%H:%M:%S.%fZ")
 
@@ -135,6 +160,7 @@ def main():
         check_broken_uploads(paylo)
         check_races(paylo, bank)
         check_most_prerequisites_and_revisions(paylo)
+        check_largest_endings(paylo)
         check_many_expiring(paylo, bank)
 
         channel = open_channel("payouts")
