@@ -122,6 +122,15 @@ when, any file that it `needs`, and the party that it's `waiting_on`. The causes
 prerequisite's own channel, and so on down to the party that has to act. A receiver gets no
 step about a prerequisite, and no `since` until it has picked the file up.
 
+A `prerequisite_void` step also has `ended`, about the latest revision of the file that it needs. That
+has its `revision`, its `status` (`expired`, `withdrawn`, `rejected` or `recalled`), `at` when it got
+that status, and the `reason` that the receiver gave to reject it or the sender gave to recall it. An
+expiry has no reason. The `message` says the same, without the reason, and names the ways out: a
+correction or a reoffer while the prerequisite has revisions left, or a recall of the file that waits.
+
+If a party's file waits for one that the party itself receives, its `ended` and `message` are about
+the latest revision that it picked up. If it picked up none, it gets no `ended`.
+
 **Limits.** A file may have 256 MiB, 32 prerequisites and 100 revisions, and a reason 1,000 bytes. A
 sender may store 1 TiB in a million revisions, and a reoffer counts in full. A name is
 1 to 64 of `a-z`, `0-9` and `-`.
@@ -181,6 +190,10 @@ and leave out the quota.
   at the front and what it needs, and the last names who has to act: the receiver of a file that's due
   or out, or the sender of one that's missing or void. If a void one has used all its revisions, it
   names the sender of the file that's waiting, who has to recall that.
+- Only a `prerequisite_void` step has `ended`. Operators and the prerequisite's sender always get it,
+  for the latest revision. Its status is one of the four above, and its status, time and reason are
+  those of the last event in that revision's history, except that a `recalled` one has the reason of
+  the request to recall it.
 
 **Secrets.** These are proved of those functions too. NOTES.md lists what a receiver may work out.
 
@@ -191,6 +204,10 @@ and leave out the quota.
 - The same goes for refusing a reoffer, and for showing or leaving out an item of `GET /cutoffs`.
 - A party's explanation stops at its own channel. A receiver's has no step about a prerequisite, and
   has a time only while a file is out.
+- A prerequisite's receiver gets `ended` for the latest revision that it picked up, and no other. Its
+  whole step about that prerequisite, message included, is the same whatever the revisions that it
+  didn't pick up. Only whether the prerequisite is pending, whether it has used all its revisions, and
+  the numbers and kinds of those that were picked up may depend on them.
 
 **Only tested:**
 
@@ -201,8 +218,8 @@ and leave out the quota.
   before it's shown, and that ten thousand at once make no call fail.
 - Which forms of a time are accepted, and the quota.
 - That `circular_wait` is given only for a real circle.
-- An explanation's wording and `since`, which answer it says is awaited, and that making it never
-  panics for a reason other than a circle.
+- An explanation's wording and `since`, that its message agrees with `ended`, which answer it says is
+  awaited, and that making it never panics for a reason other than a circle.
 - Which rows a list has, and that lists, cursors, headers, pickups and uploads give no secret away.
   Nothing checks what a reply's timing tells.
 - That a change doesn't walk its channel's backlog, other than the files with prerequisites that the
