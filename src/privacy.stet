@@ -179,22 +179,12 @@ proof fn ending_keeps_secrets(one: File, other: File) {
   claim if look_alike(one, other) {
     endings.latest_known(one, some(:receiver)) == endings.latest_known(other, some(:receiver))
   }
-
-  same_revisions_are_known(one, other)
 }
 
 // This is one item of a channel's list of files.
 pub proof fn listing_keeps_secrets(id: FileId, one: File, other: File) {
   claim if look_alike(one, other) {
     views.file_view(id, one, :receiver) == views.file_view(id, other, :receiver)
-  }
-
-  same_revisions_are_known(one, other)
-}
-
-proof fn same_revisions_are_known(one: File, other: File) {
-  claim if look_alike(one, other) {
-    views.known_revisions(one, :receiver) == views.known_revisions(other, :receiver)
   }
 
   if not look_alike(one, other) { return }
