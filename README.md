@@ -138,19 +138,24 @@ sender may store 1 TiB in a million revisions, and a reoffer counts in full. A n
 ## What's proved and what's tested
 
 The proofs take the server library's word for storage, uploads, JSON and sign-in, and say nothing of a
-request that panics or runs out of time.
+request that panics, or that runs out of time, memory or disk. So even a recall that's in time can be
+refused on a full server.
+
+A revision is *out* from its pickup until the receiver settles it, and *settled* once it's neither
+waiting nor out. A file is *pending* until all its revisions are settled, and then *void* if none was
+accepted. An *action* is an acceptance, a rejection, a recall or the answer to a recall.
 
 **Stored data.** These are proved for every route, including any that's added later.
 
 - A revision is first picked up only when every lower number is settled, its prerequisites are
   accepted, and no other file of its channel is out. A settled revision is never picked up.
 - Only the sender adds or recalls a revision, and only the receiver picks one up. From then on, only
-  the receiver can settle it. What's settled stays so, and no file is removed or has its bytes, its
-  cut-offs or its prerequisites changed.
+  the receiver can settle it. A settled revision stays so. No revision is removed, or has its bytes,
+  its cut-off or its prerequisites changed.
 - No revision is added, first picked up, withdrawn or replaced at or after its cut-off. Only one
   that's still waiting then expires, and it's never picked up afterward.
-- A SHA-256 comes again under a number only in the very next revision, with a reason, and only once
-  it has expired or been withdrawn, rejected or recalled. So it's never accepted twice.
+- Under one number, the same bytes are never accepted twice. They come again only in the very next
+  revision, with a reason, after they've expired or been withdrawn, rejected or recalled.
 - A revision that's `replaced` has a later one.
 - A history only grows, by one event that has the time of its change, or the cut-off for an expiry.
   It ends with the status.
@@ -158,22 +163,24 @@ request that panics or runs out of time.
   correction of a void prerequisite. A file waits only for files in its sender's own channels.
 - Only operators set up parties, keys and channels. A channel's two ends differ, and never change.
 
-The proofs about lower numbers and circles start from an empty store. Neither is checked of the data
-that's on disk when the server starts. If that has a circle through a void prerequisite, recall the
-file that waits for it.
+The proofs about lower numbers and circles start from an empty store. The server doesn't check those
+two rules against the data that it starts with. If data from an older build has a circle through a
+void prerequisite, recall the file that waits for it.
 
 **Requests.** These are proved of the functions that the routes call. They're about what's stored,
 and leave out the quota.
 
-- A new deposit stores its bytes, its cut-off, and exactly the prerequisites in `after`. With none,
-  it's never refused as a circle. One under a used number changes nothing, and succeeds exactly if its
-  bytes, its prerequisites and any cut-off that it gives are already there.
-- A correction stores new bytes as the next revision, with the `outcome` in the table above, unless
-  that's past the limit, its cut-off has passed or the search finds a circle. It inherits a cut-off
-  only as described above. Bytes that are already there change nothing. A reversal names the latest
-  earlier revision that's accepted or still out.
-- A reoffer adds one revision with the same bytes, its reason and its own cut-off, exactly if it names
-  a latest revision that may be reoffered and a correction would get in. A repeat changes nothing.
+- A new deposit stores its bytes, its cut-off, and exactly the prerequisites in `after`. If it has
+  no prerequisites, it's never refused as a circle.
+- A deposit under a used number changes nothing. It succeeds exactly if its bytes, its prerequisites
+  and any cut-off that it gives are already there.
+- A correction that names the next revision and has new bytes is stored, with the `outcome` in the
+  table above. It's refused only at 100 revisions, for a cut-off that has passed, or as a circle. It
+  inherits a cut-off only as described above. Bytes that are already there change nothing.
+- A reversal names the latest earlier revision that's accepted or still out.
+- A reoffer adds one revision with the same bytes, its reason and its own cut-off. It has to name the
+  latest revision, which has to be expired, withdrawn, rejected or recalled. Beyond that, it's refused
+  only as a correction is. A repeat changes nothing.
 - Recording an expiry adds one event to that revision, and changes nothing else in the file.
 - A recall gets 200 exactly if its revision is then stored as `withdrawn` or `recalled`, and withdraws
   it exactly if it was still waiting. Each action succeeds exactly if it's in time or is a retry,
@@ -187,41 +194,44 @@ and leave out the quota.
 - A pickup gets nothing only if all files are settled, or the first unsettled one has a missing number
   before it or a prerequisite that isn't accepted.
 - The explanation that operators get is empty only if all files are settled. Each step names the file
-  at the front and what it needs, and the last names who has to act: the receiver of a file that's due
-  or out, or the sender of one that's missing or void. If a void one has used all its revisions, it
-  names the sender of the file that's waiting, who has to recall that.
+  at the front, and one file that holds it up, if any does.
+- The last step should name who has to act. What's proved is that it names the receiver of a file
+  that's ready or out, or the sender of one that's missing or void. If a void one has used all its
+  revisions, it names the sender of the file that waits. It isn't proved that this party can act yet:
+  a void file's sender can be named while its correction or reoffer gets `circular_wait` (REVIEWS.md).
 - Only a `prerequisite_void` step has `ended`. Operators and the prerequisite's sender always get it,
-  for the latest revision. Its status is one of the four above, and its status, time and reason are
-  those of the last event in that revision's history, except that a `recalled` one has the reason of
-  the request to recall it.
+  for the latest revision. Its status is `expired`, `withdrawn`, `rejected` or `recalled`. Its status,
+  time and reason are those of the last event in that revision's history, except that a `recalled` one
+  has the reason of the request to recall it.
 
 **Secrets.** These are proved of those functions too. NOTES.md lists what a receiver may work out.
 
-- Showing a file, choosing the bytes to download and refusing an action give its receiver the same
-  answer, whatever its prerequisites and the revisions that weren't picked up. Only whether it's
-  pending, and the numbers and kinds of those that were picked up, may depend on them.
-- Those three give any other party the same refusal as if the channel didn't exist.
-- The same goes for refusing a reoffer, and for showing or leaving out an item of `GET /cutoffs`.
-- A party's explanation stops at its own channel. A receiver's has no step about a prerequisite, and
-  has a time only while a file is out.
-- A prerequisite's receiver gets `ended` for the latest revision that it picked up, and no other. Its
-  whole step about that prerequisite, message included, is the same whatever the revisions that it
-  didn't pick up. Only whether the prerequisite is pending, whether it has used all its revisions, and
-  the numbers and kinds of those that were picked up may depend on them.
+- What a receiver gets when it views a file, asks to download it, or is refused an action or a reoffer
+  tells it nothing of the file's prerequisites, or of revisions that it didn't pick up. Nor does an
+  item of `GET /cutoffs`. The exceptions are whether the file is pending, and the numbers and kinds of
+  the revisions that it did pick up.
+- In those same cases, a party that's neither end is answered as if the channel didn't exist.
+- A party gets only the step about its own channel. The channel's receiver gets no step about a
+  prerequisite, and gets `since` only while a file is out.
+- If a party's own file waits for one that it receives, its `ended` is about the latest revision that
+  it picked up. That step, message included, tells it nothing of the revisions that it didn't pick up,
+  apart from the exceptions above and whether the file has used all its revisions.
 
 **Only tested:**
 
 - That a key signs in as its own party, that each path has the right handler, and that a handler
   passes on its caller and sends the answer. The proofs of when a change succeeds start after the
-  check of who is asking, so it's only tested that the right party gets through.
+  caller and the query are checked, so it's only tested that a good request gets that far.
 - That every reply from a cut-off on agrees that the revision has expired, that an expiry is on disk
   before it's shown, and that ten thousand at once make no call fail.
-- Which forms of a time are accepted, and the quota.
+- Which forms of a time are accepted, and that a cut-off is read as the right moment, offset included.
+- That a resend may give its prerequisites in another order.
+- The quota.
 - That `circular_wait` is given only for a real circle.
 - An explanation's wording and `since`, that its message agrees with `ended`, which answer it says is
   awaited, and that making it never panics for a reason other than a circle.
-- Which rows a list has, and that lists, cursors, headers, pickups and uploads give no secret away.
-  Nothing checks what a reply's timing tells.
+- Which rows a list has, and that lists, cursors, headers, pickups, uploads and the other steps'
+  messages give no secret away. Nothing checks what a reply's timing tells.
 - That a change doesn't walk its channel's backlog, other than the files with prerequisites that the
   search for a circle needs.
 - Revoking keys, and what survives a crash.
