@@ -73,3 +73,84 @@ Each of these was seen, and could hurt a user. The first two go further than NOT
 10. **A log that's cut short after a crash opens without its last changes,** with only a line in the
     server's output. An accepted file was `collected` again, as it could be after a bad copy of the
     folder. After a clean stop, the server refuses such a log.
+
+## 2027-01-08, a second review, of b587818
+
+Three bugs, each of which makes calls fail while files expire. None lost data or let a wrong file out.
+The code hasn't changed since the first review, so its bug and its questions are still open.
+
+### What was tried
+All but the clock went through the built server. A slow disk was made by delaying each sync, with
+`strace -f -e trace=fsync,fdatasync -e inject=fsync,fdatasync:delay_exit=MICROSECONDS`. The first two
+bugs need that: they didn't show on the review's own disk, where a write takes 0.3 ms.
+
+- Cut-offs that fall together or close behind each other, on slow disks and with memory full.
+- Repeats, refusals and downloads during a sync of 1 s. None got ahead of the disk.
+- Data from the build before cut-offs (0075eb9), and going back to that build, which refuses newer
+  data and leaves it whole.
+- Compressed, partial, multipart and broken chunked uploads, ranged and conditional downloads, 900
+  stalled uploads, and 5,000 resends by 64 callers.
+- Issuing and revoking keys, with idempotency keys and with memory full, an operator who has a party's
+  name, 60,000 channels, cursors across a restart, leap seconds and the year 9999.
+- A clock that's set back, in a simulated server.
+
+### Bugs
+**1. Staff can't list the channels while one channel's cut-offs come close behind each other.**
+
+Syncs take 5 ms longer. paylo deposits pay:1 to pay:10000 to gtb, with no prerequisites, and pay:n has
+the cut-off T + n × 5 ms. Nothing is picked up. At T + 0.5 s, an operator calls `GET /channels`, and
+gtb calls `GET /channels/pay`.
+
+- **The right answer** is 200 for both, with pay as `ready`. The ticket on cut-offs (56157dd) says "Ten
+  thousand expiring together mustn't make any call fail", and these are less work at any one time.
+  NOTES.md allows a 5xx only if an expiry can't be saved, and all of these were being saved.
+- **The program** gave both 504 after 30 s, in each of two runs, while other reads took 2 ms. With one
+  cut-off for all, the same calls took 2 s on a disk that was twice as slow.
+
+It also happened with syncs only 1 ms longer, and 40,000 cut-offs 1 ms apart. A sender gets such
+cut-offs by giving each file of a batch the same time to live. With 10,000 of those, and syncs 2 ms
+longer, the calls hung until the last had expired, which was for as long as the deposits had taken.
+
+**2. Ten thousand files that expire together can make calls fail, if they have many prerequisites.**
+
+Syncs take 50 ms longer, as in the project's own test of a slow disk. paylo deposits pay:1 to pay:10000,
+each with the cut-off T and after other:1 to other:32, and then pay:10001 with neither. Just after T,
+gtb picks up from pay. In another run, an operator calls `GET /channels`, and gtb `GET /channels/pay`.
+
+- **The right answer** is 200, with pay:10001 for the pickup, by the same sentence of that ticket.
+  README.md also lists "ten thousand at once make no call fail" as tested.
+- **The program** gave the pickup 500 `unsure` after 30 s, and a retry got the file at T + 39 s. Both
+  reads got 504 after 30 s. With no prerequisites, the reads took 4 s.
+
+With syncs 10 or 30 ms longer, the pickup took 27 to 29 s in three runs, and got the 500 in two.
+
+**3. With memory full, one large file that can't expire stops other channels too.**
+
+Run with `STET_MEMORY=64M`. paylo sends to gtb on `big` and `small`.
+
+1. paylo deposits big:1. Then, 99 times, gtb picks it up, paylo asks to recall it, gtb rejects it, and
+   paylo reoffers it. Each reason has 1,000 bytes, and the last reoffer has the cut-off T.
+2. paylo deposits small:1 with the cut-off T + 1 s, and small:2 with none.
+3. zenith deposits files of 32 prerequisites on a channel of its own until it gets 507 (about 12,000).
+4. At T + 2 s, gtb picks up from small.
+
+- **The right answer** is 200 with small:2, and `expired` for a `GET` of small:1, by rule 11. NOTES.md
+  lets only the calls that depend on an unsaved expiry fail, and nothing in small depends on big:1.
+- **The program** gave the pickup 507. paylo's `GET` of small:1, and an operator's `GET /channels` and
+  `GET /cutoffs`, each got 503 after 25 s. It was the same after a restart, and ended only with a
+  restart at 128M. That happened in each of two runs.
+
+This one is narrow. All those calls worked if big:1 had 50 revisions or short reasons, and at 256M.
+
+### For the owner to decide
+Each of these was seen, and could hurt a user.
+
+1. **A history can run backward.** A file was deposited while the clock was two hours fast, and picked
+   up once it was put right. Its history has `waiting` at 11:00 and then `collected` at 09:00, with
+   only a warning in the server's output. Rule 9 says that a history is never backdated. Should an
+   event be dated no earlier than the one before it?
+2. **A checksum that a sender gives isn't checked.** An upload with a wrong `Content-Digest` and
+   `Content-MD5` gets 201, and is stored. A sender can only compare the reply's `sha256`, and by then
+   the bank may have picked the file up.
+3. **The lists ignore a misspelled filter,** though a deposit refuses a misspelled name.
+   `GET /cutoffs?untill=…` lists every day's cut-offs, with no warning.
