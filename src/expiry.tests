@@ -192,18 +192,28 @@ test "an expiry breaks a circle at once" with scenarios {
   })
 }
 
+// Returns the end of a query that names this many prerequisites, which nobody has deposited.
+fn after_missing(count: Size) -> Text {
+  List.filled_by(count, at => "&after=statements:{at + 1}").join("")
+}
+
 // Ten thousand are 25 times as many, and a read waits for 25 s.
 test "many expiries share a sync, so a slow disk saves them in time" with scenarios {
   with_server(() => {
     (paylo, bank) = set_up()
-    cutoff = time_in(1m)
+    (cutoff, after) = (time_in(1m), after_missing(each(0, 8, 32)))
     for number in 1..=400 {
-      expect send_by(paylo, "payouts", number, cutoff).status() == 201
+      expect upload(paylo, "payouts/files/{number}?cutoff={cutoff}{after}", "").status() == 201
     }
 
     set_disk_fault(:slow(50ms))
     wait(cutoff - time_in(0s))
-    expect bank.get("/channels/payouts").text_at("state") == "idle"
+    expect match each(0..3) {
+      0 => bank.get("/channels/payouts").text_at("state") == "idle"
+      1 => paylo.get("/channels/payouts/files").text_at("files.0.progress") == "void"
+      else => has_nothing_due(bank, "payouts")
+    }
+
     expect time_in(0s) - cutoff < 1s
   })
 }
