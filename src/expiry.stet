@@ -4,6 +4,7 @@
 // way to the disk, and the clock may be set back, so the time alone doesn't decide it. A job saves
 // them all, however many there are, and a request only stops for those that it meets.
 import error
+import runtime
 import server/http { Request, Response, SignedIn }
 import server/jobs
 import server/rules
@@ -16,23 +17,34 @@ import ./state { database, State }
 import ./turns { Turn }
 
 pub fn add_job(edit router: http.Router<Text>) {
-  router.background(
-    () => jobs.when_due(database, state => state.files.times(it => it.expires), save)
-  )
+  router.background(() => {
+    size = batch_size()
+    jobs.when_due(
+      database,
+      state => state.files.times(it => it.expires),
+      (state, tx, id) => save(edit state, edit tx, id, size),
+    )
+  })
+}
+
+const largest_batch = 500  // Other writers wait for a batch.
+
+// This counts revisions, since a change writes the whole of each file. Once memory is full, a
+// change gets about a hundredth of the limit. One revision for each MiB fits in that, with
+// prerequisites.
+fn batch_size() -> Int {
+  memory = runtime.read(:memory_limit) else return largest_batch
+  min(memory >> 20, largest_batch)
 }
 
 // Saves this file's expiry, and a batch of the earliest others, so that they share a sync.
-fn save(edit state: State, edit tx: Tx, id: FileId) {
+fn save(edit state: State, edit tx: Tx, id: FileId, size: Int) {
   tx.allow_when_full()  // Reads wait for this.
-  earliest = state.files.all_by(it => it.expires.index).through(tx.now).limit(batch_size).keys()
-  expire_batch(edit state, [id] + earliest, tx.now)
+  earliest = state.files.all_by(it => it.expires.index).through(tx.now).limit(size).keys()
+  expire_batch(edit state, [id] + earliest, tx.now, size)
 }
 
-// This counts revisions and prerequisites, since a change writes the whole of each file. A server
-// whose memory is full has little to give a change, and would never save a much larger batch.
-const batch_size = 64
-
-fn expire_batch(edit state: State, ids: [FileId], now: Moment) {
+fn expire_batch(edit state: State, ids: [FileId], now: Moment, size: Int) {
   claim every id: FileId {
     state.files.row(id) == (old state).files.row(id)
       or (is_overdue(old state, id, now) and has_expired(old state, state, id))
@@ -41,9 +53,8 @@ fn expire_batch(edit state: State, ids: [FileId], now: Moment) {
   var written = 0
   for id in ids {
     expire(edit state, id, now)
-    file = state.stored_file(id)
-    written += file.revisions.size + file.prerequisites.size
-    if written >= batch_size { break }
+    written += state.stored_file(id).revisions.size
+    if written >= size { break }
   }
 }
 
@@ -127,7 +138,8 @@ pub fn write(
 ) -> Response {
   loop {
     return database.change(caller, change) catch Overdue(overdue) {
-      database.change(rules.no_caller(), (state, tx) => save(edit state, edit tx, overdue.id))
+      size = batch_size()
+      database.change(rules.no_caller(), (state, tx) => save(edit state, edit tx, overdue.id, size))
       continue
     }
   }
