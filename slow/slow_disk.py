@@ -11,6 +11,7 @@ import sys
 import tempfile
 import time
 from concurrent.futures import ThreadPoolExecutor
+from datetime import datetime
 
 sys.dont_write_bytecode = True
 sys.path.append(os.path.join(os.path.dirname(__file__), "../test"))
@@ -78,6 +79,22 @@ def check_together():
         assert read_fronts(bank) == [COUNT + 1] * 2
 
 
+def check_in_turn():
+    with expiring(sync_ms=5, apart_ms=5, prerequisites=0) as (paylo, bank, first):
+        wait_until(first + 0.5)
+        asked_at = time.time()
+        assert all(first + number * 0.005 > asked_at for number in read_fronts(bank))
+        assert time.time() - asked_at < 10
+
+        asked_at = time.time()
+        file = pick_up(bank)
+        assert time.time() - asked_at < 10
+        assert datetime.fromisoformat(file["history"][1]["at"]) < datetime.fromisoformat(file["cutoff"])
+        for number in range(1, file["number"]):
+            assert call(paylo, "GET", f"/channels/pay/files/{number}")[1]["revisions"][0]["status"] == "expired"
+
+
 if __name__ == "__main__":
+    check_in_turn()
     check_together()
     print("passed")
