@@ -1,5 +1,6 @@
 import tasks
-import server/scenarios { day, kill, move_clock, power_loss, set_disk_fault, start, wait }
+import time
+import server/scenarios { Reply, day, kill, move_clock, power_loss, set_disk_fault, start, wait }
 import ./scenes {
   accept, collect, correct, correct_by, fetch, has_nothing_due, open_channel, operator, recall,
   send, send_after, send_by, set_up, time_in, upload, with_server,
@@ -216,4 +217,58 @@ test "many expiries share a sync, so a slow disk saves them in time" with scenar
 
     expect time_in(0s) - cutoff < 1s
   })
+}
+
+// Each sync outlasts several cut-offs, so there's always an expiry that isn't saved yet.
+test "no call is kept waiting by cut-offs that pass after it was made" with scenarios {
+  with_server(() => {
+    (paylo, bank) = set_up()
+    (first, apart, sync) = (time_in(1m), each(5ms, 20ms), each(30ms, 100ms))
+    for number in 1..=400 {
+      expect send_by(paylo, "payouts", number, first + apart * number).status() == 201
+    }
+
+    expect send_after(bank, "statements", 1, "payouts:400").status() == 201
+    set_disk_fault(:slow(sync))
+    wait(first + apart * 10 - time_in(0s))
+    asked_at = time_in(0s)
+    fronts = tasks.map_index(5, at => match at {
+      0 => number_in(bank.get("/channels/payouts").text_at("why.0.file"))
+      1 => number_in(paylo.get("/channels?state=ready").text_at("channels.0.why.0.file"))
+      2 => number_in(operator().get("/channels/statements").text_at("why.1.file"))
+      3 => first_waiting(operator().get("/cutoffs?limit=100"))
+      else => number_in(operator().get("/channels").text_at("channels.0.why.0.file"))
+    })
+
+    expect time_in(0s) - asked_at < sync * 4
+    expect fronts.all(number => first + apart * number > asked_at)
+
+    picked_from = time_in(0s)
+    pickups = tasks.map_index(2, _ => bank.post("/channels/payouts/pickup", ""))
+    expect time_in(0s) - picked_from < sync * 4
+    expect pickups.count(pickup => pickup.json_at("is_repeat") == "false") == 1
+    picked = pickups[0].int_at("file.number")
+    expect pickups[1].int_at("file.number") == picked
+    expect time.parse(pickups[0].text_at("file.history.1.at")) is some(collected_at)
+      and first + apart * (picked - 1) <= collected_at < first + apart * picked
+
+    power_loss()
+    set_disk_fault(:ok)
+    move_clock(-1h)
+    start([])
+    for number in 1..picked {
+      expect paylo.get("/channels/payouts/files/{number}").text_at("revisions.0.status")
+        == "expired"
+    }
+  })
+}
+
+fn number_in(file: Str) -> Int {
+  FileId.parse(file)?.number else panic("it isn't a file's id")
+}
+
+fn first_waiting(listed: Reply) -> Int {
+  var at = 0
+  while listed.text_at("revisions.{at}.status") == "expired" { at += 1 }
+  listed.int_at("revisions.{at}.number")
 }
