@@ -147,21 +147,26 @@ pub fn write(
 
 const longest_wait = 25s  // This is within a request's own time limit.
 
-// Reads the state as it stands now. A read can't save, so it waits for the job to save each expiry
-// that it meets.
+// Reads the saved state. A read can't save, so it waits for the job to save each expiry that it
+// meets. That's only for those that were due when it was asked, since later ones may never stop
+// coming.
 pub fn read<T: Copy + Owned>(
   request: Request,
   view: pure fn(State, Moment) -> T fails error.Error | Overdue,
 ) -> T {
+  asked_at = Clock.now()
   loop {
-    now = Clock.now()
+    now = unless_set_back(asked_at)
     return database.read(request, state => view(state, now)) catch Overdue(overdue) {
       is_saved = store.on_sync.wait_until(
         longest_wait,
-        () => not is_overdue(database.state(), overdue.id, Clock.now()),
+        () => not is_overdue(database.state(), overdue.id, unless_set_back(asked_at)),
       )
       if not is_saved { fail error.new(503, "an expiry hasn't been saved") }
       continue
     }
   }
 }
+
+// If the clock has been set back past a cut-off, the job won't save that expiry.
+fn unless_set_back(time: Moment) -> Moment { min(time, Clock.now()) }

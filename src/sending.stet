@@ -139,10 +139,9 @@ fn receive(
 // A circle may run through more overdue files than one change can save, and an upload's change
 // can't be tried again. So this waits beforehand, for those that were overdue when it was asked.
 fn wait_out_circle(caller: SignedIn<Text>, request: Request, id: FileId, prerequisites: [FileId]) {
-  asked_at = Clock.now()
   expiry.read(request, (state, now) => {
     if not access.may_send(state, caller, id.channel, prerequisites) { return }
-    mailbox.check_circle_is_current(state, id, prerequisites, min(asked_at, now))
+    mailbox.check_circle_is_current(state, id, prerequisites, now)
   })
 }
 
