@@ -50,6 +50,8 @@ fn expire_batch(edit state: State, ids: [FileId], now: Moment, size: Int) {
       or (is_overdue(old state, id, now) and has_expired(old state, state, id))
   }
 
+  claim if circles.has_no_circle(old state.files) { circles.has_no_circle(state.files) }
+
   var written = 0
   for id in ids {
     expire(edit state, id, now)
@@ -142,6 +144,26 @@ pub fn write(
       database.change(rules.no_caller(), (state, tx) => save(edit state, edit tx, overdue.id, size))
       continue
     }
+  }
+}
+
+// Like `write`, but the last of those expiries are saved in the request's own change. A pickup
+// needs that, or the next file's cut-off could pass during each sync. `change` mustn't edit before
+// it fails.
+pub fn write_with_expiries(
+  caller: SignedIn<Text>,
+  change: saved_state.Edit<State, Response, Overdue>,
+) -> Response {
+  size = batch_size()
+  loop {
+    reply: Response? = database.change(caller, (state, tx) => {
+      some(change(edit state, edit tx)) catch Overdue(overdue) {
+        save(edit state, edit tx, overdue.id, size)
+        some(change(edit state, edit tx)) catch Overdue(_) { none }
+      }
+    })
+
+    return reply else continue
   }
 }
 

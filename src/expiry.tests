@@ -230,13 +230,15 @@ test "no call is kept waiting by cut-offs that pass after it was made" with scen
 
     expect send_after(bank, "statements", 1, "payouts:400").status() == 201
     set_disk_fault(:slow(sync))
-    wait(first + apart * 10 - time_in(0s))
+
+    // The first few slow syncs hold up the simulated core, and so every call, whatever it's about.
+    wait(first + sync * 8 - time_in(0s))
     asked_at = time_in(0s)
     fronts = tasks.map_index(5, at => match at {
       0 => number_in(bank.get("/channels/payouts").text_at("why.0.file"))
       1 => number_in(paylo.get("/channels?state=ready").text_at("channels.0.why.0.file"))
       2 => number_in(operator().get("/channels/statements").text_at("why.1.file"))
-      3 => first_waiting(operator().get("/cutoffs?limit=100"))
+      3 => first_waiting(operator().get("/cutoffs?since={asked_at - sync}&limit=100"))
       else => number_in(operator().get("/channels").text_at("channels.0.why.0.file"))
     })
 

@@ -378,6 +378,13 @@ pub fn pick_up(edit state: State, channel: Name, now: Moment) -> Pickup? {
     if revision_at(old state, pickup.id, pickup.revision)?.cutoff is some(cutoff) { now < cutoff }
   }
 
+  // It's a move that the receiver may make, in the file's turn.
+  claim if succeeds and result is some(pickup) and not pickup.is_repeat {
+    turns.is_in_turn(old state, state, pickup.id)
+      and state.files.row(pickup.id) is some(sent)
+      and stored_files.may_change((old state).files.row(pickup.id), sent, :receiver, now)
+  }
+
   // It answers nothing for the receiver, in this channel or any other.
   claim if succeeds and result is some(pickup) {
     state.files.differs_only_at(old state.files, pickup.id) and every other: Number {
@@ -409,6 +416,7 @@ pub fn pick_up(edit state: State, channel: Name, now: Moment) -> Pickup? {
     file.record(revision, Event { status: :collected, at: now })
     state.files.put(id, file)
     cutoff_list.relist(edit state, id, revision)
+    proof turns.keeps_its_turn(old state, state, id)
   }
 
   Pickup { id, revision, is_repeat }

@@ -19,7 +19,7 @@ data PickupView is Json { is_repeat: Bool, file: RevisionView }
 // The receiver doesn't name a file, so it can't ask for one out of turn.
 fn pick_up(caller: SignedIn<Text>, channel: Name) -> Response {
   // A stored reply could offer a file that has been settled since.
-  expiry.write(caller, (state, tx) => {
+  expiry.write_with_expiries(caller, (state, tx) => {
     tx.allow_when_full()  // A file has to be picked up before it can be answered.
     pick_up_and_reply(edit state, tx, channel)
   })

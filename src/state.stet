@@ -178,7 +178,7 @@ pub State is saved_state.Stored {
 
     in_turn = files.all_changes(before.files, (id, was, now) => {
       (some(earlier), some(file)) = (was, now) else return true
-      not stored_files.is_pickup(earlier, file) or turns.turn_in(before, id.channel) == :due(id)
+      not stored_files.is_pickup(earlier, file) or turns.may_go(before, after, id)
     })
 
     kept_turns = tx.keeps_rule("a file goes out only in its turn", in_turn)

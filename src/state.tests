@@ -150,6 +150,21 @@ test "from its cut-off on, a waiting revision can only expire, as of that time" 
   })
 }
 
+test "a pickup may save the expiry in front of it, but can't pass or answer that file" {
+  saves_expiry = each(true, false)
+  expect saves_expiry == is_allowed(cut_off_after(0s), receiver, state => {
+    if saves_expiry { set_status(edit state, 1, :expired) }
+    set_status(edit state, 2, :collected)
+  })
+
+  var out = two_waiting()
+  set_status(edit out, 1, :collected)
+  expect not is_allowed(out, receiver, state => {
+    set_status(edit state, 1, :accepted)
+    set_status(edit state, 2, :collected)
+  })
+}
+
 test "what was picked up never expires, and what has expired is never picked up" {
   (first, second): (Status, Status) = each((:collected, :expired), (:expired, :collected))
   var before = cut_off_after(0s)
