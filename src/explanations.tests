@@ -1,7 +1,7 @@
-import server/scenarios { wait }
+import server/scenarios { TestClient, move_clock, wait }
 import ./scenes {
-  accept, collect, correct, open_channel, operator, recall, register, reject, send, send_after,
-  set_up, with_server,
+  accept, collect, correct, open_channel, operator, recall, register, reject, reoffer, send,
+  send_after, set_up, time_in, upload, with_server,
 }
 
 // Returns the channel's state, and its first explanation's message.
@@ -113,5 +113,109 @@ test "a receiver isn't told since when a file has been waiting" with scenarios {
     shown = bank.get("/channels/payouts")
     expect shown.int_at("why.size") == 1 and not shown.contains("since")
     for client in [paylo, operator()] { expect client.get("/channels/payouts").contains("since") }
+  })
+}
+
+// statements:1 waits for payouts:1, which is void and has this prerequisite. fund:1 has the query.
+fn with_void_behind(query: Str, prerequisite: Str = "fund:1") -> (TestClient, TestClient) {
+  (paylo, bank) = set_up()
+  expect open_channel("fund", "paylo", "bank").status() == 201
+  expect send_after(paylo, "payouts", 1, prerequisite).status() == 201
+  expect recall(paylo, "payouts", 1).status() == 200
+  send(paylo, "payouts", 2)
+  expect upload(paylo, "fund/files/1?{query}", "").status() == 201
+  expect send_after(bank, "statements", 1, "payouts:1").status() == 201
+  (paylo, bank)
+}
+
+// Returns the cause and the file of each step that staff get for "statements", and who has to act.
+fn statement_steps() -> (List<Text>, Text) {
+  shown = operator().get("/channels/statements")
+  expect operator().get("/channels").json_at("channels.2") == shown.body
+  expect shown.text_at("why.0.needs") == "payouts:1"
+  expect shown.text_at("why.0.ended.reason") == "wrong day" and shown.body.count("waiting_on") == 1
+  steps = List.filled_by(shown.int_at("why.size"), at => {
+    "{shown.text_at("why.{at}.cause")} {shown.text_at("why.{at}.file")}"
+  })
+
+  (steps, shown.text_at("why.{steps.size - 1}.waiting_on"))
+}
+
+// Returns what the first of those steps says after how payouts:1 ended.
+fn advice() -> Text {
+  shown = operator().get("/channels/statements")
+  shown.text_at("why.0.message").cut_text("{shown.text_at("why.0.ended.at")}, ").1
+    else panic("it doesn't say when")
+}
+
+const void_step = "prerequisite_void statements:1"
+
+test "staff are told of the higher number that has to go before a void prerequisite can"
+    with scenarios {
+  with_server(() => {
+    (paylo, bank) = with_void_behind("after=payouts:2")
+    expect reoffer(paylo, "payouts", 1).text_at("error") == "circular_wait"
+    expect statement_steps() == ([void_step, "awaiting_pickup payouts:2"], "bank")
+    expect advice() == "and can't go again yet: payouts:2 has to be accepted first."
+
+    own = bank.get("/channels/statements")
+    expect own.int_at("why.size") == 1 and own.text_at("why.0.waiting_on") == "paylo"
+    expect not own.contains("payouts:2") and not own.contains("fund")
+
+    expect collect(bank, "payouts") == (2, 1)
+    expect statement_steps() == ([void_step, "awaiting_answer payouts:2"], "bank")
+
+    expect reject(bank, "payouts", 2).status() == 200
+    expect statement_steps() == ([void_step], "paylo")
+    expect advice()
+      == "and can't go again yet: payouts:2 has to be accepted first, "
+        + "so paylo has to correct or reoffer payouts:2, or bank has to recall statements:1."
+
+    expect reoffer(paylo, "payouts", 2).status() == 201
+    expect collect(bank, "payouts") == (2, 2) and accept(bank, "payouts", 2, 2).status() == 200
+    expect statement_steps() == ([void_step], "paylo")
+    expect advice()
+      == "so paylo has to correct or reoffer that, or bank has to recall statements:1."
+    expect reoffer(paylo, "payouts", 1).status() == 201
+  })
+}
+
+test "the highest of those numbers is named, even if it's missing" with scenarios {
+  with_server(() => {
+    (paylo, _) = with_void_behind("after=payouts:2&after=payouts:3")
+    expect statement_steps() == ([void_step], "paylo")
+    expect advice()
+      == "and can't go again yet: payouts:3 has to be accepted first, "
+        + "so paylo has to deposit payouts:3, or bank has to recall statements:1."
+
+    send(paylo, "payouts", 3)
+    expect statement_steps() == ([void_step, "awaiting_pickup payouts:2"], "bank")
+    expect advice() == "and can't go again yet: payouts:3 has to be accepted first."
+  })
+}
+
+test "if that number is void with no revisions left, the waiting file has to be recalled"
+    with scenarios {
+  with_server(() => {
+    (paylo, _) = with_void_behind("after=payouts:2")
+    for revision in 2..=100 {
+      expect correct(paylo, "payouts", 2, revision).status() == 201
+    }
+
+    expect recall(paylo, "payouts", 2, 100).status() == 200
+    expect statement_steps() == ([void_step], "bank")
+    expect advice()
+      == "and can't go again yet: payouts:2 has to be accepted first, "
+        + "but has no revisions left, so bank has to recall statements:1."
+  })
+}
+
+// The job takes a while to notice that the clock has moved, so the read comes before it.
+test "an expiry on the way to that number frees the void prerequisite at once" with scenarios {
+  with_server(() => {
+    _ = with_void_behind("after=payouts:2&cutoff={time_in(1h)}", prerequisite: "fund:2")
+    expect statement_steps().1 == "bank"
+    move_clock(2h)
+    expect statement_steps() == ([void_step], "paylo")
   })
 }
