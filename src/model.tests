@@ -6,7 +6,7 @@ import server/attachments { fake_file }
 import ./access { Reader }
 import ./endings { Ending }
 import ./expiry { Overdue }
-import ./explanations
+import ./explanations { Explanation }
 import ./mailbox
 import ./names { FileId, Number }
 import ./revisions { Action, Reason }
@@ -375,11 +375,34 @@ fn expect_ended(state: State, model: [Sent], channel: Text, needed: FileId) {
   }
 }
 
+// Does what the last step of an explanation asks, on a copy of the state.
+fn expect_advice_works(state: State, last: Explanation, now: Moment) {
+  var tried = copy state
+  named = last.message.cut_text("has to deposit ").1 else last.message.cut_text("or reoffer ").1
+  id = FileId.parse((named else "").cut(',').0)
+    else FileId.parse(last.needs else last.file)
+    else panic("it isn't a file's id")
+  if last.needs is none {
+    expect last.waiting_on == receiver_of(id.channel)
+    expect mailbox.pick_up(edit tried, id.channel, now)?.id == id
+    return
+  }
+
+  expect last.waiting_on == sender_of(id.channel)
+  prepare_to_send(edit tried, id, [], now)
+  if tried.files.get(id) is some(file) {
+    expect mailbox.reoffer(edit tried, id, file.revisions.size, "as asked", now) succeeds
+  } else {
+    expect mailbox.deposit(edit tried, id, fake_file("as asked"), [], now) succeeds
+  }
+}
+
 // Every channel with an unsettled file is explained, down to a party that can act.
 fn expect_explained(state: State, model: [Sent], channel: Text, now: Moment) {
   var shown = copy state
   caught_up(edit shown, now, current => explanations.check_current(current, channel, now))
   chain = explanations.explain(shown, channel, staff)
+  if chain.last() is some(last) { expect_advice_works(shown, last, now) }
   expect model_explain(model, channel) == chain.map(each => Why {
     cause: each.cause.name,
     file: each.file,
