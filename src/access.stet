@@ -104,6 +104,9 @@ pub fn Reader.new(caller: http.SignedIn<Text>) -> Reader {
 
 pub fn Reader.part_in(self, channel: Channel) -> Part? { part_in(channel, @user_id, @role) }
 
+// What a void file would wait for comes from its prerequisites, and from other parties' files.
+pub fn Reader.may_follow_waits(self) -> Bool { is_operator(@role) }
+
 // Past its first step, an explanation is about other channels, which may not be the party's.
 pub fn explanations_for(part: Part, chain: [Explanation]) -> List<Explanation> {
   if part is :operator { return chain }

@@ -5,11 +5,11 @@ import server/http { Created, Reply, Request, Response, SignedIn, Staff }
 import server/verbs { Verbs }
 import ./access { Reader }
 import ./expiry
-import ./explanations { Explanation }
+import ./explanations { Explanation, Holdup }
 import ./names { Name }
 import ./paging { PageSize }
 import ./state { Channel, database, State }
-import ./turns
+import ./turns { Turn }
 
 pub fn add_routes(edit router: http.Router<Text>) {
   router.write("POST /channels", add_channel)
@@ -33,6 +33,14 @@ fn add_channel(operator: Staff<Text>, request: Request, new: NewChannel) -> Resp
 // A channel is ready if a pickup would get a new file, and blocked if it has unsettled files but
 // none to hand out.
 type ChannelState = idle | ready | blocked
+
+fn state_at(turn: Turn) -> ChannelState {
+  match turn {
+    :idle => :idle
+    :due(_) => :ready
+    :out(_) | :gap(_, _) | :held(_, _) => :blocked
+  }
+}
 
 data ChannelView is Json {
   name: Text,
@@ -65,7 +73,7 @@ fn view_of(state: State, name: Name, caller: SignedIn<Text>) -> ChannelView {
         caller.id == access.user_id_of(ends.receiver)
           and result.why.size == (if turn is :idle | :held(_, _) { 0 } else { 1 })
           and every step in result.why {
-            explanations.explains(state, turn, step)
+            explanations.explains(state, Holdup { turn }, step)
               and step.ended is none
               and (turn is :out(_) or step.since is none)
           }
@@ -78,18 +86,14 @@ fn view_of(state: State, name: Name, caller: SignedIn<Text>) -> ChannelView {
     name,
     sender: channel.sender,
     receiver: channel.receiver,
-    state: match chain.first()?.cause {
-      none => :idle
-      some(:awaiting_pickup) => :ready
-      some(_) => :blocked
-    },
+    state: state_at(turns.turn_in(state, name)),
     why: access.explanations_for(part, chain),
   }
 }
 
 fn view_at(state: State, name: Name, caller: SignedIn<Text>, now: Moment) -> ChannelView {
   view = view_of(state, name, caller)
-  explanations.check_current(state, name, now)
+  explanations.check_current(state, name, Reader(caller), now)
   view
 }
 
@@ -102,8 +106,14 @@ fn view_if_wanted(
   filter: Filter,
   now: Moment,
 ) -> ChannelView? {
-  view = view_at(state, name, caller, now)
-  if filter.state is some(wanted) and wanted != view.state { none } else { view }
+  // An explanation may search a long backlog, so a channel that's left out doesn't get one.
+  if filter.state is some(wanted) {
+    turn = turns.turn_in(state, name)
+    expiry.check_turn(state, turn, now)
+    if state_at(turn) != wanted { return none }
+  }
+
+  view_at(state, name, caller, now)
 }
 
 fn list_channels(caller: SignedIn<Text>, request: Request, filter: Filter) -> ChannelPage {

@@ -52,10 +52,7 @@ pub fn would_wait_for_itself(state: State, id: FileId, prerequisites: [FileId]) 
   claim if state.files.row(id) is none and prerequisites.is_empty() { not result }
   claim if not result { may_wait(state.files, id, prerequisites) }
 
-  var reached = Map<Name, Int>(), to_follow: List<FileId> = copy prerequisites
-
-  // A file may be large, and many may wait for it, so each is only looked at once.
-  var seen = Set<FileId>()
+  var reached = Map<Name, Int>(), seen = Set<FileId>(), to_follow: List<FileId> = copy prerequisites
 
   // Earlier searches took a missing or waiting file to wait for those before it, so that's only
   // news for one that was out or settled.
@@ -65,21 +62,40 @@ pub fn would_wait_for_itself(state: State, id: FileId, prerequisites: [FileId]) 
     invariant is_search(state.files, id, prerequisites, reached, seen, to_follow)
 
     if needed == id { return true }
-    if seen.has(needed) { continue }
-    if state.files.get(needed) is some(file) {
-      seen.add(needed)
-      if not file.is_waiting() {
-        if file.has_accepted_revision() { continue }
-        to_follow.extend(file.prerequisites)  // Its correction would wait for these.
-      }
-    }
-
+    if not visit(state, needed, edit seen, edit to_follow) { continue }
     if needed.channel == id.channel and needed.number > id.number { return true }
     reach(state, needed, edit reached, edit to_follow)
   }
 
   prove is_search(state.files, id, prerequisites, reached, seen, [])
   false
+}
+
+// Returns the highest number above a void file in its channel that its next revision would wait
+// for. That revision would go ahead of them all, so it's refused as a circle until they're
+// accepted.
+pub fn highest_awaited(state: State, id: FileId) -> FileId? {
+  var reached = Map<Name, Int>(), seen = Set<FileId>(), to_follow: List<FileId> = [id]
+  while to_follow.pop() is some(needed) {
+    if visit(state, needed, edit seen, edit to_follow) {
+      reach(state, needed, edit reached, edit to_follow)
+    }
+  }
+
+  number = try reached.get(id.channel)
+  if number > id.number { FileId { channel: id.channel, number } } else { none }
+}
+
+// Returns whether a search has to go on to the files before this one, and adds its prerequisites if
+// `reach` won't. A file may be large, and many may wait for it, so each is only looked at once.
+fn visit(state: State, id: FileId, edit seen: Set<FileId>, edit to_follow: List<FileId>) -> Bool {
+  if seen.has(id) { return false }
+  file = state.files.get(id) else return true
+  seen.add(id)
+  if file.is_waiting() { return true }
+  if file.has_accepted_revision() { return false }
+  to_follow.extend(file.prerequisites)  // Its correction would wait for these.
+  true
 }
 
 // A file that's settled, or only needs its answer, has had its turn. One that hasn't been deposited

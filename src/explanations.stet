@@ -33,12 +33,16 @@ pub data Explanation is Json {
   message: Text,
 }
 
+// What one explanation is about. If the turn is held by a void prerequisite, `higher` is the
+// highest number in that file's channel which has to be accepted before it can go again.
+pub data Holdup { turn: Turn, higher: FileId? = none }
+
 // Returns a channel's explanation, and then those of the channels that it's waiting for, down to
 // the one where somebody has to act. It's empty only for a channel whose files are all settled.
 pub fn explain(state: State, channel: Name, reader: Reader) -> List<Explanation> {
-  spec chain = follow_waits(state, channel)
+  spec chain = follow_waits(state, channel, reader)
   claim result.size == chain.size and every at, each in result { explains(state, chain[at], each) }
-  claim every at, each in result { tells_ending(state, chain[at], reader, each) }
+  claim every at, each in result { tells_ending(state, chain[at].turn, reader, each) }
   claim every each in result {
     if each.ended is some(ending) {
       ending.status is :expired | :withdrawn | :rejected | :recalled
@@ -48,17 +52,23 @@ pub fn explain(state: State, channel: Name, reader: Reader) -> List<Explanation>
   claim result.is_empty() == (turns.turn_in(state, channel) is :idle)
   claim if result.last() is some(last) { last.waiting_on is not none }
 
-  follow_waits(state, channel).map(turn => explain_turn(state, turn, reader))
+  follow_waits(state, channel, reader).map(holdup => explain_holdup(state, holdup, reader))
 }
 
 // Fails if an expiry that isn't saved yet would change the channel's explanation.
-pub fn check_current(state: State, channel: Name, now: Moment) {
-  if expiry.last_overdue(state, now) is none { return }
-  for turn in follow_waits(state, channel) { expiry.check_turn(state, turn, now) }
+pub fn check_current(state: State, channel: Name, reader: Reader, now: Moment) {
+  overdue = expiry.last_overdue(state, now) else return
+  for holdup in follow_waits(state, channel, reader) {
+    expiry.check_turn(state, holdup.turn, now)
+
+    // The wait for a higher number may run through any file, and an expiry can only end it.
+    if holdup.higher is not none { fail expiry.Overdue { id: overdue } }
+  }
 }
 
 // Whether it gives the turn's true cause, its files, and the party that can end the wait.
-pub spec fn explains(state: State, turn: Turn, given: Explanation) -> Bool {
+pub spec fn explains(state: State, holdup: Holdup, given: Explanation) -> Bool {
+  turn = holdup.turn
   match turn {
     :idle => false
     :due(id) | :out(id) => given.file == id.text()
@@ -78,11 +88,12 @@ pub spec fn explains(state: State, turn: Turn, given: Explanation) -> Bool {
         } else {
           cause_of_waiting_for(state, needed)
         })
-      and if given.cause is :prerequisite_pending {
+      and if leads_on(state, holdup) {
         given.waiting_on is none
       } else {
         // If what it needs can never be sent, only its own recall ends the wait.
-        is_final = given.cause is :prerequisite_void and not mailbox.has_room(state, needed)
+        is_final = given.cause is :prerequisite_void
+          and not mailbox.has_room(state, holdup.higher else needed)
         channel = if is_final { id.channel } else { needed.channel }
         state.channels.row(channel) is some(ends) and given.waiting_on == ends.sender
       }
@@ -104,62 +115,57 @@ spec fn cause_of_waiting_for(state: State, needed: FileId) -> Cause {
   if turns.is_settled(state, needed) { :prerequisite_void } else { :prerequisite_pending }
 }
 
-spec fn leads_on(state: State, turn: Turn) -> Bool {
-  turn is :held(_, needed) and cause_of_waiting_for(state, needed) is :prerequisite_pending
+spec fn leads_on(state: State, holdup: Holdup) -> Bool {
+  :held(_, needed) = holdup.turn else return false
+  cause_of_waiting_for(state, holdup.higher else needed) is :prerequisite_pending
 }
 
-spec fn leads_to(state: State, turn: Turn, next: Turn) -> Bool {
-  leads_on(state, turn)
-    and turn is :held(_, needed)
+spec fn leads_to(state: State, holdup: Holdup, next: Turn) -> Bool {
+  leads_on(state, holdup)
+    and holdup.turn is :held(_, needed)
     and next == turns.turn_in(state, needed.channel)
 }
 
-fn follow_waits(state: State, channel: Name) -> List<Turn> {
-  // It starts at this channel, and follows pending prerequisites for as long as there is one.
-  claim (result.first() else Turn.idle) == turns.turn_in(state, channel)
-  claim every turn in result { turn is not :idle }
-  claim every at in 1..result.size { leads_to(state, result[at - 1], result[at]) }
+fn follow_waits(state: State, channel: Name, reader: Reader) -> List<Holdup> {
+  // It starts at this channel, and goes on for as long as the file that's awaited is pending.
+  claim (result.first()?.turn else Turn.idle) == turns.turn_in(state, channel)
+  claim every holdup in result { holdup.turn is not :idle }
+  claim every at in 1..result.size { leads_to(state, result[at - 1], result[at].turn) }
   claim if result.last() is some(last) { not leads_on(state, last) }
 
   // It meets a circle only if there is one, which `State.rules` rules out.
   claim before panic_at_circle() { not circles.has_no_circle(state.files) }
 
-  var chain = List<Turn>(), turn = turns.turn_in(state, channel)
-  spec var passed = List<FileId>()
+  var chain = List<Holdup>(), turn = turns.turn_in(state, channel)
   while turn is not :idle {
-    invariant every at in 1..chain.size { leads_to(state, chain[at - 1], chain[at]) }
-    invariant if chain.last() is some(last) { leads_to(state, last, turn) and turn is not :idle }
-    invariant every earlier in chain {
-      earlier is :held(front, needed) and passed.has(front) and passed.has(needed)
-    }
-
-    // So if this turn has come before, the files that were passed are a deadlock.
-    invariant if turn is :held(front, needed) {
-      circles.waits_for(state.files, front, needed)
-        and circles.all_lead_to(state.files, passed, front)
-    }
-
-    if chain.has(turn) {
-      proof circles.deadlock_is_circle(state.files, passed)
-      panic_at_circle()
-    }
-
-    chain.push(turn)
-    :held(_front, needed) = turn else break
-    if state.files.get(needed)?.is_settled() != false { break }
-    spec passed = passed + [_front, needed]
+    if chain.any(earlier => earlier.turn == turn) { panic_at_circle() }
+    holdup = holdup_at(state, turn, reader)
+    chain.push(holdup)
+    :held(_, needed) = turn else break
+    if state.files.get(holdup.higher else needed)?.is_settled() != false { break }
     turn = turns.turn_in(state, needed.channel)
   }
 
   chain
 }
 
+pub fn holdup_at(state: State, turn: Turn, reader: Reader) -> Holdup {
+  :held(_, needed) = turn else return Holdup { turn }
+  if not reader.may_follow_waits() { return Holdup { turn } }
+  may_go_again = state.files.read(needed, file => {
+    file.progress() is :void and file.revisions.size < mailbox.max_revisions
+  })
+
+  if may_go_again != true { return Holdup { turn } }
+  Holdup { turn, higher: circles.highest_awaited(state, needed) }
+}
+
 fn panic_at_circle() -> never { panic("files wait for each other in a circle") }
 
-pub fn explain_turn(state: State, turn: Turn, reader: Reader) -> Explanation {
-  claim explains(state, turn, result) and tells_ending(state, turn, reader, result)
+pub fn explain_holdup(state: State, holdup: Holdup, reader: Reader) -> Explanation {
+  claim explains(state, holdup, result) and tells_ending(state, holdup.turn, reader, result)
 
-  match turn {
+  match holdup.turn {
     :idle => panic("an idle channel has nothing to explain")
     :due(id) => {
       receiver = state.stored_channel(id.channel).receiver
@@ -171,7 +177,7 @@ pub fn explain_turn(state: State, turn: Turn, reader: Reader) -> Explanation {
       words = "comes after {missing.text()}, which {sender} hasn't deposited"
       about(state, id, :missing_file, missing, sender, words)
     }
-    :held(id, needed) => explain_held(state, id, needed, reader)
+    :held(id, needed) => explain_held(state, id, needed, holdup.higher, reader)
   }
 }
 
@@ -186,7 +192,13 @@ fn explain_out(state: State, id: FileId) -> Explanation {
   about(state, id, :awaiting_answer, none, receiver, words)
 }
 
-fn explain_held(state: State, id: FileId, needed: FileId, reader: Reader) -> Explanation {
+fn explain_held(
+  state: State,
+  id: FileId,
+  needed: FileId,
+  higher: FileId?,
+  reader: Reader,
+) -> Explanation {
   ends = state.stored_channel(needed.channel)
   supplier = ends.sender
   prerequisite = state.files.get(needed) else {
@@ -199,17 +211,35 @@ fn explain_held(state: State, id: FileId, needed: FileId, reader: Reader) -> Exp
     return about(state, id, :prerequisite_pending, needed, none, words)
   }
 
-  sender = state.stored_channel(id.channel).sender
   ended = endings.latest_known(prerequisite, reader.part_in(ends))
-  problem = "waits for {needed.text()}, {ended?.words() else "which came to nothing"}"
-  if prerequisite.revisions.size >= mailbox.max_revisions {
-    words = "{problem}, and can't be corrected again, so {sender} has to recall {id.text()}"
-    return about(state, id, :prerequisite_void, needed, sender, words, ended)
+  (waiting_on, advice) = way_out(state, id, needed, higher)
+  words = "waits for {needed.text()}, {ended?.words() else "which came to nothing"}, {advice}"
+  about(state, id, :prerequisite_void, needed, waiting_on, words, ended)
+}
+
+// Returns who can end a file's wait for a void one, unless the next explanation tells that, and
+// how.
+fn way_out(state: State, id: FileId, needed: FileId, higher: FileId?) -> (Text?, Text) {
+  sender = state.stored_channel(id.channel).sender
+  supplier = state.stored_channel(needed.channel).sender
+  recall = "{sender} has to recall {id.text()}"
+  first = higher else {
+    if state.stored_file(needed).revisions.size >= mailbox.max_revisions {
+      return (sender, "and can't be corrected again, so {recall}")
+    }
+
+    return (supplier, "so {supplier} has to correct or reoffer that, or {recall}")
   }
 
-  words = "{problem}, so {supplier} has to correct or reoffer that, "
-    + "or {sender} has to recall {id.text()}"
-  about(state, id, :prerequisite_void, needed, supplier, words, ended)
+  problem = "and can't go again yet: {first.text()} has to be accepted first"
+  file = state.files.get(first)
+    else return (supplier, "{problem}, so {supplier} has to deposit {first.text()}, or {recall}")
+  if not file.is_settled() { return (none, problem) }
+  if file.revisions.size >= mailbox.max_revisions {
+    return (sender, "{problem}, but has no revisions left, so {recall}")
+  }
+
+  (supplier, "{problem}, so {supplier} has to correct or reoffer {first.text()}, or {recall}")
 }
 
 fn about(

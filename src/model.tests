@@ -83,9 +83,9 @@ fn find_due(model: [Sent], channel: Str) -> Int? {
   )
 }
 
-// Plays the future in which all that's out is rejected, every missing file arrives, and every file
-// that can go does, by a correction if it's void. Returns whether any is left that can't.
-fn is_deadlocked(model: [Sent]) -> Bool {
+// Returns the files that have yet to go, if all that's out is rejected, every missing file arrives,
+// and every void one is corrected.
+fn yet_to_go(model: [Sent]) -> List<Sent> {
   var left = List<Sent>()
   for channel in channels {
     for number in 1..=highest {
@@ -97,6 +97,12 @@ fn is_deadlocked(model: [Sent]) -> Bool {
     }
   }
 
+  left
+}
+
+// Plays the future in which each of those that can go does. Returns whether any is left that can't.
+fn is_deadlocked(model: [Sent]) -> Bool {
+  var left = yet_to_go(model)
   while left.find_where(sent => not left.any(other => holds_up(other, sent))) is some(at) {
     left.remove(at)
   }
@@ -339,7 +345,23 @@ fn model_explain(model: [Sent], channel: Str) -> List<Why> {
   }
 
   cause = if is_settled(model, needed) { "prerequisite_void" } else { "prerequisite_missing" }
+  if under(model, highest_ahead_of(model, needed)).any(sent => sent.is_open()) {
+    return why(front, cause, needed, none) + model_explain(model, needed.channel)
+  }
+
   why(front, cause, needed, sender_of(needed.channel))
+}
+
+// Returns the highest number in the file's channel that has to go before it, or else the file
+// itself.
+fn highest_ahead_of(model: [Sent], id: FileId) -> FileId {
+  var left = yet_to_go(model), ahead = left.filter(sent => sent.id == id)
+  while left.find_where(first => ahead.any(second => holds_up(first, second))) is some(at) {
+    ahead.push(left.remove(at))
+  }
+
+  ahead.map(sent => sent.id).filter(other => other.channel == id.channel).max()
+    else panic("it has been accepted")
 }
 
 // A revision's number, its status, when it got that, and why.
@@ -361,16 +383,23 @@ fn Ending.plain(self) -> Ended { (@revision, @status.name, @at, @reason) }
 
 const staff = Reader { user_id: "ops", role: 1 }
 
-// The last step of the channel's explanation is about a void prerequisite, which is `needed`.
+// The first step of the channel's explanation is about a void prerequisite, which is `needed`.
 fn expect_ended(state: State, model: [Sent], channel: Text, needed: FileId) {
+  ahead = highest_ahead_of(model, needed)
   sender = Reader { user_id: "party:{sender_of(needed.channel)}", role: 0 }
   receiver = Reader { user_id: "party:{receiver_of(needed.channel)}", role: 0 }
   for reader in [staff, sender, receiver] {
-    last = explanations.explain(state, channel, reader).last() else panic("it has no step")
+    first = explanations.explain(state, channel, reader).first() else panic("it has no step")
     expected = model_ended(model, needed, reader == receiver)
-    expect last.ended?.plain() == expected
+    expect first.ended?.plain() == expected
     for status in ["expired", "withdrawn", "rejected", "recalled"] {
-      expect last.message.contains(status) == (expected is some(ended) and ended.1 == status)
+      expect first.message.contains(status) == (expected is some(ended) and ended.1 == status)
+    }
+
+    if reader == staff and ahead != needed {
+      expect first.message.contains("{ahead.text()} has to be accepted first")
+    } else {
+      expect first.waiting_on == sender_of(needed.channel) and not first.message.contains("first")
     }
   }
 }
@@ -400,7 +429,7 @@ fn expect_advice_works(state: State, last: Explanation, now: Moment) {
 // Every channel with an unsettled file is explained, down to a party that can act.
 fn expect_explained(state: State, model: [Sent], channel: Text, now: Moment) {
   var shown = copy state
-  caught_up(edit shown, now, current => explanations.check_current(current, channel, now))
+  caught_up(edit shown, now, current => explanations.check_current(current, channel, staff, now))
   chain = explanations.explain(shown, channel, staff)
   if chain.last() is some(last) { expect_advice_works(shown, last, now) }
   expect model_explain(model, channel) == chain.map(each => Why {
@@ -417,7 +446,7 @@ fn expect_explained(state: State, model: [Sent], channel: Text, now: Moment) {
     expect (each.waiting_on is not none) == (at == chain.size - 1)
     expect (each.ended is not none) == (each.cause is :prerequisite_void)
     id = FileId.parse(each.needs else continue) else panic("it isn't a file's id")
-    if each.cause is :prerequisite_void { expect_ended(shown, model, channel, id) }
+    if each.cause is :prerequisite_void { expect_ended(shown, model, each.file.cut(':').0, id) }
     needed = under(model, id)
     expect needed.is_empty() == (each.cause is :missing_file | :prerequisite_missing)
     expect needed.any(sent => sent.is_open()) == (each.cause is :prerequisite_pending)

@@ -16,6 +16,7 @@ import ./revisions { Action, Reason, Revision }
 import ./sending
 import ./state { ListingKey, State }
 import ./stored_files { File }
+import ./turns { Turn }
 import ./views
 
 spec fn picked_up(file: File, revision: Number) -> Revision? {
@@ -166,8 +167,9 @@ pub fn explaining_keeps_secrets(
     result
   }
 
-  first = explanations.explain_turn(one, :held(id, needed), reader)
-  second = explanations.explain_turn(other, :held(id, needed), reader)
+  turn = Turn.held(id, needed)
+  first = explanations.explain_holdup(one, explanations.holdup_at(one, turn, reader), reader)
+  second = explanations.explain_holdup(other, explanations.holdup_at(other, turn, reader), reader)
   if (one.files.get(needed), other.files.get(needed)) is (some(file), some(other_file)) {
     proof ending_keeps_secrets(file, other_file)
   }
