@@ -1,5 +1,5 @@
 // Finds files that would wait for each other forever.
-part proofs/circles
+part proofs/awaiting, proofs/circles
 
 import server/store
 import ./names { FileId, Name }
@@ -52,6 +52,13 @@ pub fn would_wait_for_itself(state: State, id: FileId, prerequisites: [FileId]) 
   claim if state.files.row(id) is none and prerequisites.is_empty() { not result }
   claim if not result { may_wait(state.files, id, prerequisites) }
 
+  // A void file's correction or reoffer is refused only for a real circle.
+  spec is_sent_again = is_void(state.files, id)
+    and state.files.row(id) is some(file)
+    and file.prerequisites == prerequisites
+  claim if result and is_sent_again { not may_go_again(state.files, id) }
+
+  proof waits_add_up(state.files)
   var reached = Map<Name, Int>(), seen = Set<FileId>(), to_follow: List<FileId> = copy prerequisites
 
   // Earlier searches took a missing or waiting file to wait for those before it, so that's only
@@ -60,6 +67,9 @@ pub fn would_wait_for_itself(state: State, id: FileId, prerequisites: [FileId]) 
   while to_follow.pop() is some(needed) {
     invariant if state.files.row(id) is none and prerequisites.is_empty() { to_follow.is_empty() }
     invariant is_search(state.files, id, prerequisites, reached, seen, to_follow)
+    invariant if is_sent_again {
+      every other in to_follow { awaits(state.files, id, other) }
+    }
 
     if needed == id { return true }
     if not visit(state, needed, edit seen, edit to_follow) { continue }
@@ -75,15 +85,29 @@ pub fn would_wait_for_itself(state: State, id: FileId, prerequisites: [FileId]) 
 // for. That revision would go ahead of them all, so it's refused as a circle until they're
 // accepted.
 pub fn highest_awaited(state: State, id: FileId) -> FileId? {
-  var reached = Map<Name, Int>(), seen = Set<FileId>(), to_follow: List<FileId> = [id]
+  claim is_highest_awaited(state.files, id, result)
+  claim if has_no_circle(state.files) { may_go_again(state.files, result else id) }
+
+  proof waits_add_up(state.files)
+  var reached = Map<Name, Int>(), seen = Set<FileId>(), to_follow: List<FileId> = [id], highest = id
   while to_follow.pop() is some(needed) {
-    if visit(state, needed, edit seen, edit to_follow) {
-      reach(state, needed, edit reached, edit to_follow)
-    }
+    invariant is_full_search(state.files, reached, seen, to_follow)
+    invariant every other in to_follow { other == id or awaits(state.files, id, other) }
+    invariant to_follow.has(id) or is_covered(state.files, reached, seen, id)
+    invariant extent(reached, id.channel) <= highest.number
+    invariant highest == id
+      or (would_hold_up(state.files, id, highest)
+        and awaits(state.files, id, highest)
+        and is_covered(state.files, reached, seen, highest))
+
+    if not visit(state, needed, edit seen, edit to_follow) { continue }
+    if needed.channel == id.channel and needed.number > highest.number { highest = needed }
+    reach(state, needed, edit reached, edit to_follow)
   }
 
-  number = try reached.get(id.channel)
-  if number > id.number { FileId { channel: id.channel, number } } else { none }
+  proof all_awaited_is_covered(state.files, reached, seen, id)
+  proof all_awaited_is_covered(state.files, reached, seen, highest)
+  if highest == id { none } else { highest }
 }
 
 // Returns whether a search has to go on to the files before this one, and adds its prerequisites if
@@ -130,6 +154,13 @@ fn reach(state: State, last: FileId, edit reached: Map<Name, Int>, edit to_follo
     }
   }
 
+  claim if may_need_turn(state.files, last) {
+    every needed in to_follow {
+      (old to_follow).has(needed) or awaits(state.files, last, needed)
+    }
+  }
+
+  proof waits_add_up(state.files)
   done = reached.get(last.channel) else 0
   if last.number <= done { return }
   reached[last.channel] = last.number
@@ -144,7 +175,17 @@ fn reach(state: State, last: FileId, edit reached: Map<Name, Int>, edit to_follo
     index_has_dependent(state, id, done + 1, last.number)
   }
 
+  prove every id in dependents {
+    id.channel == last.channel and id.number <= last.number and is_to_come(state.files, id)
+  }
+
   for at, id in dependents {
+    invariant if may_need_turn(state.files, last) {
+      every needed in to_follow {
+        (old to_follow).has(needed) or awaits(state.files, last, needed)
+      }
+    }
+
     invariant every earlier in 0..at, needed: FileId {
       if depends_on(state.files, dependents[earlier], needed) { to_follow.has(needed) }
     }

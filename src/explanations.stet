@@ -129,41 +129,97 @@ spec fn leads_to(state: State, holdup: Holdup, next: Turn) -> Bool {
 fn follow_waits(state: State, channel: Name, reader: Reader) -> List<Holdup> {
   // It starts at this channel, and goes on for as long as the file that's awaited is pending.
   claim (result.first()?.turn else Turn.idle) == turns.turn_in(state, channel)
-  claim every holdup in result { holdup.turn is not :idle }
+  claim every holdup in result {
+    holdup.turn is not :idle and is_right_for(state, holdup, reader)
+  }
+
   claim every at in 1..result.size { leads_to(state, result[at - 1], result[at].turn) }
   claim if result.last() is some(last) { not leads_on(state, last) }
 
   // It meets a circle only if there is one, which `State.rules` rules out.
   claim before panic_at_circle() { not circles.has_no_circle(state.files) }
 
+  proof circles.waits_add_up(state.files)
+  proof circles.way_back_is_circle(state.files)
   var chain = List<Holdup>(), turn = turns.turn_in(state, channel)
   while turn is not :idle {
+    invariant every holdup in chain {
+      holdup.turn is not :idle and is_right_for(state, holdup, reader)
+    }
+
+    invariant every at in 1..chain.size { leads_to(state, chain[at - 1], chain[at].turn) }
+    invariant if chain.last() is some(last) { leads_to(state, last, turn) and turn is not :idle }
+    invariant if turn is :held(front, needed) { circles.waits_for(state.files, front, needed) }
+
+    // So if this turn has come before, its file waits for itself.
+    invariant every earlier in chain {
+      earlier.turn is :held(passed, _)
+        and if turn is :held(front, _) { circles.awaits(state.files, passed, front) }
+    }
+
     if chain.any(earlier => earlier.turn == turn) { panic_at_circle() }
     holdup = holdup_at(state, turn, reader)
     chain.push(holdup)
     :held(_, needed) = turn else break
     if state.files.get(holdup.higher else needed)?.is_settled() != false { break }
-    turn = turns.turn_in(state, needed.channel)
+    next = turns.turn_in(state, needed.channel)
+    proof next_front_is_awaited(state, holdup, reader, next)
+    turn = next
   }
 
   chain
 }
 
+// A pending file is at the front of its channel, or waits for the one that is.
+proof fn next_front_is_awaited(state: State, holdup: Holdup, reader: Reader, next: Turn) {
+  require is_right_for(state, holdup, reader), leads_to(state, holdup, next)
+  require holdup.turn is :held(id, needed) and circles.waits_for(state.files, id, needed)
+
+  claim if (holdup.turn, next) is (:held(id, _), :held(front, _)) {
+    circles.awaits(state.files, id, front)
+  }
+
+  (:held(id, needed), :held(front, _)) = (holdup.turn, next) else return
+  circles.waits_add_up(state.files)
+  awaited = holdup.higher else needed
+  prove circles.awaits(state.files, id, awaited) and awaited.channel == needed.channel
+  prove front == awaited or circles.waits_for(state.files, awaited, front)
+}
+
+// Only an operator is told of a higher number, which a void prerequisite really waits for.
+// Whichever of the two an operator is told to have sent again, that closes no circle.
+spec fn is_right_for(state: State, holdup: Holdup, reader: Reader) -> Bool {
+  :held(_, needed) = holdup.turn else return holdup.higher is none
+  if reader.role < 1
+      or not circles.is_void(state.files, needed)
+      or not mailbox.has_room(state, needed) {
+    return holdup.higher is none
+  }
+
+  circles.is_highest_awaited(state.files, needed, holdup.higher)
+    and if circles.has_no_circle(state.files) {
+      circles.may_go_again(state.files, holdup.higher else needed)
+    }
+}
+
 pub fn holdup_at(state: State, turn: Turn, reader: Reader) -> Holdup {
+  claim result.turn == turn and is_right_for(state, result, reader)
+
   :held(_, needed) = turn else return Holdup { turn }
   if not reader.may_follow_waits() { return Holdup { turn } }
-  may_go_again = state.files.read(needed, file => {
+  may_be_corrected = state.files.read(needed, file => {
     file.progress() is :void and file.revisions.size < mailbox.max_revisions
   })
 
-  if may_go_again != true { return Holdup { turn } }
+  if may_be_corrected != true { return Holdup { turn } }
   Holdup { turn, higher: circles.highest_awaited(state, needed) }
 }
 
 fn panic_at_circle() -> never { panic("files wait for each other in a circle") }
 
 pub fn explain_holdup(state: State, holdup: Holdup, reader: Reader) -> Explanation {
-  claim explains(state, holdup, result) and tells_ending(state, holdup.turn, reader, result)
+  claim if is_right_for(state, holdup, reader) { explains(state, holdup, result) }
+  claim tells_ending(state, holdup.turn, reader, result)
 
   match holdup.turn {
     :idle => panic("an idle channel has nothing to explain")

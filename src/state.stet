@@ -53,6 +53,12 @@ pub FileIndexes is store.Indexes<FileId, File> {
       @dependent.has((id.channel, id.number))
     }
 
+    claim every key: (Text, Int) {
+      if @dependent.has(key) and not (old @dependent).has(key) {
+        file.is_waiting() and key == (id.channel, id.number)
+      }
+    }
+
     if not file.is_settled() { @pending.add(id.channel) }
     if file.is_out() { @out.add_unique(id.channel) }
     if file.is_waiting() and not file.prerequisites.is_empty() {

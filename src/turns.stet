@@ -112,7 +112,9 @@ pub proof fn keeps_its_turn(before: State, after: State, id: FileId) {
 
 // The turn of the first unsettled file, whether or not any file is out.
 fn next_in(state: State, channel: Name) -> Turn {
-  claim every id: FileId { (result == :due(id)) == (id.channel == channel and is_next(state, id)) }
+  claim every id: FileId {
+    (result == :due(id)) == (id.channel == channel and is_next(state, id))
+  }
 
   [next] = state.files.all_with_key(it => it.pending, channel).limit(1).keys() else return :idle
   first_gap = state.stored_channel(channel).first_gap

@@ -27,6 +27,11 @@ spec fn is_reached(reached: Map<Name, Int>, id: FileId) -> Bool {
   id.number <= extent(reached, id.channel)
 }
 
+spec fn is_covered(files: Files, reached: Map<Name, Int>, seen: Set<FileId>, id: FileId) -> Bool {
+  not may_need_turn(files, id)
+    or (is_reached(reached, id) and (is_to_come(files, id) or seen.has(id)))
+}
+
 spec fn is_cleared(
   files: Files,
   start: FileId,
@@ -34,9 +39,7 @@ spec fn is_cleared(
   seen: Set<FileId>,
   id: FileId,
 ) -> Bool {
-  id != start
-    and (not may_need_turn(files, id)
-      or (is_reached(reached, id) and (is_to_come(files, id) or seen.has(id))))
+  id != start and is_covered(files, reached, seen, id)
 }
 
 // What's true at each step of a search from `start`.
@@ -118,14 +121,7 @@ proof fn is_no_deadlock(
   }
 }
 
-// These would be a deadlock, if `end` were one of them and waited for another.
-pub spec fn all_lead_to(files: Files, ids: [FileId], end: FileId) -> Bool {
-  every id in ids {
-    id == end or waits_for(files, id, end) or any other in ids { waits_for(files, id, other) }
-  }
-}
-
-pub proof fn deadlock_is_circle(files: Files, ids: [FileId]) {
+proof fn deadlock_is_circle(files: Files, ids: [FileId]) {
   require is_deadlock(files, ids)
 
   claim not has_no_circle(files)
