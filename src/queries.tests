@@ -1,5 +1,5 @@
 import server/scenarios
-import ./scenes { send, set_up, upload, with_server }
+import ./scenes { operator, register, send, set_up, upload, with_server }
 
 test "a time is in RFC 3339, with Z or an offset" {
   text = each(
@@ -47,5 +47,27 @@ test "a cut-off that's malformed, misspelled or given twice stores nothing" with
       stored = upload(paylo, "{path}?cutoff={good}", "new")
       expect stored.status() == 201 and stored.text_at("file.cutoff") == "2099-01-01T14:00:00.000Z"
     }
+  })
+}
+
+test "a list refuses a misspelled filter" with scenarios {
+  with_server(() => {
+    (paylo, _) = set_up()
+    for path in [
+      "/cutoffs?untill=2099-01-01T00:00:00Z",
+      "/channels?stat=blocked",
+      "/channels/payouts/files?status=accepted",
+    ] {
+      for client in [operator(), paylo] { expect client.get(path).text_at("error") == "bad_query" }
+    }
+
+    expect operator().get("/parties?name=bank").text_at("error") == "bad_query"
+    expect paylo.get("/parties?name=bank").status() == 403
+    expect operator().get("/channels?state=blocked&limit=1").status() == 200
+    expect operator().get("/cutoffs?until=2099-01-01T00:00:00Z&limit=1").status() == 200
+
+    rival = register("rival")
+    expect rival.get("/channels/payouts/files?status=accepted").body
+      == rival.get("/channels/nowhere/files?status=accepted").body
   })
 }
