@@ -71,3 +71,44 @@ test "a list refuses a misspelled filter" with scenarios {
       == rival.get("/channels/nowhere/files?status=accepted").body
   })
 }
+
+table filters_of(route: Str) -> Str {
+  "/channels" => "state"
+  "/cutoffs"  => "since until"
+  else        => ""
+}
+
+table good_value_of(name: Str) -> Str {
+  "limit"            => "1"
+  "state"            => "idle"
+  "since" or "until" => "2099-01-01T00:00:00Z"
+  else               => ""
+}
+
+// A list is a route that refuses a limit of 0, so this finds any that's added later.
+test "every list takes just its own parameters, and names them to refuse another" with scenarios {
+  with_server(() => {
+    _ = set_up()
+    var list_count = 0
+    for (method, route) in scenarios.served_routes() {
+      path = route.replace(":channel", "payouts")
+      if method != "GET" or operator().get("{path}?limit=0").status() != 400 { continue }
+      list_count += 1
+      taken: List<Text> = "from limit {filters_of(route)}".words().map(word => copy word)
+      for name in [
+        "from", "limit", "state", "since", "until", "after", "Limit", "limit%5B%5D", "",
+      ] {
+        reply = operator().get("{path}?{name}={good_value_of(name)}&")
+        expect reply.status() == if taken.has(name) { 200 } else { 400 }
+      }
+
+      for query in ["other", "other=", "limit=1&other=1", "other=1&limit=0"] {
+        refused = operator().get("{path}?{query}")
+        expect refused.status() == 400 and refused.text_at("error") == "bad_query"
+        expect taken.all(name => refused.text_at("message").contains(name))
+      }
+    }
+
+    expect list_count >= 4
+  })
+}
