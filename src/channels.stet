@@ -1,13 +1,14 @@
 // The routes that open channels and show how they stand.
 import error
 import json { Json }
-import server/http { Created, Reply, Request, Response, SignedIn, Staff }
+import server/http { Created, Later, Reply, Request, Response, SignedIn, Staff }
 import server/verbs { Verbs }
 import ./access { Reader }
 import ./expiry
 import ./explanations { Explanation, Holdup }
 import ./names { Name }
 import ./paging { PageSize }
+import ./queries
 import ./state { Channel, database, State }
 import ./turns { Turn }
 
@@ -116,7 +117,8 @@ fn view_if_wanted(
   view_at(state, name, caller, now)
 }
 
-fn list_channels(caller: SignedIn<Text>, request: Request, filter: Filter) -> ChannelPage {
+fn list_channels(caller: SignedIn<Text>, request: Request, asked: Later<Filter>) -> ChannelPage {
+  filter = queries.read_for_list(request, asked, "state, from, limit")
   expiry.read(request, (state, now) => {
     page = if access.is_operator(caller.role) {
       all = state.channels.all()

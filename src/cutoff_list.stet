@@ -1,7 +1,7 @@
 // The day's list, of the revisions that have a cut-off. It has a table of its own, since a page of
 // an index on files couldn't tell one of a file's revisions from another, or who may see it.
 import json { Json }
-import server/http { Request, SignedIn }
+import server/http { Later, Request, SignedIn }
 import server/verbs { Verbs }
 import ./access
 import ./expiry
@@ -29,7 +29,8 @@ pub fn relist(edit state: State, id: FileId, revision: Number) {
 
 data CutoffPage is Json { revisions: List<RevisionView>, next: Text? }
 
-fn list_cutoffs(caller: SignedIn<Text>, request: Request, paging: Paging) -> CutoffPage {
+fn list_cutoffs(caller: SignedIn<Text>, request: Request, asked: Later<Paging>) -> CutoffPage {
+  paging = queries.read_for_list(request, asked, "since, until, from, limit")
   query = queries.query_of(request)
 
   // Every cut-off was once in the future.

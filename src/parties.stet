@@ -3,10 +3,11 @@ import codec
 import error
 import json { Json }
 import server/auth
-import server/http { Created, Reply, Request, Response, Staff }
+import server/http { Created, Later, Reply, Request, Response, Staff }
 import server/verbs { Verbs }
 import ./names { Name }
 import ./paging { Paging }
+import ./queries
 import ./state { ApiKey, database, Party }
 
 pub fn add_routes(edit router: http.Router<Text>) {
@@ -30,7 +31,8 @@ data KeyView is Json { id: Text, issued_at: Moment }
 data PartyView is Json { name: Text, added_at: Moment, keys: List<KeyView> }
 data PartyPage is Json { parties: List<PartyView>, next: Text? }
 
-fn list_parties(_: Staff<Text>, request: Request, paging: Paging) -> PartyPage {
+fn list_parties(_: Staff<Text>, request: Request, asked: Later<Paging>) -> PartyPage {
+  paging = queries.read_for_list(request, asked, "from, limit")
   database.read(request, state => {
     page = state.parties.all().page(paging.from, paging.limit, (name, party) => {
       keys = state.keys.all().under(name).map(row => {

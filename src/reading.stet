@@ -2,12 +2,13 @@
 import error
 import json { Json }
 import server/attachments
-import server/http { Request, SignedIn }
+import server/http { Later, Request, SignedIn }
 import server/verbs { Verbs }
 import ./access
 import ./expiry
 import ./names { FileId, Name, Number }
 import ./paging { Paging }
+import ./queries
 import ./state { database, State }
 import ./views { FileView }
 
@@ -20,7 +21,8 @@ pub fn add_routes(edit router: http.Router<Text>) {
 data FilePage is Json { files: List<FileView>, next: Text? }
 
 // The highest numbers come first.
-fn list_files(caller: SignedIn<Text>, request: Request, channel: Name, paging: Paging) -> FilePage {
+fn list_files(caller: SignedIn<Text>, request: Request, channel: Name, asked: Later<Paging>) -> FilePage {
+  paging = queries.read_for_list(request, asked, "from, limit")
   expiry.read(request, (state, now) => {
     (_, part) = access.admit(state, channel, caller)
     (first, last) = (FileId { channel, number: 1 }, FileId { channel, number: Int.max_value() })
