@@ -1,5 +1,5 @@
 #!/usr/bin/env python3
-"""Has small and large files expire together on a server whose memory is full. It takes a minute.
+"""Has files expire together on a server whose memory is full. It takes five minutes.
 
     stet build
     PROGRAM=tmp/main PORT=8099 slow/full_memory.py 2>&1 | grep -v audit:
@@ -12,6 +12,7 @@ import time
 
 sys.dont_write_bytecode = True
 sys.path.append(os.path.join(os.path.dirname(__file__), "../test"))
+from full_server import check_settled, fill_memory, settle_all
 from run import call, deposit_by, open_channel, register, rfc3339, start
 
 
@@ -33,15 +34,30 @@ def check_full_memory():
     assert call(bank, "POST", f"{channel}/pickup")[0] == 204
 
 
+def check_expiries_leave_room():
+    """Rewriting every file takes memory too, which mustn't be the recalls' share."""
+    paylo, bank = register("paylo"), register("bank")
+    during, afterward, cutoff = open_channel("during"), open_channel("afterward"), time.time() + 200
+    assert all(deposit_by(paylo, channel, range(1, 101), "") for channel in [during, afterward])
+    fill_memory("zz", f"&cutoff={rfc3339(cutoff)}")
+
+    time.sleep(max(0, cutoff + 3 - time.time()))
+    settle_all(paylo, bank, during)
+    assert call(paylo, "GET", "/channels/z")[1].get("state") == "idle"
+    settle_all(paylo, bank, afterward)
+    check_settled(paylo, afterward)
+
+
 def main():
-    with tempfile.TemporaryDirectory() as folder:
-        os.environ.update(DATA=folder, STET_MEMORY="64M")
-        server = start()
-        try:
-            check_full_memory()
-        finally:
-            server.kill()
-            server.wait()
+    for check in [check_expiries_leave_room, check_full_memory]:
+        with tempfile.TemporaryDirectory() as folder:
+            os.environ.update(DATA=folder, STET_MEMORY="64M")
+            server = start()
+            try:
+                check()
+            finally:
+                server.kill()
+                server.wait()
     print("passed")
 
 

@@ -4,6 +4,7 @@ import itertools
 import os
 import sys
 import tempfile
+from concurrent.futures import ThreadPoolExecutor
 
 sys.dont_write_bytecode = True
 from run import OPERATOR, call, deposit_by, open_channel, register, start
@@ -11,14 +12,20 @@ from run import OPERATOR, call, deposit_by, open_channel, register, start
 REASON = {"reason": "x" * 1000}
 
 
-def fill_memory():
-    zenith, needed = register("zenith"), "z" * 64  # A long name fills it sooner.
+def fill_memory(needed, query=""):
+    zenith = register("zenith")
     for name in ["z", needed]:
         assert call(OPERATOR, "POST", "/channels", {"name": name, "sender": "zenith", "receiver": "paylo"})[0] == 201
 
-    after = "&".join(f"after={needed}:{number}" for number in range(1, 33))
-    statuses = (call(zenith, "PUT", f"/channels/z/files/{number}?{after}", b"")[0] for number in itertools.count(1))
-    assert next(status for status in statuses if status != 201) == 507
+    after = "&".join(f"after={needed}:{number}" for number in range(1, 33)) + query
+    numbers = itertools.count(1)
+
+    def first_refusal(_):
+        statuses = (call(zenith, "PUT", f"/channels/z/files/{number}?{after}", b"")[0] for number in numbers)
+        return next(status for status in statuses if status != 201)
+
+    with ThreadPoolExecutor(4) as pool:
+        assert set(pool.map(first_refusal, range(4))) == {507}
 
 
 def settle_all(paylo, bank, channel):
@@ -52,7 +59,7 @@ def main():
             paylo, bank = register("paylo"), register("bank")
             channel = open_channel("pay")
             assert deposit_by(paylo, channel, range(1, 101), "")
-            fill_memory()
+            fill_memory("z" * 64)  # A long name fills it sooner.
             settle_all(paylo, bank, channel)
 
             server.kill()
