@@ -1,5 +1,5 @@
-// What still works once deposits are refused for lack of room. A scene can only fill the disk, so
-// test/full_server.py fills memory.
+// What still works once deposits are refused for lack of room. A scene's shortage of memory leaves
+// none for actions, so test/full_server.py tries those.
 import json
 import server/scenarios { Reply, TestClient, main_host, power_loss, start }
 import ./revisions { Action }
@@ -76,5 +76,23 @@ test "a full server has room for a hundred actions, of any kind" with scenarios 
     for at in 0..count {
       expect listed.text_at("files.{at}.revisions.0.status") == status
     }
+  })
+}
+
+test "with memory full, a new revision is refused, but a resend isn't" with scenarios {
+  with_server(() => {
+    (paylo, _) = set_up()
+    send(paylo, "payouts", 1)
+    expect take_action(paylo, "payouts", 1, :recall).status() == 200
+    runtime.simulate_memory_shortage(true)
+    for refused in [
+      upload(paylo, "payouts/files/2", "new"),
+      upload(paylo, "payouts/files/1/revisions/2", "new"),
+      reoffer(paylo, "payouts", 1),
+    ] {
+      expect refused.status() == 507 and refused.text_at("error") == "memory"
+    }
+
+    expect upload(paylo, "payouts/files/1", "payouts 1").text_at("outcome") == "unchanged"
   })
 }

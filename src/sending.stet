@@ -12,6 +12,7 @@ import ./names { FileId, Name, Number }
 import ./queries { query_of }
 import ./quotas
 import ./revisions { Reason }
+import ./room { Room }
 import ./state { database, State }
 import ./views { RevisionView }
 
@@ -84,8 +85,9 @@ fn reoffer(
   id = FileId { channel, number }
   cutoff = queries.cutoff_alone_in(query_of(request))
   wait_out_circle(caller, request, id, [])
+  memory = Room.measure()
   expiry.write(caller, (state, tx) => {
-    reoffer_and_reply(edit state, tx, id, revision, body.reason, cutoff)
+    memory.admit(reoffer_and_reply(edit state, tx, id, revision, body.reason, cutoff))
   })
 }
 
@@ -123,6 +125,7 @@ fn receive(
 ) {
   prerequisites: [FileId] = if purpose is :deposit(named) { named } else { [] }
   wait_out_circle(caller, request, id, prerequisites)
+  memory = Room.measure()
   attachments.receive(
     request,
     // The number and the bytes identify a repeat. A reused key mustn't hide that the bytes differ.
@@ -132,7 +135,7 @@ fn receive(
     edit out,
     database,
     (state, tx) => quota_owner(state, tx, id.channel),
-    (state, tx, content) => store_and_reply(edit state, tx, id, purpose, content, cutoff),
+    (state, tx, content) => memory.admit(store_and_reply(edit state, tx, id, purpose, content, cutoff)),
   )
 }
 
