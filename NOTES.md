@@ -1,12 +1,10 @@
 # Notes
 
 ## Open questions
-- **May a prerequisite's receiver be told how a revision ended that it never picked up?** It gets that
-  step if it sends the file that waits, as when a bank's statement waits for a payout to that bank.
-  The ticket on `ended` would tell it, but rule 8 forbids that, so the rule is kept. Its `ended` and
-  its message are about the latest revision that it picked up. If there's none, the step has no
-  `ended`, and says only that the file "came to nothing". Leaving `ended` out whenever the latest
-  revision is hidden would give that revision away. Operators and the prerequisite's sender get it all.
+- **Does "any one moment" mean a moment of what's saved?** It's taken so. A read shows the saved data at
+  one moment, with every expiry that was due when it was made. So if it had to wait, it can show a file
+  as waiting whose cut-off passed meanwhile, beside an event that's dated a little after that cut-off.
+  Ruling that out would have it wait for cut-offs that came after the call.
 
 ## Rules that must always hold
 1. No file is handed out before every lower number in its channel is settled and every file that it
@@ -20,6 +18,7 @@
 5. Only a channel's sender sends, only its receiver answers, and no other party sees its files.
 6. A channel that's stuck always has an explanation, which tells staff who has to act. Files never wait
    for each other in a circle, even through the correction or reoffer that a void prerequisite needs.
+   The party that an operator's explanation ends on can do what it's asked, without `circular_wait`.
 7. Whatever the service has confirmed survives a crash.
 8. Both ends of a channel can see that a number is pending, but its receiver is never shown the
    file's prerequisites, or anything of a revision that it didn't pick up, not even its time.
@@ -27,8 +26,13 @@
    An expiry is dated at its cut-off, whenever it's saved.
 10. No revision is first picked up at or after its cut-off. One that anybody was shown as expired is
     never served, and one that was picked up never expires.
-11. A revision that's still waiting at its cut-off is expired in every reply from then on.
+11. A revision that's still waiting at its cut-off is expired in the reply to every call that's made
+    from then on.
 12. What an explanation says of how a revision ended agrees with that revision's history.
+13. A recall that's in time stops its file, even when deposits are refused for lack of room, within the
+    limit that README.md gives.
+14. While the server has room and a working disk, ten thousand uncorrected files that expire, together or
+    in turn, make no call fail.
 
 ## Other rules
 - A file counts as served from its pickup, even if no byte has been downloaded.
@@ -40,14 +44,19 @@
 - A revision's cut-off can't be changed. To move one, recall the revision and reoffer it.
 - If an expiry can't be saved, as on a failed disk, the calls that depend on it get a 5xx until it is,
   a read after waiting for 25 s.
+- With memory full, one very large file that can't expire can hold up other channels.
+- A history's times follow the server's clock, even backward.
 - A cut-off is kept to the microsecond, and takes effect from the start of its millisecond.
 - A time's `T` and `Z` may be in lower case, and one that's empty or given twice gets 400.
 - A repeated reoffer keeps its first reason, whatever the repeat gives. The receiver sees that reason
   once it has picked the revision up.
 - The same bytes under two numbers are two files, since two days' files may well be equal.
 - A file may be empty, so a `PUT` whose body was forgotten is deposited and handed out.
+- An upload's checksum headers aren't checked.
+- Replaced bytes can't go again under their number, and a resend doesn't mend damaged ones.
 - A correction can get `circular_wait` for a while, if its prerequisites wait for a higher number in
-  its channel. It gets in once that number is accepted.
+  its channel. It gets in once that number is accepted. Only operators are told which, so a party's
+  own step may advise a correction or a reoffer that has to wait.
 - An upload that began before a cut-off, and ends just after, can still get `circular_wait` for a
   circle through the file that expired. Sent again, it gets in.
 - A download that has begun may go on for 30 seconds after its key is revoked.
@@ -62,7 +71,10 @@
   reoffer again, even what an explanation asks of it.
 - Only its quota limits what one party costs the others. A million revisions take 0.4 GB of memory,
   and 2 GB or more with the longest reasons. Once memory or the disk is full, all deposits get 507.
-- A deposit that waits behind some 3 million prerequisites in all gets 422 `over_cpu`.
+- A deposit that waits behind some 3 million prerequisites in all gets 422 `over_cpu`. That can come
+  at about 300,000 waiting files that have a prerequisite each.
+- An operator's step about a void prerequisite searches the waiting files ahead of that, at about 0.1 s
+  for 150,000 with prerequisites. A page that needs over 10 s of that fails, and needs a lower `limit`.
 - A receiver may work out these things, which it isn't shown:
   - Whether a number is missing, pending or settled, and so when a file was withdrawn or expired.
   - From a revision that it has picked up: how many came before it, for a resubmission that one came

@@ -41,7 +41,8 @@ In another shell:
 
 FILE stands for `/channels/:channel/files/:number`, and REVISION for `FILE/revisions/:revision`. Both
 count from 1. A refusal is `{"error": CODE, "message": …}`. A list takes `limit`, and `from`, which is
-the `next` of the page before.
+the `next` of the page before. A parameter that it doesn't take gets 400 `bad_query`, whose message
+names those that it does.
 
 | Who | Route | What it does |
 |-|-|-|
@@ -77,7 +78,8 @@ even during the upload, there's no cut-off left to keep, so the correction goes 
 One that gives the cut-off gets `cutoff_passed` instead.
 
 A revision that's still waiting at its cut-off is `expired` as of then, even if the server was down,
-and counts as a withdrawn one does. One that was picked up in time carries on.
+and counts as a withdrawn one does. One that was picked up in time carries on. A reply shows every
+expiry that was due when its call was made, and isn't kept waiting by cut-offs that go on passing.
 
 `GET /cutoffs` goes by cut-off, channel, number and revision. It leaves out `replaced` revisions, and
 those that the caller may not see. Its bounds are optional, and include `since` but not `until`.
@@ -128,6 +130,16 @@ that status, and the `reason` that the receiver gave to reject it or the sender 
 expiry has no reason. The `message` says the same, without the reason, and names the ways out: a
 correction or a reoffer while the prerequisite has revisions left, or a recall of the file that waits.
 
+A void prerequisite that has revisions left may be unable to go again until higher numbers in its channel
+are accepted. An operator's message then names the highest of them, and says that it has to be accepted
+first.
+
+| That file is | The operator's step |
+|-|-|
+| Pending | Has no `waiting_on`, and the explanation goes on with that channel |
+| Missing or void | Is waiting on its sender, to deposit it, or to correct or reoffer it |
+| Void, with no revisions left | Is waiting on the sender of the file that waits, to recall that |
+
 If a party's file waits for one that the party itself receives, its `ended` and `message` are about
 the latest revision that it picked up. If it picked up none, it gets no `ended`.
 
@@ -135,11 +147,21 @@ the latest revision that it picked up. If it picked up none, it gets no `ended`.
 sender may store 1 TiB in a million revisions, and a reoffer counts in full. A name is
 1 to 64 of `a-z`, `0-9` and `-`.
 
+**A full server.** New revisions get 507 once data takes 71% of the memory limit (`STET_MEMORY`), and
+uploads do once the disk has less free than twice the store's size. Recalls, answers to recalls,
+rejections, acceptances and pickups still get their usual replies. The room for them lasts for at least
+a hundred with the longest reasons, on files of one revision, given a limit of 64M or more. All parties
+share it, and once it's used up they get 507 too, so add memory or disk when deposits are first refused.
+
+- In memory, it runs to 77% of the limit. That's 4 MB at 64M, and an action takes a little more than its
+  reason. Expiries use it too, and took up to two thirds of it when every file expired.
+- If something else fills the disk to the last byte, about 600 KB is left. Each action, pickup or expiry
+  then writes its whole file, which for one revision is 0.2 to 5 KB, so many expiries can use that up.
+
 ## What's proved and what's tested
 
 The proofs take the server library's word for storage, uploads, JSON and sign-in, and say nothing of a
-request that panics, or that runs out of time, memory or disk. So even a recall that's in time can be
-refused on a full server.
+request that panics, or that runs out of time, memory or disk.
 
 A revision is *out* from its pickup until the receiver settles it, and *settled* once it's neither
 waiting nor out. A file is *pending* until all its revisions are settled, and then *void* if none was
@@ -195,10 +217,11 @@ and leave out the quota.
   before it or a prerequisite that isn't accepted.
 - The explanation that operators get is empty only if all files are settled. Each step names the file
   at the front, and one file that holds it up, if any does.
-- The last step should name who has to act. What's proved is that it names the receiver of a file
-  that's ready or out, or the sender of one that's missing or void. If a void one has used all its
-  revisions, it names the sender of the file that waits. It isn't proved that this party can act yet:
-  a void file's sender can be named while its correction or reoffer gets `circular_wait` (REVIEWS.md).
+- The last step names the receiver of a file that's ready or out, or the sender of one that's missing or
+  void. If a void one has used all its revisions, it names the sender of the file that waits.
+- An operator's step about a void prerequisite with revisions left goes by the highest number in its
+  channel that it waits for, if there is one. Correcting or reoffering the void file that the last step
+  goes by isn't refused as a circle. That the message names that same file is only tested.
 - Only a `prerequisite_void` step has `ended`. Operators and the prerequisite's sender always get it,
   for the latest revision. Its status is `expired`, `withdrawn`, `rejected` or `recalled`. Its status,
   time and reason are those of the last event in that revision's history, except that a `recalled` one
@@ -222,12 +245,14 @@ and leave out the quota.
 - That a key signs in as its own party, that each path has the right handler, and that a handler
   passes on its caller and sends the answer. The proofs of when a change succeeds start after the
   caller and the query are checked, so it's only tested that a good request gets that far.
-- That every reply from a cut-off on agrees that the revision has expired, that an expiry is on disk
-  before it's shown, and that ten thousand at once make no call fail.
+- That every call from a cut-off on is told that the revision has expired, that an expiry is on disk
+  before it's shown, and that ten thousand, at once or in turn, make no call fail.
+- What works on a full server.
+- That a list refuses other parameters.
 - Which forms of a time are accepted, and that a cut-off is read as the right moment, offset included.
 - That a resend may give its prerequisites in another order.
 - The quota.
-- That `circular_wait` is given only for a real circle.
+- That `circular_wait` is given only for a real circle, other than to a void file.
 - An explanation's wording and `since`, that its message agrees with `ended`, which answer it says is
   awaited, and that making it never panics for a reason other than a circle.
 - Which rows a list has, and that lists, cursors, headers, pickups, uploads and the other steps'
@@ -238,6 +263,6 @@ and leave out the quota.
 
 The tests compare random histories and their explanations with a plain model, play scenes twice with
 different secrets, race recalls, corrections and cut-offs against pickups, set the clock back, crash
-the server at each write, and send the largest file and ten thousand expiries through the built
-program. The scripts in slow/, which are run by hand, fill a sender's quota of revisions, and have
-files expire while memory is full.
+the server at each write, fill its disk and its memory, and send the largest file and ten thousand
+expiries through the built program. The scripts in slow/, which are run by hand, fill a sender's quota
+of revisions, and have files expire while memory is full, or on a disk that strace makes slow.
