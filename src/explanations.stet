@@ -143,11 +143,6 @@ fn follow_waits(state: State, channel: Name, reader: Reader) -> List<Holdup> {
   proof circles.way_back_is_circle(state.files)
   var chain = List<Holdup>(), turn = turns.turn_in(state, channel)
   while turn is not :idle {
-    invariant every holdup in chain {
-      holdup.turn is not :idle and is_right_for(state, holdup, reader)
-    }
-
-    invariant every at in 1..chain.size { leads_to(state, chain[at - 1], chain[at].turn) }
     invariant if chain.last() is some(last) { leads_to(state, last, turn) and turn is not :idle }
     invariant if turn is :held(front, needed) { circles.waits_for(state.files, front, needed) }
 
@@ -182,7 +177,6 @@ proof fn next_front_is_awaited(state: State, holdup: Holdup, reader: Reader, nex
   (:held(id, needed), :held(front, _)) = (holdup.turn, next) else return
   circles.waits_add_up(state.files)
   awaited = holdup.higher else needed
-  prove circles.awaits(state.files, id, awaited) and awaited.channel == needed.channel
   prove front == awaited or circles.waits_for(state.files, awaited, front)
 }
 

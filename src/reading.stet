@@ -21,7 +21,12 @@ pub fn add_routes(edit router: http.Router<Text>) {
 data FilePage is Json { files: List<FileView>, next: Text? }
 
 // The highest numbers come first.
-fn list_files(caller: SignedIn<Text>, request: Request, channel: Name, asked: Later<Paging>) -> FilePage {
+fn list_files(
+  caller: SignedIn<Text>,
+  request: Request,
+  channel: Name,
+  asked: Later<Paging>,
+) -> FilePage {
   paging = queries.read_for_list(request, asked, "from, limit")
   expiry.read(request, (state, now) => {
     (_, part) = access.admit(state, channel, caller)

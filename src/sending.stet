@@ -135,7 +135,9 @@ fn receive(
     edit out,
     database,
     (state, tx) => quota_owner(state, tx, id.channel),
-    (state, tx, content) => memory.admit(store_and_reply(edit state, tx, id, purpose, content, cutoff)),
+    (state, tx, content) => memory.admit(
+      store_and_reply(edit state, tx, id, purpose, content, cutoff)
+    ),
   )
 }
 

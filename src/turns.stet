@@ -117,6 +117,9 @@ fn next_in(state: State, channel: Name) -> Turn {
   }
 
   [next] = state.files.all_with_key(it => it.pending, channel).limit(1).keys() else return :idle
+
+  // The index goes by number. Saying so here keeps the proofs short.
+  prove is_first_unsettled(state, channel, next)
   first_gap = state.stored_channel(channel).first_gap
   if first_gap < next.number { return :gap(next, FileId { channel, number: first_gap }) }
   for needed in state.stored_file(next).prerequisites {

@@ -85,12 +85,6 @@ pub proof fn way_back_is_circle(files: Files) {
   claim every id: FileId {
     if awaits(files, id, id) { not has_no_circle(files) }
   }
-
-  prove every id: FileId, group: Group {
-    if is_way(files, group.ids, id, id) { not has_no_circle(files) }
-  } by {
-    deadlock_is_circle(files, group.ids)
-  }
 }
 
 // What's true at each step of a search that doesn't stop early.
@@ -150,7 +144,6 @@ proof fn all_awaited_is_covered(
   }
 
   if not has_no_circle(files) { return }
-  way_back_is_circle(files)
   prove every other: FileId, group: Group {
     if is_way(files, group.ids, id, other) { is_covered(files, reached, seen, other) }
   } by {
