@@ -89,10 +89,12 @@ pub fn highest_awaited(state: State, id: FileId) -> FileId? {
   claim if has_no_circle(state.files) { may_go_again(state.files, result else id) }
 
   proof waits_add_up(state.files)
+  proof way_back_is_circle(state.files)
   var reached = Map<Name, Int>(), seen = Set<FileId>(), to_follow: List<FileId> = [id], highest = id
   while to_follow.pop() is some(needed) {
     invariant is_full_search(state.files, reached, seen, to_follow)
-    invariant every other in to_follow { other == id or awaits(state.files, id, other) }
+    invariant (to_follow == [id] and not seen.has(id))
+      or every other in to_follow { awaits(state.files, id, other) }
     invariant to_follow.has(id) or is_covered(state.files, reached, seen, id)
     invariant extent(reached, id.channel) <= highest.number
     invariant highest == id
@@ -100,6 +102,8 @@ pub fn highest_awaited(state: State, id: FileId) -> FileId? {
         and awaits(state.files, id, highest)
         and is_covered(state.files, reached, seen, highest))
 
+    // An older build's data may have a circle, which no acceptance would end.
+    if needed == id and seen.has(id) { return none }
     if not visit(state, needed, edit seen, edit to_follow) { continue }
     if needed.channel == id.channel and needed.number > highest.number { highest = needed }
     reach(state, needed, edit reached, edit to_follow)

@@ -1,8 +1,11 @@
+import server/attachments { fake_file }
 import server/scenarios { TestClient, move_clock, wait }
 import ./scenes {
   accept, collect, correct, open_channel, operator, recall, register, reject, reoffer, send,
   send_after, set_up, time_in, upload, with_server,
 }
+import ./state { Channel }
+import ./stored_files { File }
 
 // Returns the channel's state, and its first explanation's message.
 fn standing(channel: Str) -> (Text, Text) {
@@ -218,4 +221,17 @@ test "an expiry on the way to that number frees the void prerequisite at once" w
     move_clock(2h)
     expect statement_steps() == ([void_step], "paylo")
   })
+}
+
+test "an older build's circle through a void prerequisite is still explained" {
+  var state = State {}
+  state.channels.insert("payouts", Channel { sender: "paylo", receiver: "bank", first_gap: 3 })
+  (first, second) =
+    (FileId { channel: "payouts", number: 1 }, FileId { channel: "payouts", number: 2 })
+  state.files.insert(first, File(fake_file("1"), [second], Moment.epoch()))
+  mailbox.act(edit state, first, 1, :recall, "too early", Moment.epoch())
+  state.files.insert(second, File(fake_file("2"), [first], Moment.epoch()))
+
+  expect explain(state, "payouts", Reader { user_id: "ops", role: access.operator_role }) is [step]
+    and step.message.ends_with("paylo has to recall payouts:2.")
 }
