@@ -74,7 +74,7 @@
 - A deposit that waits behind some 3 million prerequisites in all gets 422 `over_cpu`. That can come
   at about 300,000 waiting files that have a prerequisite each.
 - An operator's step about a void prerequisite searches the waiting files ahead of that, at about 0.1 s
-  for 150,000 with prerequisites. A page that needs over 10 s of that fails, and needs a lower `limit`.
+  for 150,000 with prerequisites. A page that needs over 10 s of that can fail, so lower its `limit`.
 - A receiver may work out these things, which it isn't shown:
   - Whether a number is missing, pending or settled, and so when a file was withdrawn or expired.
   - From a revision that it has picked up: how many came before it, for a resubmission that one came
