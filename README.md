@@ -122,7 +122,8 @@ when, any file that it `needs`, and the party that it's `waiting_on`. The causes
 `awaiting_answer`, `awaiting_recall_answer`, `missing_file`, `prerequisite_missing`,
 `prerequisite_void` and `prerequisite_pending`. After the last of those, operators also get the
 prerequisite's own channel, and so on down to the party that has to act. A receiver gets no
-step about a prerequisite, and no `since` until it has picked the file up.
+step about a prerequisite, and no `since` until it has picked the file up. Only a file's first unmet
+prerequisite is explained, in order of channel and number.
 
 A `prerequisite_void` step also has `ended`, about the latest revision of the file that it needs. That
 has its `revision`, its `status` (`expired`, `withdrawn`, `rejected` or `recalled`), `at` when it got
@@ -151,7 +152,8 @@ sender may store 1 TiB in a million revisions, and a reoffer counts in full. A n
 uploads do once the disk has less free than twice the store's size. Recalls, answers to recalls,
 rejections, acceptances and pickups still get their usual replies. The room for them lasts for at least
 a hundred with the longest reasons, on files of one revision, given a limit of 64M or more. All parties
-share it, and once it's used up they get 507 too, so add memory or disk when deposits are first refused.
+share it. Once it's used up, a recall can get 507 while the pickup of that file still works, so add
+memory or disk when deposits are first refused.
 
 - In memory, it runs to 77% of the limit. That's 4 MB at 64M, and an action takes a little more than its
   reason. Expiries use it too, and took up to two thirds of it when every file expired.
