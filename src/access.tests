@@ -3,8 +3,8 @@ import server/access_test { Customer }
 import server/request_search
 import server/scenarios { as_user }
 import ./scenes {
-  accept, collect, correct, fetch, open_channel, operator, recall, register, reject, reoffer,
-  revision_path, send, send_after, upload, with_server,
+  accept, collect, correct, fetch, open_channel, operator, post_action, recall, register, reject,
+  reoffer, send, send_after, with_server,
 }
 
 // A customer is a company and its bank, whose channel has files at several stages.
@@ -18,11 +18,11 @@ fn set_up_customer(name: Str) -> Customer {
 
   expect collect(bank, channel) == (1, 1) and fetch(bank, channel, 1).status() == 200
   expect recall(company, channel, 1).status() == 202
-  expect bank.post("{revision_path(channel, 1)}/refuse-recall", "").status() == 200
+  expect post_action(bank, :refuse_recall, channel, 1).status() == 200
   expect accept(bank, channel, 1).status() == 200
   expect collect(bank, channel) == (2, 1) and reject(bank, channel, 2).status() == 200
   expect collect(bank, channel) == (3, 1) and recall(company, channel, 3).status() == 202
-  expect bank.post("{revision_path(channel, 3)}/agree-recall", "").status() == 200
+  expect post_action(bank, :agree_recall, channel, 3).status() == 200
   expect reoffer(company, channel, 3, 1, "?cutoff=2099-01-01T00:00:00Z").status() == 201
 
   spare_key = operator().post("/parties/{name}-co/keys", "")

@@ -1,16 +1,12 @@
 import tasks
 import server/scenarios { Reply, TestClient }
-import ./scenes { accept, collect, fetch, recall, revision_path, send, set_up, with_server }
+import ./scenes { accept, collect, fetch, post_action, recall, send, set_up, with_server }
 
 // Deposits files 1 and 2 in "payouts", and returns the sender and the receiver.
 fn with_two_files() -> (TestClient, TestClient) {
   (paylo, bank) = set_up()
   for number in [1, 2] { send(paylo, "payouts", number) }
   (paylo, bank)
-}
-
-fn answer_recall(client: TestClient, answer: Str) -> Reply {
-  client.post("{revision_path("payouts", 1)}/{answer}-recall", "")
 }
 
 test "a recall before the pickup works at once, and the file is never served" with scenarios {
@@ -32,15 +28,15 @@ test "a recall after the pickup holds the channel until the receiver agrees" wit
   with_server(() => {
     (paylo, bank) = with_two_files()
     expect collect(bank, "payouts") == (1, 1)
-    expect answer_recall(bank, "agree").text_at("error") == "collected"
+    expect post_action(bank, :agree_recall, "payouts", 1).text_at("error") == "collected"
     for _ in 0..2 { expect recall(paylo, "payouts", 1).status() == 202 }
 
     asked = bank.post("/channels/payouts/pickup", "")
     expect asked.text_at("file.status") == "recall_requested"
     expect asked.text_at("file.history.2.reason") == "wrong day"
 
-    expect answer_recall(paylo, "agree").status() == 403
-    expect answer_recall(bank, "agree").text_at("status") == "recalled"
+    expect post_action(paylo, :agree_recall, "payouts", 1).status() == 403
+    expect post_action(bank, :agree_recall, "payouts", 1).text_at("status") == "recalled"
     expect recall(paylo, "payouts", 1).text_at("status") == "recalled"
     expect accept(bank, "payouts", 1).text_at("error") == "recalled"
     expect collect(bank, "payouts") == (2, 1)
@@ -53,7 +49,7 @@ test "a refused recall can't be asked for again, and the file still needs its an
     (paylo, bank) = with_two_files()
     expect collect(bank, "payouts") == (1, 1)
     expect recall(paylo, "payouts", 1).status() == 202
-    expect answer_recall(bank, "refuse").text_at("status") == "recall_refused"
+    expect post_action(bank, :refuse_recall, "payouts", 1).text_at("status") == "recall_refused"
     expect recall(paylo, "payouts", 1).text_at("error") == "recall_refused"
     expect bank.post("/channels/payouts/pickup", "").int_at("file.number") == 1
     expect accept(bank, "payouts", 1).status() == 200

@@ -1,8 +1,8 @@
 import tasks
 import server/scenarios
 import ./scenes {
-  accept, collect, correct, fetch, has_nothing_due, recall, reject, send, set_up, upload,
-  with_server,
+  accept, collect, correct, correct_up_to, fetch, has_nothing_due, recall, reject, send, set_up,
+  upload, with_server,
 }
 
 test "a correction before the pickup replaces its original silently" with scenarios {
@@ -103,10 +103,7 @@ test "a file has at most 100 revisions" with scenarios {
   with_server(() => {
     (paylo, _) = set_up()
     send(paylo, "payouts", 1)
-    for revision in 2..=100 {
-      expect correct(paylo, "payouts", 1, revision).status() == 201
-    }
-
+    correct_up_to(paylo, "payouts", 1, 100)
     expect correct(paylo, "payouts", 1, 101).text_at("error") == "too_many_revisions"
   })
 }

@@ -1,7 +1,8 @@
 import json
 import server/scenarios { TestClient, kill, move_clock, start, wait }
+import ./revisions { Action }
 import ./scenes {
-  collect, correct, open_channel, operator, recall, register, reject, reoffer, revision_path,
+  collect, correct, correct_up_to, open_channel, operator, post_action, register, reoffer,
   send_after, time_in, upload, with_server,
 }
 
@@ -18,11 +19,10 @@ fn set_up_funding(cutoff: Duration? = none) -> (TestClient, TestClient, TestClie
   (paylo, gtb, zenith)
 }
 
-// Acts on fund:1, a minute after whatever came before.
-fn act(client: TestClient, action: Str, reason: Str? = none, revision: Int = 1) -> Int {
+// Acts on fund:1 after a minute, so that no two of its events have the same time.
+fn act_later(client: TestClient, action: Action, reason: Str = "", revision: Int = 1) -> Int {
   wait(1m)
-  body = if reason is some(text) { json.object().put("reason", text).finish() } else { "" }
-  client.post("{revision_path("fund", 1, revision)}/{action}", body).status()
+  post_action(client, action, "fund", 1, revision, reason).status()
 }
 
 // Returns a field of pay's first step as JSON, which an operator and paylo have to get alike.
@@ -72,7 +72,7 @@ test "an expired prerequisite ended at its cut-off, for no reason" {
 test "a rejection's reason is in the list of channels, and in an operator's later steps" {
   with_server(() => {
     (paylo, gtb, _) = set_up_funding()
-    expect collect(gtb, "fund") == (1, 1) and act(gtb, "reject", "account not funded") == 200
+    expect collect(gtb, "fund") == (1, 1) and act_later(gtb, :reject, "account not funded") == 200
     expect step(paylo, "ended")
       == ending(1, "rejected", stored(1, "history.2.at"), "account not funded")
     expect_message(paylo, "revision 1 was rejected")
@@ -95,7 +95,7 @@ test "a rejection's reason is in the list of channels, and in an operator's late
 test "an expired reoffer has neither its own reason nor that of the rejection before it" {
   with_server(() => {
     (paylo, gtb, _) = set_up_funding()
-    expect collect(gtb, "fund") == (1, 1) and act(gtb, "reject", "account not funded") == 200
+    expect collect(gtb, "fund") == (1, 1) and act_later(gtb, :reject, "account not funded") == 200
     cutoff = time_in(1m)
     expect reoffer(paylo, "fund", 1, 1, "?cutoff={cutoff}").status() == 201 and is_pending(paylo)
 
@@ -108,7 +108,7 @@ test "a withdrawn correction has its sender's reason, even after a restart" {
   with_server(() => {
     (paylo, _, _) = set_up_funding()
     expect correct(paylo, "fund", 1, 2).status() == 201
-    expect act(paylo, "recall", "wrong account", 2) == 200
+    expect act_later(paylo, :recall, "wrong account", 2) == 200
     withdrawn = ending(2, "withdrawn", stored(2, "history.1.at"), "wrong account")
     expect step(paylo, "ended") == withdrawn
     expect_message(paylo, "revision 2 was withdrawn")
@@ -122,8 +122,8 @@ test "a withdrawn correction has its sender's reason, even after a restart" {
 test "a recall has the sender's first reason, and the time at which the receiver agreed" {
   with_server(() => {
     (paylo, gtb, _) = set_up_funding()
-    expect collect(gtb, "fund") == (1, 1) and act(paylo, "recall", "sent twice") == 202
-    expect act(paylo, "recall", "a retry") == 202 and act(gtb, "agree-recall") == 200
+    expect collect(gtb, "fund") == (1, 1) and act_later(paylo, :recall, "sent twice") == 202
+    expect act_later(paylo, :recall, "a retry") == 202 and act_later(gtb, :agree_recall) == 200
     expect step(paylo, "ended") == ending(1, "recalled", stored(1, "history.3.at"), "sent twice")
     expect_message(paylo, "revision 1 was recalled")
   })
@@ -132,8 +132,8 @@ test "a recall has the sender's first reason, and the time at which the receiver
 test "a rejection after a refused recall has the receiver's reason" {
   with_server(() => {
     (paylo, gtb, _) = set_up_funding()
-    expect collect(gtb, "fund") == (1, 1) and act(paylo, "recall", "sent twice") == 202
-    expect act(gtb, "refuse-recall") == 200 and act(gtb, "reject", "bad checksum") == 200
+    expect collect(gtb, "fund") == (1, 1) and act_later(paylo, :recall, "sent twice") == 202
+    expect act_later(gtb, :refuse_recall) == 200 and act_later(gtb, :reject, "bad checksum") == 200
     expect step(paylo, "ended") == ending(1, "rejected", stored(1, "history.4.at"), "bad checksum")
   })
 }
@@ -142,8 +142,8 @@ test "the latest revision counts, even if an earlier one ended after it" {
   with_server(() => {
     (paylo, gtb, _) = set_up_funding()
     expect collect(gtb, "fund") == (1, 1) and correct(paylo, "fund", 1, 2).status() == 201
-    expect act(paylo, "recall", "wrong account", 2) == 200 and is_pending(paylo)
-    expect act(gtb, "reject", "bad checksum") == 200
+    expect act_later(paylo, :recall, "wrong account", 2) == 200 and is_pending(paylo)
+    expect act_later(gtb, :reject, "bad checksum") == 200
     expect step(paylo, "ended")
       == ending(2, "withdrawn", stored(2, "history.1.at"), "wrong account")
   })
@@ -152,8 +152,8 @@ test "the latest revision counts, even if an earlier one ended after it" {
 test "a prerequisite that has used all its revisions still says how it ended" {
   with_server(() => {
     (paylo, _, _) = set_up_funding()
-    for revision in 2..=100 { expect correct(paylo, "fund", 1, revision).status() == 201 }
-    expect act(paylo, "recall", "giving up", 100) == 200
+    correct_up_to(paylo, "fund", 1, 100)
+    expect act_later(paylo, :recall, "giving up", 100) == 200
     expect step(paylo, "ended")
       == ending(100, "withdrawn", stored(100, "history.1.at"), "giving up")
     message = step(paylo, "message")
@@ -167,7 +167,7 @@ test "a prerequisite's receiver is told only how the revisions that it picked up
     (paylo, gtb, _) = set_up_funding()
     expect open_channel("advice", "gtb", "paylo").status() == 201
     expect send_after(gtb, "advice", 1, "fund:1").status() == 201
-    expect act(paylo, "recall", "suspected fraud") == 200
+    expect act_later(paylo, :recall, "suspected fraud") == 200
     expect operator().get("/channels/advice").text_at("why.0.ended.reason") == "suspected fraud"
     for path in ["/channels/advice", "/channels"] {
       expect gtb.get(path).contains("prerequisite_void") and not gtb.get(path).contains("ended")
@@ -178,7 +178,7 @@ test "a prerequisite's receiver is told only how the revisions that it picked up
         + "so paylo has to correct or reoffer that, or gtb has to recall advice:1."
 
     expect correct(paylo, "fund", 1, 2).status() == 201 and collect(gtb, "fund") == (1, 2)
-    expect act(gtb, "reject", "bad checksum", 2) == 200
+    expect act_later(gtb, :reject, "bad checksum", 2) == 200
     rejected = gtb.get("/channels/advice")
     expect rejected.body == operator().get("/channels/advice").body
     expect rejected.json_at("why.0.ended")

@@ -1,8 +1,8 @@
 import server/attachments { fake_file }
 import server/scenarios { TestClient, move_clock, wait }
 import ./scenes {
-  accept, collect, correct, open_channel, operator, recall, register, reject, reoffer, send,
-  send_after, set_up, time_in, upload, with_server,
+  accept, collect, correct, correct_up_to, open_channel, operator, recall, register, reject,
+  reoffer, send, send_after, set_up, time_in, upload, with_server,
 }
 import ./state { Channel }
 import ./stored_files { File }
@@ -66,10 +66,7 @@ test "nobody is asked to correct a prerequisite that has no revision left" with 
     (paylo, bank) = set_up()
     expect send_after(paylo, "payouts", 1, "statements:1").status() == 201
     send(bank, "statements", 1)
-    for revision in 2..=99 {
-      expect correct(bank, "statements", 1, revision).status() == 201
-    }
-
+    correct_up_to(bank, "statements", 1, 99)
     expect recall(bank, "statements", 1, 99).status() == 200
     expect operator().get("/channels/payouts").text_at("why.0.waiting_on") == "bank"
 
@@ -201,10 +198,7 @@ test "if that number is void with no revisions left, the waiting file has to be 
     with scenarios {
   with_server(() => {
     (paylo, _) = with_void_behind("after=payouts:2")
-    for revision in 2..=100 {
-      expect correct(paylo, "payouts", 2, revision).status() == 201
-    }
-
+    correct_up_to(paylo, "payouts", 2, 100)
     expect recall(paylo, "payouts", 2, 100).status() == 200
     expect statement_steps() == ([void_step], "bank")
     expect advice()

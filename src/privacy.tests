@@ -3,8 +3,8 @@
 import server/scenarios { TestClient, wait }
 import server/two_worlds
 import ./scenes {
-  revision_path, collect, correct, fetch, open_channel, recall, register, reject, reoffer, send,
-  send_after, send_by, time_in, set_up, upload, with_server,
+  collect, correct, fetch, open_channel, post_action, recall, register, reject, reoffer, send,
+  send_after, send_by, set_up, time_in, upload, with_server,
 }
 
 with scenarios
@@ -28,10 +28,10 @@ const reads: List<Text> = [
   "/channels/fees/files/1/revisions/1/content",
 ]
 
-fn try_answers(bank: TestClient, hidden_revision: Str) {
-  for answer in ["accept", "reject", "agree-recall", "refuse-recall"] {
-    body = if answer == "reject" { `{"reason":"bad totals"}` } else { "" }
-    expect bank.post("{hidden_revision}/{answer}", body).status() == 404
+// The bank can't answer this revision, or tell it from one that doesn't exist.
+fn expect_hidden(bank: TestClient, channel: Str, number: Int, revision: Int = 1) {
+  for answer in [Action.accept, :reject, :agree_recall, :refuse_recall] {
+    expect post_action(bank, answer, channel, number, revision, "bad totals").status() == 404
   }
 }
 
@@ -51,9 +51,7 @@ test "a receiver can't tell that a waiting file was corrected, until its pickup"
         outsiders: [bank],
         () => correct(paylo, "payouts", number, 3),
       )
-      for revision in [2, 3] {
-        try_answers(bank, revision_path("payouts", number, revision))
-      }
+      for revision in [2, 3] { expect_hidden(bank, "payouts", number, revision) }
 
       expect send_after(bank, "statements", 1, "payouts:{number}").status() == 201
       worlds.also_get(reads)
@@ -76,13 +74,13 @@ test "a receiver can't tell what was in a withdrawn file, or why it was withdraw
       () => {
         expect upload(paylo, "payouts/files/1?after=statements:1", "other").status() == 201
         expect correct(paylo, "payouts", 1, 2).status() == 201
-        paylo.post("/channels/payouts/files/1/revisions/2/recall", `{"reason":"fraud"}`)
+        post_action(paylo, :recall, "payouts", 1, 2, "fraud")
       },
     )
 
     send(paylo, "payouts", 2)
     expect collect(bank, "payouts") == (2, 1) and fetch(bank, "payouts", 2).status() == 200
-    for revision in [1, 2] { try_answers(bank, revision_path("payouts", 1, revision)) }
+    for revision in [1, 2] { expect_hidden(bank, "payouts", 1, revision) }
     expect correct(bank, "payouts", 1, 2).status() == 403
     expect reoffer(bank, "payouts", 1, 2).status() == 403
     worlds.also_get(reads)
@@ -104,7 +102,7 @@ test "a receiver can't tell an expired file from a withdrawn one, or that it was
       again
     })
 
-    try_answers(bank, revision_path("payouts", 2, 2))
+    expect_hidden(bank, "payouts", 2, 2)
     expect correct(bank, "payouts", 2, 2).status() == 403
     expect reoffer(bank, "payouts", 2, 2).status() == 403
     worlds.also_get(reads)
@@ -124,7 +122,7 @@ test "a receiver whose own file waits for one that it rejected isn't told of a l
     })
 
     expect bank.get("/channels/statements").int_at("why.0.ended.revision") == 1
-    try_answers(bank, revision_path("payouts", 1, 2))
+    expect_hidden(bank, "payouts", 1, 2)
     expect correct(bank, "payouts", 1, 2).status() == 403
     expect reoffer(bank, "payouts", 1, 2).status() == 403
     worlds.also_get(reads)
@@ -145,7 +143,7 @@ test "a receiver can't tell what a file waits for, or how that stands" {
       () => send_after(paylo, "payouts", 1, "fees:2"),
     )
 
-    try_answers(bank, revision_path("payouts", 1))
+    expect_hidden(bank, "payouts", 1)
     expect correct(bank, "payouts", 1, 2).status() == 403
     worlds.also_get(reads)
   })
@@ -184,7 +182,7 @@ test "a bank can't tell that its sender has a channel with another" {
     send(paylo, "payouts", 1)
     expect collect(bank, "payouts") == (1, 1)
     expect send_after(bank, "statements", 1, "fees:2").text_at("error") == "unknown_channel"
-    try_answers(bank, revision_path("fees", 1))
+    expect_hidden(bank, "fees", 1)
     expect correct(bank, "fees", 1, 2).status() == 404 and reoffer(bank, "fees", 1).status() == 404
     worlds.also_get(reads)
   })

@@ -1,9 +1,9 @@
 import tasks
 import server/scenarios { move_clock, power_loss, start, wait }
 import ./scenes {
-  accept, collect, correct, correct_by, fetch, has_nothing_due, open_channel, operator, recall,
-  register, reject, reoffer, revision_path, send, send_after, send_by, set_up, time_in, upload,
-  with_server,
+  accept, collect, correct, correct_by, fetch, has_nothing_due, open_channel, operator, post_action,
+  recall, register, reject, reoffer, revision_path, send, send_after, send_by, set_up, time_in,
+  upload, with_server,
 }
 
 with scenarios
@@ -61,7 +61,7 @@ test "a reoffer is refused for its revision's status, or else because there's a 
     expect reoffer(paylo, "payouts", 1).text_at("error") == "collected"
     expect recall(paylo, "payouts", 1).status() == 202
     expect reoffer(paylo, "payouts", 1).text_at("error") == "recall_requested"
-    expect bank.post("{revision_path("payouts", 1)}/agree-recall", "").status() == 200
+    expect post_action(bank, :agree_recall, "payouts", 1).status() == 200
     expect paylo.post("{revision_path("payouts", 1)}/reoffer", `{}`).status() == 400
     expect reoffer(paylo, "payouts", 1).status() == 201
 

@@ -1,17 +1,12 @@
 // What still works once deposits are refused for lack of room. A scene's shortage of memory leaves
 // none for actions, so test/full_server.py tries those.
-import json
 import server/scenarios { Reply, TestClient, main_host, power_loss, start }
 import ./revisions { Action }
 import ./scenes {
-  accept, collect, open_channel, reoffer, revision_path, send, set_up, upload, with_server,
+  accept, collect, open_channel, post_action, reoffer, send, set_up, upload, with_server,
 }
 
-fn take_action(client: TestClient, channel: Str, number: Int, action: Action) -> Reply {
-  longest = json.object().put("reason", "x".repeat(1_000)).finish()
-  body = if action is :recall | :reject { longest } else { "" }
-  client.post("{revision_path(channel, number)}/{action.name.replace("_", "-")}", body)
-}
+const longest_reason = "x".repeat(1_000)
 
 // Returns a query that makes a file as large to store as it can be, and doesn't hold it up.
 fn largest_query(paylo: TestClient, bank: TestClient) -> Text {
@@ -31,7 +26,7 @@ fn largest_query(paylo: TestClient, bank: TestClient) -> Text {
 fn fill_disk(bank: TestClient, query: Str) {
   for number in 1..=120 {
     expect upload(bank, "statements/files/{number}?{query}", "").status() == 201
-    expect take_action(bank, "statements", number, :recall).status() == 200
+    expect post_action(bank, :recall, "statements", number, reason: longest_reason).status() == 200
   }
 
   main_host().edit_disk(disk => disk.free_bytes = 0)
@@ -64,8 +59,8 @@ test "a full server has room for a hundred actions, of any kind" with scenarios 
     for number in 1..=count {
       if tried is not :recall { expect collect(bank, "payouts") == (number, 1) }
       for action in actions {
-        reply =
-          take_action(if action.by is :sender { paylo } else { bank }, "payouts", number, action)
+        client = if action.by is :sender { paylo } else { bank }
+        reply = post_action(client, action, "payouts", number, reason: longest_reason)
         expect reply.status() == if action is :recall and tried is not :recall { 202 } else { 200 }
       }
     }
@@ -83,7 +78,7 @@ test "with memory full, a new revision is refused, but a resend isn't" with scen
   with_server(() => {
     (paylo, _) = set_up()
     send(paylo, "payouts", 1)
-    expect take_action(paylo, "payouts", 1, :recall).status() == 200
+    expect post_action(paylo, :recall, "payouts", 1, reason: longest_reason).status() == 200
     runtime.simulate_memory_shortage(true)
     for refused in [
       upload(paylo, "payouts/files/2", "new"),

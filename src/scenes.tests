@@ -2,6 +2,7 @@
 import json
 import server/scenarios { Reply, TestClient, as_user, checkpoint }
 import ./main
+import ./revisions { Action }
 
 const operator_token = "an-operator-token-for-tests"
 
@@ -70,26 +71,46 @@ pub fn revision_path(channel: Str, number: Int, revision: Int = 1) -> Text {
   "/channels/{channel}/files/{number}/revisions/{revision}"
 }
 
-pub fn accept(receiver: TestClient, channel: Str, number: Int, revision: Int = 1) -> Reply {
-  receiver.post("{revision_path(channel, number, revision)}/accept", "")
-}
-
-pub fn reject(receiver: TestClient, channel: Str, number: Int, revision: Int = 1) -> Reply {
-  receiver.post("{revision_path(channel, number, revision)}/reject", `{"reason":"bad totals"}`)
-}
-
 pub fn fetch(client: TestClient, channel: Str, number: Int, revision: Int = 1) -> Reply {
   client.get("{revision_path(channel, number, revision)}/content")
 }
 
+// Posts an action. Only a recall and a rejection send the reason.
+pub fn post_action(
+  client: TestClient,
+  action: Action,
+  channel: Str,
+  number: Int,
+  revision: Int = 1,
+  reason: Str = "",
+) -> Reply {
+  body = if action is :recall | :reject { json.object().put("reason", reason).finish() } else { "" }
+  client.post("{revision_path(channel, number, revision)}/{action.name.replace("_", "-")}", body)
+}
+
+pub fn accept(receiver: TestClient, channel: Str, number: Int, revision: Int = 1) -> Reply {
+  post_action(receiver, :accept, channel, number, revision)
+}
+
+pub fn reject(receiver: TestClient, channel: Str, number: Int, revision: Int = 1) -> Reply {
+  post_action(receiver, :reject, channel, number, revision, "bad totals")
+}
+
 pub fn recall(sender: TestClient, channel: Str, number: Int, revision: Int = 1) -> Reply {
-  sender.post("{revision_path(channel, number, revision)}/recall", `{"reason":"wrong day"}`)
+  post_action(sender, :recall, channel, number, revision, "wrong day")
 }
 
 // Sends a correction whose bytes are its channel, number and revision.
 pub fn correct(sender: TestClient, channel: Str, number: Int, revision: Int) -> Reply {
   path = "{channel}/files/{number}/revisions/{revision}"
   upload(sender, path, "{channel} {number} revision {revision}")
+}
+
+// Corrects a file that has one revision, again and again until it has this many.
+pub fn correct_up_to(sender: TestClient, channel: Str, number: Int, last: Int) {
+  for revision in 2..=last {
+    expect correct(sender, channel, number, revision).status() == 201
+  }
 }
 
 // Like `send`, for a file that waits for another, such as "statements:1".
