@@ -4,7 +4,7 @@ import tasks
 import server/scenarios { move_clock, power_loss, start }
 import ./scenes {
   accept, collect, correct, fetch, has_nothing_due, key_path, open_channel, operator, recall,
-  reject, send, send_after, send_by, set_up, time_in, upload, with_server,
+  reject, send, send_after, send_by, set_up, time_in, try_send_after, upload, with_server,
 }
 
 test "whatever fails, a confirmed deposit is kept whole, and a retry doesn't add to it"
@@ -77,20 +77,20 @@ test "after a power loss, files keep their histories and their waits" with scena
     send(bank, "statements", 1)
     expect collect(paylo, "statements") == (1, 1)
     history = reject(paylo, "statements", 1).json_at("history")
-    expect send_after(paylo, "payouts", 1, "statements:2").status() == 201
+    send_after(paylo, "payouts", 1, "statements:2")
 
     power_loss()
     start([])
     expect bank.get("/channels/statements/files/1").json_at("revisions.0.history") == history
     expect has_nothing_due(bank, "payouts")
-    expect send_after(bank, "statements", 2, "payouts:1").text_at("error") == "circular_wait"
+    expect try_send_after(bank, "statements", 2, "payouts:1").text_at("error") == "circular_wait"
   })
 }
 
 test "whatever fails, a file that was shown as expired is never served" with scenarios {
   with_server(() => {
     (paylo, bank) = set_up()
-    expect send_by(paylo, "payouts", 1, time_in(5h)).status() == 201
+    send_by(paylo, "payouts", 1, time_in(5h))
     (shown, refused) = simulate(() => {
       move_clock(6h)
       tasks.all(() => paylo.get("/channels/payouts/files/1"), () => recall(paylo, "payouts", 1))

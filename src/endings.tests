@@ -15,7 +15,7 @@ fn set_up_funding(cutoff: Duration? = none) -> (TestClient, TestClient, TestClie
   expect open_channel("pay", "paylo", "zenith").status() == 201
   query = if cutoff is some(delay) { "?cutoff={time_in(delay)}" } else { "" }
   expect upload(paylo, "fund/files/1{query}", "funding").status() == 201
-  expect send_after(paylo, "pay", 1, "fund:1").status() == 201
+  send_after(paylo, "pay", 1, "fund:1")
   (paylo, gtb, zenith)
 }
 
@@ -83,7 +83,7 @@ test "a rejection's reason is in the list of channels, and in an operator's late
     }
 
     expect open_channel("fees", "paylo", "zenith").status() == 201
-    expect send_after(paylo, "fees", 1, "pay:1").status() == 201
+    send_after(paylo, "fees", 1, "pay:1")
     whole = operator().get("/channels/fees")
     expect whole.int_at("why.size") == 2 and whole.json_at("why.1") == void
     expect whole.text_at("why.0.cause") == "prerequisite_pending"
@@ -166,7 +166,7 @@ test "a prerequisite's receiver is told only how the revisions that it picked up
   with_server(() => {
     (paylo, gtb, _) = set_up_funding()
     expect open_channel("advice", "gtb", "paylo").status() == 201
-    expect send_after(gtb, "advice", 1, "fund:1").status() == 201
+    send_after(gtb, "advice", 1, "fund:1")
     expect act_later(paylo, :recall, "suspected fraud") == 200
     expect operator().get("/channels/advice").text_at("why.0.ended.reason") == "suspected fraud"
     for path in ["/channels/advice", "/channels"] {

@@ -3,14 +3,14 @@ import time
 import server/scenarios { Reply, day, kill, move_clock, power_loss, set_disk_fault, start, wait }
 import ./scenes {
   accept, collect, correct, correct_by, fetch, has_nothing_due, open_channel, operator, recall,
-  send, send_after, send_by, set_up, time_in, upload, with_server,
+  send, send_after, send_by, set_up, time_in, try_send_after, try_send_by, upload, with_server,
 }
 
 test "a file expires while the server is down, and the next goes ahead" with scenarios {
   with_server(() => {
     (paylo, bank) = set_up()
     cutoff = time_in(1m)
-    expect send_by(paylo, "payouts", 1, cutoff).status() == 201
+    send_by(paylo, "payouts", 1, cutoff)
     send(paylo, "payouts", 2)
     kill()
     wait(2m)
@@ -26,13 +26,13 @@ test "a file expires while the server is down, and the next goes ahead" with sce
     expect collect(bank, "payouts") == (2, 1)
 
     for resent in [
-      send_by(paylo, "payouts", 1, cutoff),
+      try_send_by(paylo, "payouts", 1, cutoff),
       upload(paylo, "payouts/files/1", "payouts 1"),
     ] {
       expect resent.text_at("outcome") == "unchanged" and resent.text_at("file.status") == "expired"
     }
 
-    expect send_by(paylo, "payouts", 1, cutoff + day).text_at("error") == "different_cutoff"
+    expect try_send_by(paylo, "payouts", 1, cutoff + day).text_at("error") == "different_cutoff"
     expect recall(paylo, "payouts", 1).text_at("error") == "expired"
   })
 }
@@ -41,7 +41,7 @@ test "a file that was picked up in time carries on" with scenarios {
   with_server(() => {
     (paylo, bank) = set_up()
     cutoff = time_in(1m)
-    expect send_by(paylo, "payouts", 1, cutoff).status() == 201
+    send_by(paylo, "payouts", 1, cutoff)
     expect collect(bank, "payouts") == (1, 1)
     wait(2m)
 
@@ -57,8 +57,8 @@ test "an expired prerequisite is void until it's corrected" with scenarios {
   with_server(() => {
     (paylo, _) = set_up()
     expect open_channel("fees", "paylo", "bank").status() == 201
-    expect send_by(paylo, "payouts", 1, time_in(1m)).status() == 201
-    expect send_after(paylo, "fees", 1, "payouts:1").status() == 201
+    send_by(paylo, "payouts", 1, time_in(1m))
+    send_after(paylo, "fees", 1, "payouts:1")
     expect correct(paylo, "payouts", 1, 2).text_at("outcome") == "replaced"
     wait(2m)
 
@@ -81,7 +81,7 @@ test "an expired reversal leaves its original accepted" with scenarios {
     expect collect(bank, "payouts") == (1, 1) and accept(bank, "payouts", 1).status() == 200
     cutoff = time_in(1m)
     expect correct_by(paylo, "payouts", 1, 2, cutoff).text_at("outcome") == "reversal"
-    expect send_after(bank, "statements", 1, "payouts:1").status() == 201
+    send_after(bank, "statements", 1, "payouts:1")
     expect has_nothing_due(paylo, "statements")
     wait(2m)
 
@@ -95,8 +95,8 @@ test "the first reply after a cut-off agrees, and setting the clock back doesn't
     with scenarios {
   with_server(() => {
     (paylo, bank) = set_up()
-    expect send_by(paylo, "payouts", 1, time_in(1h)).status() == 201
-    expect send_after(bank, "statements", 1, "payouts:1").status() == 201
+    send_by(paylo, "payouts", 1, time_in(1h))
+    send_after(bank, "statements", 1, "payouts:1")
     move_clock(2h)
     expect match each(0..11) {
       0 => paylo.get("/channels/payouts/files/1").text_at("revisions.0.status") == "expired"
@@ -124,7 +124,7 @@ test "a pickup that races a cut-off, a read and a recall has one outcome for all
   with_server(() => {
     (paylo, bank) = set_up()
     cutoff = time_in(1s)
-    expect send_by(paylo, "payouts", 1, cutoff).status() == 201
+    send_by(paylo, "payouts", 1, cutoff)
 
     // So a pickup that's in time reaches the disk after the cut-off.
     set_disk_fault(:slow(200ms))
@@ -154,7 +154,7 @@ test "a correction whose upload outlasts the cut-off replaces nothing" with scen
   with_server(() => {
     (paylo, _) = set_up()
     cutoff = time_in(2s)
-    expect send_by(paylo, "payouts", 1, cutoff).status() == 201
+    send_by(paylo, "payouts", 1, cutoff)
     slow = paylo.with_slow_body(4s)
     if each(false, true) {
       expect correct_by(slow, "payouts", 1, 2, cutoff).text_at("error") == "cutoff_passed"
@@ -168,7 +168,7 @@ test "a correction whose upload outlasts the cut-off replaces nothing" with scen
 test "an expiry that can't be saved holds up only the calls that depend on it" with scenarios {
   with_server(() => {
     (paylo, bank) = set_up()
-    expect send_by(paylo, "payouts", 1, time_in(1m)).status() == 201
+    send_by(paylo, "payouts", 1, time_in(1m))
     send(bank, "statements", 1)
     set_disk_fault(:full)
     wait(2m)
@@ -187,9 +187,9 @@ test "an expiry breaks a circle at once" with scenarios {
     (paylo, bank) = set_up()
     expect upload(paylo, "payouts/files/1?after=statements:1&cutoff={time_in(1h)}", "1").status()
       == 201
-    expect send_after(bank, "statements", 1, "payouts:2").text_at("error") == "circular_wait"
+    expect try_send_after(bank, "statements", 1, "payouts:2").text_at("error") == "circular_wait"
     move_clock(2h)
-    expect send_after(bank, "statements", 1, "payouts:2").status() == 201
+    send_after(bank, "statements", 1, "payouts:2")
   })
 }
 
@@ -224,11 +224,9 @@ test "no call is kept waiting by cut-offs that pass after it was made" with scen
   with_server(() => {
     (paylo, bank) = set_up()
     (first, apart, sync) = (time_in(1m), each(5ms, 20ms), each(30ms, 100ms))
-    for number in 1..=400 {
-      expect send_by(paylo, "payouts", number, first + apart * number).status() == 201
-    }
+    for number in 1..=400 { send_by(paylo, "payouts", number, first + apart * number) }
 
-    expect send_after(bank, "statements", 1, "payouts:400").status() == 201
+    send_after(bank, "statements", 1, "payouts:400")
     set_disk_fault(:slow(sync))
 
     // The first few slow syncs hold up the simulated core, and so every call, whatever it's about.

@@ -50,7 +50,7 @@ test "a channel is explained at each step of a file's way" with scenarios {
 test "a prerequisite that's missing or void says who can mend it" with scenarios {
   with_server(() => {
     (paylo, bank) = set_up()
-    expect send_after(paylo, "payouts", 1, "statements:1").status() == 201
+    send_after(paylo, "payouts", 1, "statements:1")
     expect standing("payouts").1 == "payouts:1 waits for statements:1, which bank hasn't deposited."
 
     send(bank, "statements", 1)
@@ -64,7 +64,7 @@ test "a prerequisite that's missing or void says who can mend it" with scenarios
 test "nobody is asked to correct a prerequisite that has no revision left" with scenarios {
   with_server(() => {
     (paylo, bank) = set_up()
-    expect send_after(paylo, "payouts", 1, "statements:1").status() == 201
+    send_after(paylo, "payouts", 1, "statements:1")
     send(bank, "statements", 1)
     correct_up_to(bank, "statements", 1, 99)
     expect recall(bank, "statements", 1, 99).status() == 200
@@ -90,8 +90,8 @@ test "operators follow a wait across channels, and parties see only their own pa
     rival = register("rival")
     expect open_channel("interbank", "rival", "bank").status() == 201
     expect open_channel("fees", "paylo", "rival").status() == 201
-    expect send_after(paylo, "fees", 1, "statements:1").status() == 201
-    expect send_after(bank, "statements", 1, "interbank:1").status() == 201
+    send_after(paylo, "fees", 1, "statements:1")
+    send_after(bank, "statements", 1, "interbank:1")
     send(rival, "interbank", 1)
 
     whole = operator().get("/channels/fees")
@@ -120,11 +120,11 @@ test "a receiver isn't told since when a file has been waiting" with scenarios {
 fn with_void_behind(query: Str, prerequisite: Str = "fund:1") -> (TestClient, TestClient) {
   (paylo, bank) = set_up()
   expect open_channel("fund", "paylo", "bank").status() == 201
-  expect send_after(paylo, "payouts", 1, prerequisite).status() == 201
+  send_after(paylo, "payouts", 1, prerequisite)
   expect recall(paylo, "payouts", 1).status() == 200
   send(paylo, "payouts", 2)
   expect upload(paylo, "fund/files/1?{query}", "").status() == 201
-  expect send_after(bank, "statements", 1, "payouts:1").status() == 201
+  send_after(bank, "statements", 1, "payouts:1")
   (paylo, bank)
 }
 

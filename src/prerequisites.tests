@@ -1,13 +1,13 @@
 import server/scenarios
 import ./scenes {
   accept, collect, correct, has_nothing_due, open_channel, recall, register, reject, send,
-  send_after, set_up, upload, with_server,
+  send_after, set_up, try_send_after, upload, with_server,
 }
 
 test "a file and those behind it wait until its prerequisite is accepted" with scenarios {
   with_server(() => {
     (paylo, bank) = set_up()
-    expect send_after(paylo, "payouts", 1, "statements:1").status() == 201
+    send_after(paylo, "payouts", 1, "statements:1")
     send(paylo, "payouts", 2)
     expect has_nothing_due(bank, "payouts")
 
@@ -32,7 +32,7 @@ test "an accepted prerequisite doesn't count while its reversal is unsettled" wi
     expect correct(bank, "statements", 1, 2).status() == 201
 
     // A correction waits for what its original did.
-    expect send_after(paylo, "payouts", 1, "statements:1").status() == 201
+    send_after(paylo, "payouts", 1, "statements:1")
     expect correct(paylo, "payouts", 1, 2).status() == 201
     expect has_nothing_due(bank, "payouts")
 
@@ -44,9 +44,9 @@ test "an accepted prerequisite doesn't count while its reversal is unsettled" wi
 test "a resend names the same prerequisites, in any order" with scenarios {
   with_server(() => {
     (paylo, bank) = set_up()
-    expect send_after(paylo, "payouts", 1, "statements:2&after=statements:1").status() == 201
-    expect send_after(paylo, "payouts", 1, "statements%3A1&after=statements:2").status() == 200
-    expect send_after(paylo, "payouts", 1, "statements:1").text_at("error")
+    send_after(paylo, "payouts", 1, "statements:2&after=statements:1")
+    expect try_send_after(paylo, "payouts", 1, "statements%3A1&after=statements:2").status() == 200
+    expect try_send_after(paylo, "payouts", 1, "statements:1").text_at("error")
       == "different_prerequisites"
     expect paylo.get("/channels/payouts/files/1").json_at("after")
       == `["statements:1","statements:2"]`
@@ -84,8 +84,8 @@ test "someone else's channel can't be waited for, or told from one that doesn't 
     (paylo, _) = set_up()
     _ = register("rival")
     expect open_channel("interbank", "bank", "rival").status() == 201
-    refused = send_after(paylo, "payouts", 1, "interbank:1")
+    refused = try_send_after(paylo, "payouts", 1, "interbank:1")
     expect refused.text_at("error") == "unknown_channel"
-    expect send_after(paylo, "payouts", 1, "nowhere:1").body == refused.body
+    expect try_send_after(paylo, "payouts", 1, "nowhere:1").body == refused.body
   })
 }

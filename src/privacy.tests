@@ -4,7 +4,7 @@ import server/scenarios { TestClient, wait }
 import server/two_worlds
 import ./scenes {
   collect, correct, fetch, open_channel, post_action, recall, register, reject, reoffer, send,
-  send_after, send_by, set_up, time_in, upload, with_server,
+  send_after, send_by, set_up, time_in, try_send_after, upload, with_server,
 }
 
 with scenarios
@@ -53,7 +53,7 @@ test "a receiver can't tell that a waiting file was corrected, until its pickup"
       )
       for revision in [2, 3] { expect_hidden(bank, "payouts", number, revision) }
 
-      expect send_after(bank, "statements", 1, "payouts:{number}").status() == 201
+      send_after(bank, "statements", 1, "payouts:{number}")
       worlds.also_get(reads)
     },
     except: ["POST /channels/:channel/pickup"],
@@ -91,11 +91,11 @@ test "a receiver can't tell an expired file from a withdrawn one, or that it was
   set_time_limit(10m)
   two_worlds.run(with_server, worlds => {
     (paylo, bank) = set_up()
-    expect send_by(paylo, "payouts", 1, time_in(30s)).status() == 201
+    send_by(paylo, "payouts", 1, time_in(30s))
     expect collect(bank, "payouts") == (1, 1) and reject(bank, "payouts", 1).status() == 200
     send(paylo, "payouts", 2)
     expect recall(paylo, "payouts", 2).status() == 200
-    expect send_after(bank, "statements", 1, "payouts:2").status() == 201
+    send_after(bank, "statements", 1, "payouts:2")
     _ = worlds.secretly(owner: paylo, outsiders: [bank], () => {
       again = reoffer(paylo, "payouts", 2, 1, "?cutoff={time_in(1s)}")
       wait(2s)
@@ -115,7 +115,7 @@ test "a receiver whose own file waits for one that it rejected isn't told of a l
     (paylo, bank) = set_up()
     send(paylo, "payouts", 1)
     expect collect(bank, "payouts") == (1, 1) and reject(bank, "payouts", 1).status() == 200
-    expect send_after(bank, "statements", 1, "payouts:1").status() == 201
+    send_after(bank, "statements", 1, "payouts:1")
     _ = worlds.secretly(owner: paylo, outsiders: [bank], () => {
       expect correct(paylo, "payouts", 1, 2).status() == 201
       recall(paylo, "payouts", 1, 2)
@@ -139,8 +139,8 @@ test "a receiver can't tell what a file waits for, or how that stands" {
     _ = worlds.secretly_either(
       owner: paylo,
       outsiders: [bank],
-      () => send_after(paylo, "payouts", 1, "fees:1"),
-      () => send_after(paylo, "payouts", 1, "fees:2"),
+      () => try_send_after(paylo, "payouts", 1, "fees:1"),
+      () => try_send_after(paylo, "payouts", 1, "fees:2"),
     )
 
     expect_hidden(bank, "payouts", 1)
@@ -154,7 +154,7 @@ test "a receiver can't tell that a prerequisite has arrived, or become void" {
     (paylo, bank) = set_up()
     rival = register("rival")
     expect open_channel("fees", "paylo", "rival").status() == 201
-    expect send_after(paylo, "payouts", 1, "fees:1").status() == 201
+    send_after(paylo, "payouts", 1, "fees:1")
     shown = reads.map(path => bank.get(path).body)
 
     send(paylo, "fees", 1)
@@ -176,12 +176,12 @@ test "a bank can't tell that its sender has a channel with another" {
       expect open_channel("fees", "paylo", "rival").status() == 201
       expect upload(paylo, "fees/files/1?cutoff=2099-01-01T00:00:00Z", "payouts 1").status() == 201
       expect collect(rival, "fees") == (1, 1)
-      send_after(paylo, "fees", 2, "statements:1")
+      try_send_after(paylo, "fees", 2, "statements:1")
     })
 
     send(paylo, "payouts", 1)
     expect collect(bank, "payouts") == (1, 1)
-    expect send_after(bank, "statements", 1, "fees:2").text_at("error") == "unknown_channel"
+    expect try_send_after(bank, "statements", 1, "fees:2").text_at("error") == "unknown_channel"
     expect_hidden(bank, "fees", 1)
     expect correct(bank, "fees", 1, 2).status() == 404 and reoffer(bank, "fees", 1).status() == 404
     worlds.also_get(reads)

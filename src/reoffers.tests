@@ -14,7 +14,7 @@ test "a rejected file goes again unaltered, once, and frees what waits for it" {
     gtb = register("gtb")
     expect open_channel("funding", "paylo", "gtb").status() == 201
     send(paylo, "funding", 1)
-    expect send_after(paylo, "payouts", 1, "funding:1").status() == 201
+    send_after(paylo, "payouts", 1, "funding:1")
     expect collect(gtb, "funding") == (1, 1)
     sha256 = reject(gtb, "funding", 1).text_at("sha256")
 
@@ -49,9 +49,7 @@ test "a reoffer is refused for its revision's status, or else because there's a 
   with_server(() => {
     (paylo, bank) = set_up()
     expect reoffer(paylo, "payouts", 1).status() == 404
-    for number in [1, 2] {
-      expect send_by(paylo, "payouts", number, time_in(1m)).status() == 201
-    }
+    for number in [1, 2] { send_by(paylo, "payouts", number, time_in(1m)) }
 
     expect reoffer(paylo, "payouts", 1).text_at("error") == "waiting"
     expect reoffer(paylo, "payouts", 1, Int.max_value()).status() == 404
@@ -102,7 +100,7 @@ test "an expired reversal goes again as a reversal, with a cut-off of its own" {
 test "a reoffer inherits no cut-off, and a late repeat doesn't send the bytes a third time" {
   with_server(() => {
     (paylo, bank) = set_up()
-    expect send_by(paylo, "payouts", 1, time_in(1h)).status() == 201
+    send_by(paylo, "payouts", 1, time_in(1h))
     expect recall(paylo, "payouts", 1).status() == 200
     again = reoffer(paylo, "payouts", 1)
     expect again.status() == 201 and not again.contains("cutoff")
@@ -116,9 +114,9 @@ test "a reoffer inherits no cut-off, and a late repeat doesn't send the bytes a 
 test "a reoffer can't close a circle" {
   with_server(() => {
     (paylo, bank) = set_up()
-    expect send_after(paylo, "payouts", 1, "statements:1").status() == 201
+    send_after(paylo, "payouts", 1, "statements:1")
     expect recall(paylo, "payouts", 1).status() == 200
-    expect send_after(bank, "statements", 1, "payouts:2").status() == 201
+    send_after(bank, "statements", 1, "payouts:2")
     expect reoffer(paylo, "payouts", 1).text_at("error") == "circular_wait"
     expect paylo.get("/channels/payouts/files/1").int_at("revisions.size") == 1
   })
@@ -143,7 +141,7 @@ test "reoffers count toward a file's 100 revisions" {
 test "two reoffers and a correction that race add one revision between them" {
   with_server(() => {
     (paylo, _) = set_up()
-    expect send_by(paylo, "payouts", 1, time_in(1h)).status() == 201
+    send_by(paylo, "payouts", 1, time_in(1h))
     move_clock(2h)
     statuses = simulate(
       only: [],

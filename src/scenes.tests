@@ -51,9 +51,28 @@ pub fn upload(sender: TestClient, path: Str, bytes: [u8]) -> Reply {
   sender.call_with_bytes("PUT", "/channels/{path}", bytes)
 }
 
-// Deposits a file whose bytes are its channel and number.
+// Deposits a new file whose bytes are its channel and number, and expects it to get in.
 pub fn send(sender: TestClient, channel: Str, number: Int) {
   expect upload(sender, "{channel}/files/{number}", "{channel} {number}").status() == 201
+}
+
+// Like `send`, for a file that waits for another, such as "statements:1".
+pub fn send_after(sender: TestClient, channel: Str, number: Int, prerequisite: Str) {
+  expect try_send_after(sender, channel, number, prerequisite).status() == 201
+}
+
+// Like `send`, for a file that has a cut-off.
+pub fn send_by(sender: TestClient, channel: Str, number: Int, cutoff: Moment) {
+  expect try_send_by(sender, channel, number, cutoff).status() == 201
+}
+
+// These two make the same deposits, and leave the reply for the test to check.
+pub fn try_send_after(sender: TestClient, channel: Str, number: Int, prerequisite: Str) -> Reply {
+  upload(sender, "{channel}/files/{number}?after={prerequisite}", "{channel} {number}")
+}
+
+pub fn try_send_by(sender: TestClient, channel: Str, number: Int, cutoff: Moment) -> Reply {
+  upload(sender, "{channel}/files/{number}?cutoff={cutoff}", "{channel} {number}")
 }
 
 // Picks up a file that's due, and returns its number and revision.
@@ -113,18 +132,8 @@ pub fn correct_up_to(sender: TestClient, channel: Str, number: Int, last: Int) {
   }
 }
 
-// Like `send`, for a file that waits for another, such as "statements:1".
-pub fn send_after(sender: TestClient, channel: Str, number: Int, prerequisite: Str) -> Reply {
-  upload(sender, "{channel}/files/{number}?after={prerequisite}", "{channel} {number}")
-}
-
 // Returns a time this far ahead of the server's clock.
 pub fn time_in(delay: Duration) -> Moment { Moment.from_ms(checkpoint().at) + delay }
-
-// Like `send`, for a file that has a cut-off.
-pub fn send_by(sender: TestClient, channel: Str, number: Int, cutoff: Moment) -> Reply {
-  upload(sender, "{channel}/files/{number}?cutoff={cutoff}", "{channel} {number}")
-}
 
 // Like `correct`, for a revision that has a cut-off.
 pub fn correct_by(
