@@ -1,5 +1,5 @@
 import server/scenarios
-import ./scenes { open_channel, operator, register, set_up, with_server }
+import ./scenes { open_channel, operator, refusal, register, set_up, set_up_two_banks, with_server }
 
 test "an operator opens a channel between two registered parties" with scenarios {
   with_server(() => {
@@ -25,5 +25,16 @@ test "a party sees only its own channels, a page at a time" with scenarios {
 
     cursor = paylo.get("/channels?limit=2").text_at("next")
     expect paylo.get("/channels?from={cursor}").text_at("channels.0.name") == "statements"
+  })
+}
+
+test "an operator's idempotency key repeats the first reply" with scenarios {
+  with_server(() => {
+    _ = set_up_two_banks()
+    retrying = operator().with_header("idempotency-key", "k")
+    body = `{"name":"fees","sender":"paylo","receiver":"zenith"}`
+    (first, second) = (retrying.post("/channels", body), retrying.post("/channels", body))
+    expect first.status() == 201 and second.status() == 201 and second.body == first.body
+    expect refusal(operator().post("/channels", body)) == (409, "taken")
   })
 }

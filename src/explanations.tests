@@ -2,7 +2,7 @@ import server/attachments { fake_file }
 import server/scenarios { TestClient, move_clock, wait }
 import ./scenes {
   accept, collect, correct, correct_up_to, open_channel, operator, recall, register, reject,
-  reoffer, send, send_after, set_up, time_in, upload, with_server,
+  reoffer, send, send_after, set_up, set_up_two_banks, time_in, upload, with_server,
 }
 import ./state { Channel }
 import ./stored_files { File }
@@ -214,6 +214,48 @@ test "an expiry on the way to that number frees the void prerequisite at once" w
     expect statement_steps().1 == "bank"
     move_clock(2h)
     expect statement_steps() == ([void_step], "paylo")
+  })
+}
+
+test "no higher number is named for a prerequisite that has no revisions left" with scenarios {
+  with_server(() => {
+    (paylo, gtb, _) = set_up_two_banks()
+    send_after(paylo, "pay", 1, "fund:1")
+    correct_up_to(paylo, "pay", 1, 100)
+    expect recall(paylo, "pay", 1, 100).status() == 200
+    send(paylo, "pay", 2)
+    send_after(paylo, "fund", 1, "pay:2")
+    send_after(gtb, "statement", 1, "pay:1")
+
+    shown = operator().get("/channels/statement")
+    expect shown.int_at("why.size") == 1 and shown.text_at("why.0.cause") == "prerequisite_void"
+    expect shown.text_at("why.0.waiting_on") == "gtb" and not shown.contains("pay:2")
+    message = shown.text_at("why.0.message")
+    expect message.ends_with("and can't be corrected again, so gtb has to recall statement:1.")
+  })
+}
+
+test "only staff follow a higher number on to the gap in front of it" with scenarios {
+  with_server(() => {
+    (paylo, _, zenith) = set_up_two_banks()
+    expect open_channel("fees", "paylo", "zenith").status() == 201
+    send_after(paylo, "pay", 1, "fund:1")
+    expect recall(paylo, "pay", 1).status() == 200
+    send(paylo, "pay", 3)
+    send_after(paylo, "fund", 1, "pay:3")
+    send_after(paylo, "fees", 1, "pay:1")
+
+    whole = operator().get("/channels/fees")
+    expect whole.int_at("why.size") == 2 and whole.text_at("why.0.cause") == "prerequisite_void"
+    expect not whole.json_at("why.0").contains("waiting_on")
+    expect whole.text_at("why.0.message").contains("pay:3")
+    expect whole.text_at("why.1.cause") == "missing_file" and whole.text_at("why.1.file") == "pay:3"
+    expect whole.text_at("why.1.needs") == "pay:2" and whole.text_at("why.1.waiting_on") == "paylo"
+
+    own = paylo.get("/channels/fees")
+    expect own.int_at("why.size") == 1 and own.text_at("why.0.cause") == "prerequisite_void"
+    expect own.text_at("why.0.waiting_on") == "paylo" and not own.contains("pay:3")
+    expect zenith.get("/channels/fees").int_at("why.size") == 0
   })
 }
 

@@ -1,6 +1,8 @@
 import tasks
 import server/scenarios { anonymous, count_writes_containing, kill, start, wait }
-import ./scenes { has_nothing_due, key_path, register, operator, set_up, upload, with_server }
+import ./scenes {
+  has_nothing_due, key_path, operator, register, set_up, set_up_two_banks, upload, with_server,
+}
 
 test "an operator registers a party once, and it survives a crash" with scenarios {
   with_server(() => {
@@ -11,6 +13,19 @@ test "an operator registers a party once, and it survives a crash" with scenario
     kill()
     start([])
     expect operator().post("/parties", `{"name":"paylo"}`).text_at("error") == "taken"
+  })
+}
+
+test "parties are listed by name, a page at a time" with scenarios {
+  with_server(() => {
+    _ = set_up_two_banks()
+    first = operator().get("/parties?limit=2")
+    expect first.int_at("parties.size") == 2
+    expect first.text_at("parties.0.name") == "gtb" and first.text_at("parties.1.name") == "paylo"
+
+    last = operator().get("/parties?limit=2&from={first.text_at("next")}")
+    expect last.int_at("parties.size") == 1 and last.text_at("parties.0.name") == "zenith"
+    expect not last.contains(`"next"`)
   })
 }
 

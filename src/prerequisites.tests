@@ -1,7 +1,7 @@
 import server/scenarios
 import ./scenes {
-  accept, collect, correct, has_nothing_due, open_channel, recall, register, reject, send,
-  send_after, set_up, try_send_after, upload, with_server,
+  accept, collect, correct, has_nothing_due, open_channel, operator, recall, register, reject, send,
+  send_after, set_up, set_up_two_banks, try_send_after, upload, with_server,
 }
 
 test "a file and those behind it wait until its prerequisite is accepted" with scenarios {
@@ -87,5 +87,24 @@ test "someone else's channel can't be waited for, or told from one that doesn't 
     refused = try_send_after(paylo, "payouts", 1, "interbank:1")
     expect refused.text_at("error") == "unknown_channel"
     expect try_send_after(paylo, "payouts", 1, "nowhere:1").body == refused.body
+  })
+}
+
+test "prerequisites go by channel and number, and only the first unmet one is explained"
+    with scenarios {
+  with_server(() => {
+    (paylo, gtb, _) = set_up_two_banks()
+    each_once = "statement:1&after=fund:10&after=fund:9"
+    send_after(paylo, "pay", 1, "{each_once}&after=fund:9")
+    expect paylo.get("/channels/pay/files/1").json_at("after")
+      == `["fund:9","fund:10","statement:1"]`
+    resent = try_send_after(paylo, "pay", 1, each_once)
+    expect resent.status() == 200 and resent.text_at("outcome") == "unchanged"
+
+    send(gtb, "statement", 1)
+    expect recall(gtb, "statement", 1).status() == 200
+    shown = operator().get("/channels/pay")
+    expect shown.int_at("why.size") == 1 and shown.text_at("why.0.cause") == "prerequisite_missing"
+    expect shown.text_at("why.0.needs") == "fund:9"
   })
 }

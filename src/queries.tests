@@ -1,5 +1,5 @@
 import server/scenarios
-import ./scenes { operator, register, send, set_up, upload, with_server }
+import ./scenes { operator, refusal, register, send, set_up, set_up_two_banks, upload, with_server }
 
 test "a time is in RFC 3339, with Z or an offset" {
   text = each(
@@ -69,6 +69,27 @@ test "a list refuses a misspelled filter" with scenarios {
     rival = register("rival")
     expect rival.get("/channels/payouts/files?status=accepted").body
       == rival.get("/channels/nowhere/files?status=accepted").body
+  })
+}
+
+test "an unknown parameter is refused with the names that are taken" with scenarios {
+  with_server(() => {
+    (paylo, _, _) = set_up_two_banks()
+    for (reply, message) in [
+      (upload(paylo, "pay/files/1?x=1&after=bad", "a"), "the only parameters are after and cutoff"),
+      (
+        upload(paylo, "pay/files/1/revisions/2?x=1", "a"),
+        "the only parameter is cutoff, since a file keeps its prerequisites",
+      ),
+      (paylo.get("/channels?x=1"), "the only parameters are state, from, limit"),
+      (paylo.get("/cutoffs?x=1"), "the only parameters are since, until, from, limit"),
+    ] {
+      expect refusal(reply) == (400, "bad_query") and reply.text_at("message") == message
+    }
+
+    malformed_first = upload(paylo, "pay/files/1?after=bad&x=1", "a")
+    expect refusal(malformed_first) == (400, "bad_request")
+    expect malformed_first.text_at("field") == "after"
   })
 }
 

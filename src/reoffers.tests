@@ -2,8 +2,8 @@ import tasks
 import server/scenarios { move_clock, power_loss, start, wait }
 import ./scenes {
   accept, collect, correct, correct_by, fetch, has_nothing_due, open_channel, operator, post_action,
-  recall, register, reject, reoffer, revision_path, send, send_after, send_by, set_up, time_in,
-  upload, with_server,
+  recall, register, reject, reoffer, revision_path, send, send_after, send_by, set_up,
+  set_up_two_banks, time_in, upload, with_server,
 }
 
 with scenarios
@@ -108,6 +108,25 @@ test "a reoffer inherits no cut-off, and a late repeat doesn't send the bytes a 
     expect collect(bank, "payouts") == (1, 2) and reject(bank, "payouts", 1, 2).status() == 200
     expect reoffer(paylo, "payouts", 1).text_at("file.status") == "rejected"
     expect has_nothing_due(bank, "payouts")
+  })
+}
+
+test "a repeat keeps a reoffer's first reason, which the receiver sees from its pickup" {
+  with_server(() => {
+    (paylo, gtb, _) = set_up_two_banks()
+    send(paylo, "pay", 1)
+    expect recall(paylo, "pay", 1).status() == 200
+    first = reoffer(paylo, "pay", 1, reason: "funded")
+    expect first.status() == 201 and first.text_at("outcome") == "resubmission"
+    repeat = reoffer(paylo, "pay", 1, reason: "second try")
+    expect repeat.status() == 200 and repeat.text_at("outcome") == "unchanged"
+    expect repeat.text_at("file.history.0.reason") == "funded"
+
+    expect gtb.get("/channels/pay/files/1").int_at("revisions.size") == 0
+    expect collect(gtb, "pay") == (1, 2)
+    shown = gtb.get("/channels/pay/files/1")
+    expect shown.int_at("revisions.size") == 1 and shown.int_at("revisions.0.revision") == 2
+    expect shown.text_at("revisions.0.history.0.reason") == "funded"
   })
 }
 

@@ -46,6 +46,15 @@ pub fn set_up() -> (TestClient, TestClient) {
   clients
 }
 
+// Returns paylo, gtb and zenith. paylo sends to gtb on "pay" and "fund", and "statement" comes
+// back.
+pub fn set_up_two_banks() -> (TestClient, TestClient, TestClient) {
+  clients = (register("paylo"), register("gtb"), register("zenith"))
+  for name in ["pay", "fund"] { expect open_channel(name, "paylo", "gtb").status() == 201 }
+  expect open_channel("statement", "gtb", "paylo").status() == 201
+  clients
+}
+
 // `path` is what follows /channels/.
 pub fn upload(sender: TestClient, path: Str, bytes: [u8]) -> Reply {
   sender.call_with_bytes("PUT", "/channels/{path}", bytes)
@@ -153,9 +162,11 @@ pub fn reoffer(
   number: Int,
   revision: Int = 1,
   query: Str = "",
+  reason: Str = "funded now",
 ) -> Reply {
-  sender.post(
-    "{revision_path(channel, number, revision)}/reoffer{query}",
-    `{"reason":"funded now"}`,
-  )
+  body = json.object().put("reason", reason).finish()
+  sender.post("{revision_path(channel, number, revision)}/reoffer{query}", body)
 }
+
+// Returns a refusal's status and code.
+pub fn refusal(reply: Reply) -> (Int, Text) { (reply.status(), reply.text_at("error")) }
