@@ -1,25 +1,24 @@
 #!/usr/bin/env python3
-"""Closes a gap in front of all the files that a sender may store. It takes 5 minutes and 5 GB.
+"""Closes a gap in front of all the files that a sender may store. It takes 9 to 12 minutes and 5 GB.
 
     stet build
     PROGRAM=tmp/main PORT=8099 slow/largest_backlog.py 2>&1 | grep -v audit:
 """
-import http.client
 import os
 import sys
-import tempfile
 from multiprocessing import Pool
 
 sys.dont_write_bytecode = True
 sys.path.append(os.path.join(os.path.dirname(__file__), "../test"))
-from run import OPERATOR, PORT, call, open_channel, register, start
+from harness import OPERATOR, Server, call, connect, open_channel, register
 
 MOST_FILES = 1_000_000
 SENDERS = 12
 
 
-def deposit_all(token, channel, numbers):
-    connection = http.client.HTTPConnection("127.0.0.1", PORT, timeout=120)
+def deposit_share(token, channel, numbers):
+    """Keeps one connection, since a million of them would use up the ports."""
+    connection = connect()
     for number in numbers:
         path = f"{channel}/files/{number}?cutoff=2099-01-01T00:00:00Z"
         connection.request("PUT", path, b"", {"Authorization": f"Bearer {token}"})
@@ -33,7 +32,7 @@ def check_largest_backlog():
     channel = open_channel("c" * 64)
     shares = [(paylo, channel, range(2 + at, MOST_FILES, SENDERS)) for at in range(SENDERS)]
     with Pool(SENDERS) as pool:
-        pool.starmap(deposit_all, shares)
+        pool.starmap(deposit_share, shares)
 
     closing = call(paylo, "PUT", f"{channel}/files/1", b"late")
     assert closing[0] == 201, closing
@@ -52,14 +51,8 @@ def check_largest_backlog():
 
 
 def main():
-    with tempfile.TemporaryDirectory() as folder:
-        os.environ["DATA"] = folder
-        server = start()
-        try:
-            check_largest_backlog()
-        finally:
-            server.kill()
-            server.wait()
+    with Server():
+        check_largest_backlog()
     print("passed")
 
 

@@ -8,14 +8,13 @@ import contextlib
 import os
 import subprocess
 import sys
-import tempfile
 import time
 from concurrent.futures import ThreadPoolExecutor
 from datetime import datetime
 
 sys.dont_write_bytecode = True
 sys.path.append(os.path.join(os.path.dirname(__file__), "../test"))
-from run import OPERATOR, call, open_channel, register, rfc3339, start
+from harness import OPERATOR, Server, call, open_channel, register, rfc3339, wait_until
 
 COUNT = 10_000
 
@@ -23,35 +22,26 @@ COUNT = 10_000
 @contextlib.contextmanager
 def expiring(sync_ms, apart_ms, prerequisites):
     """Deposits pay:n with the cut-off T + n * apart_ms, and one more with none. Yields the keys and T."""
-    with tempfile.TemporaryDirectory() as folder:
-        os.environ.update(DATA=folder)
-        server = start()
-        try:
-            paylo, bank = register("paylo"), register("bank")
-            channel, first = open_channel("pay"), time.time() + 40
-            open_channel("other")
-            after = "".join(f"&after=other:{at + 1}" for at in range(prerequisites))
-            paths = [
-                f"{channel}/files/{number}?cutoff={rfc3339(first + number * apart_ms / 1000)}{after}"
-                for number in range(1, COUNT + 1)
-            ] + [f"{channel}/files/{COUNT + 1}"]
-            with ThreadPoolExecutor(8) as pool:
-                assert set(pool.map(lambda path: call(paylo, "PUT", path, b"")[0], paths)) == {201}
+    with Server() as server:
+        paylo, bank = register("paylo"), register("bank")
+        channel, first = open_channel("pay"), time.time() + 40
+        open_channel("other")
+        after = "".join(f"&after=other:{at + 1}" for at in range(prerequisites))
+        paths = [
+            f"{channel}/files/{number}?cutoff={rfc3339(first + number * apart_ms / 1000)}{after}"
+            for number in range(1, COUNT + 1)
+        ] + [f"{channel}/files/{COUNT + 1}"]
+        with ThreadPoolExecutor(8) as pool:
+            assert set(pool.map(lambda path: call(paylo, "PUT", path, b"")[0], paths)) == {201}
 
-            # This ends when the server does.
-            delay = f"inject=fsync,fdatasync:delay_exit={sync_ms * 1000}"
-            tracer = subprocess.Popen(
-                ["strace", "-qf", "-o", os.devnull, "-p", str(server.pid), "-e", "trace=fsync,fdatasync", "-e", delay]
-            )
-            yield paylo, bank, first
-            assert tracer.poll() is None, "the syncs weren't delayed"
-        finally:
-            server.kill()
-            server.wait()
-
-
-def wait_until(moment):
-    time.sleep(max(0, moment - time.time()))
+        # This ends when the server does.
+        delay = f"inject=fsync,fdatasync:delay_exit={sync_ms * 1000}"
+        pid = str(server.process.pid)
+        tracer = subprocess.Popen(
+            ["strace", "-qf", "-o", os.devnull, "-p", pid, "-e", "trace=fsync,fdatasync", "-e", delay]
+        )
+        yield paylo, bank, first
+        assert tracer.poll() is None, "the syncs weren't delayed"
 
 
 def read_fronts(bank):

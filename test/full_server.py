@@ -1,74 +1,23 @@
 #!/usr/bin/env python3
 """Recalls and answers a hundred files on a server whose memory another party has filled."""
-import itertools
-import os
 import sys
-import tempfile
-from concurrent.futures import ThreadPoolExecutor
 
 sys.dont_write_bytecode = True
-from run import OPERATOR, call, deposit_by, open_channel, register, start
-
-REASON = {"reason": "x" * 1000}
-
-
-def fill_memory(needed, query=""):
-    zenith = register("zenith")
-    for name in ["z", needed]:
-        assert call(OPERATOR, "POST", "/channels", {"name": name, "sender": "zenith", "receiver": "paylo"})[0] == 201
-
-    after = "&".join(f"after={needed}:{number}" for number in range(1, 33)) + query
-    numbers = itertools.count(1)
-
-    def first_refusal(_):
-        statuses = (call(zenith, "PUT", f"/channels/z/files/{number}?{after}", b"")[0] for number in numbers)
-        return next(status for status in statuses if status != 201)
-
-    with ThreadPoolExecutor(4) as pool:
-        assert set(pool.map(first_refusal, range(4))) == {507}
-
-
-def settle_all(paylo, bank, channel):
-    def act(token, number, action, body=None):
-        status, reply = call(token, "POST", f"{channel}/files/{number}/revisions/1/{action}", body)
-        return status, reply.get("status")
-
-    def pick_up():
-        return call(bank, "POST", f"{channel}/pickup")[1]["file"]["number"]
-
-    for number in range(1, 98):
-        assert act(paylo, number, "recall", REASON) == (200, "withdrawn"), number
-    assert pick_up() == 98 and act(bank, 98, "reject", REASON) == (200, "rejected")
-    assert pick_up() == 99 and act(paylo, 99, "recall", REASON) == (202, "recall_requested")
-    assert act(bank, 99, "agree-recall") == (200, "recalled")
-    assert pick_up() == 100 and act(bank, 100, "accept") == (200, "accepted")
-
-
-def check_settled(paylo, channel):
-    for number, status in enumerate(["withdrawn"] * 97 + ["rejected", "recalled", "accepted"], 1):
-        [revision] = call(paylo, "GET", f"{channel}/files/{number}")[1]["revisions"]
-        reasons = [event["reason"] for event in revision["history"] if "reason" in event]
-        assert (revision["status"], reasons) == (status, [] if status == "accepted" else [REASON["reason"]])
+from full_server_steps import check_settled, fill_memory, settle_all
+from harness import Server, deposit_all, open_channel, register
 
 
 def main():
-    with tempfile.TemporaryDirectory() as folder:
-        os.environ.update(DATA=folder, STET_MEMORY="64M")
-        server = start()
-        try:
-            paylo, bank = register("paylo"), register("bank")
-            channel = open_channel("pay")
-            assert deposit_by(paylo, channel, range(1, 101), "")
-            fill_memory("z" * 64)  # A long name fills it sooner.
-            settle_all(paylo, bank, channel)
+    with Server(STET_MEMORY="64M") as server:
+        paylo, bank = register("paylo"), register("bank")
+        channel = open_channel("pay")
+        assert deposit_all(paylo, channel, range(1, 101)) == set()
+        fill_memory("z" * 64)  # A long name fills it sooner.
+        settle_all(paylo, bank, channel)
 
-            server.kill()
-            server.wait()
-            server = start()
-            check_settled(paylo, channel)
-        finally:
-            server.kill()
-            server.wait()
+        server.kill()
+        server.start()
+        check_settled(paylo, channel)
 
 
 if __name__ == "__main__":

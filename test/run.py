@@ -1,54 +1,21 @@
 #!/usr/bin/env python3
 """Tries the built server on real sockets and files, with the largest inputs that it takes."""
 import hashlib
-import http.client
-import json
 import os
-import subprocess
+import sys
 import time
 from concurrent.futures import ThreadPoolExecutor
-from datetime import datetime, timezone
 
-OPERATOR = "an-operator-token-for-this-script"
+sys.dont_write_bytecode = True
+from harness import OPERATOR, Server, call, connect, deposit_all, open_channel, register, rfc3339, wait_until
+
 LARGEST_FILE = 256 << 20
-PORT = int(os.environ["PORT"])
-
-
-def start():
-    settings = dict(os.environ, OPERATOR_TOKENS=f"ops:{OPERATOR}")
-    server = subprocess.Popen([os.environ["PROGRAM"]], env=settings, stdout=subprocess.PIPE)
-    assert server.stdout.readline(), "the server didn't start"
-    return server
-
-
-def call(token, method, path, body=None):
-    """Returns the status and the body, which is parsed if it's JSON."""
-    headers = {"Authorization": f"Bearer {token}"}
-    if isinstance(body, dict):
-        body, headers["Content-Type"] = json.dumps(body), "application/json"
-    connection = http.client.HTTPConnection("127.0.0.1", PORT, timeout=120)
-    connection.request(method, path, body, headers)
-    response = connection.getresponse()
-    content = response.read()
-    connection.close()
-    is_json = "json" in response.getheader("Content-Type", "")
-    return response.status, json.loads(content) if is_json else content
 
 
 def begin_upload(token, path, size):
-    connection = http.client.HTTPConnection("127.0.0.1", PORT, timeout=120)
+    connection = connect()
     connection.request("PUT", path, b"the start", {"Authorization": f"Bearer {token}", "Content-Length": size})
     return connection
-
-
-def register(name):
-    assert call(OPERATOR, "POST", "/parties", {"name": name})[0] == 201
-    return call(OPERATOR, "POST", f"/parties/{name}/keys")[1]["token"]
-
-
-def open_channel(name):
-    assert call(OPERATOR, "POST", "/channels", {"name": name, "sender": "paylo", "receiver": "bank"})[0] == 201
-    return f"/channels/{name}"
 
 
 def check_broken_uploads(paylo):
@@ -109,19 +76,6 @@ def check_largest_endings(paylo):
     assert call(paylo, "GET", f"/channels/{0:064}")[1]["why"][0]["ended"] == ended
 
 
-def rfc3339(seconds):
-    return datetime.fromtimestamp(seconds, timezone.utc).strftime("%Y-%m-%dT%H:%M:%S.%fZ")
-
-
-def deposit_by(paylo, channel, numbers, query):
-    """Returns whether they were all in time."""
-    with ThreadPoolExecutor(8) as pool:
-        replies = pool.map(lambda n: call(paylo, "PUT", f"{channel}/files/{n}?{query}", b""), numbers)
-        refusals = {body["error"] for status, body in replies if status != 201}
-    assert refusals <= {"cutoff_passed"}, refusals
-    return not refusals
-
-
 def check_many_expiring(paylo, bank, count=10_000):
     funding = "f" * 64
     open_channel(funding)
@@ -130,7 +84,9 @@ def check_many_expiring(paylo, bank, count=10_000):
     for lead in [15, 45, 135]:
         channel, cutoff = open_channel(f"friday-{lead}"), time.time() + lead
         after = "&".join(f"after={funding}:{number}" for number in range(1, 33))
-        if deposit_by(paylo, channel, range(1, count + 1), f"{after}&cutoff={rfc3339(cutoff)}"):
+        refusals = deposit_all(paylo, channel, range(1, count + 1), f"{after}&cutoff={rfc3339(cutoff)}")
+        assert refusals <= {"cutoff_passed"}, refusals
+        if not refusals:
             break
     assert call(paylo, "PUT", f"{channel}/files/{count + 1}", b"Monday")[0] == 201
 
@@ -147,15 +103,14 @@ def check_many_expiring(paylo, bank, count=10_000):
         lambda: call(paylo, "GET", "/cutoffs?limit=100")[1]["revisions"][99]["status"] == "expired",
         lambda: call(bank, "GET", "/cutoffs") == (200, {"revisions": []}),
     ] * 8
-    time.sleep(max(0, cutoff - time.time()))
+    wait_until(cutoff)
     with ThreadPoolExecutor(len(checks)) as pool:
         agreed = list(pool.map(lambda check: check(), checks))
     assert all(agreed), agreed
 
 
 def main():
-    server = start()
-    try:
+    with Server() as server:
         paylo, bank = register("paylo"), register("bank")
         check_broken_uploads(paylo)
         check_races(paylo, bank)
@@ -168,16 +123,13 @@ def main():
         assert call(paylo, "PUT", f"{channel}/files/1", largest)[0] == 201
 
         server.kill()
-        server.wait()
-        server = start()
+        server.start()
         offered = call(bank, "POST", f"{channel}/pickup")[1]["file"]
         assert offered["sha256"] == hashlib.sha256(largest).hexdigest()
         assert call(bank, "GET", f"{channel}/files/1/revisions/1/content") == (200, largest)
 
-        server.terminate()
-        assert server.wait(30) == 0, "the server didn't stop cleanly"
-    finally:
-        server.kill()
+        server.process.terminate()
+        assert server.process.wait(30) == 0, "the server didn't stop cleanly"
 
 
 if __name__ == "__main__":
