@@ -34,7 +34,7 @@ pub fn sign_in(operators: config.Tokens, request: http.SignInRequest) -> auth.Si
 // What someone is to a channel.
 pub type Part = sender | receiver | operator
 
-pub fn part_in(channel: Channel, user_id: Str, role: Int) -> Part? {
+pub fn part_of_user(channel: Channel, user_id: Str, role: Int) -> Part? {
   // The routes and the stored rules both ask this, so they'd share a slip in it.
   claim match result {
     some(:operator) => role >= 1
@@ -53,16 +53,16 @@ pub fn part_in(channel: Channel, user_id: Str, role: Int) -> Part? {
 // Another party's channel gets 404, as if it didn't exist.
 pub fn admit(state: State, name: Name, caller: http.SignedIn<Text>) -> (Channel, Part) {
   channel = error.found(state.channels.get(name))
-  (channel, error.found(part_in(channel, caller.id, caller.role)))
+  (channel, error.found(part_of_user(channel, caller.id, caller.role)))
 }
 
 // What the author of a change is to a channel.
-pub fn part_for(state: State, tx: Tx, channel: Name) -> Part? {
-  part_in(try state.channels.get(channel), tx.user_id, tx.role)
+pub fn part_of_author(state: State, tx: Tx, channel: Name) -> Part? {
+  part_of_user(try state.channels.get(channel), tx.user_id, tx.role)
 }
 
 pub fn require_part(state: State, tx: Tx, channel: Name, needed: Part) {
-  if error.found(part_for(state, tx, channel)) != needed {
+  if error.found(part_of_author(state, tx, channel)) != needed {
     fail error.forbidden("only the channel's {needed} may do that", code: "not_allowed")
   }
 }
@@ -70,7 +70,7 @@ pub fn require_part(state: State, tx: Tx, channel: Name, needed: Part) {
 // A file may wait only for files that its sender sends or receives, or its turn would tell the
 // sender about someone else's.
 pub fn require_own_channels(state: State, tx: Tx, prerequisites: [FileId]) {
-  are_own = prerequisites.all(id => part_for(state, tx, id.channel) is not none)
+  are_own = prerequisites.all(id => part_of_author(state, tx, id.channel) is not none)
   error.check(are_own, "a prerequisite isn't in one of your channels", code: "unknown_channel")
 }
 
@@ -81,12 +81,12 @@ pub fn may_send(
   channel: Name,
   prerequisites: [FileId],
 ) -> Bool {
-  part_of(state, caller, channel) is some(:sender)
-    and prerequisites.all(id => part_of(state, caller, id.channel) is not none)
+  part_of_caller(state, caller, channel) is some(:sender)
+    and prerequisites.all(id => part_of_caller(state, caller, id.channel) is not none)
 }
 
-pub fn part_of(state: State, caller: http.SignedIn<Text>, channel: Name) -> Part? {
-  part_in(try state.channels.get(channel), caller.id, caller.role)
+pub fn part_of_caller(state: State, caller: http.SignedIn<Text>, channel: Name) -> Part? {
+  part_of_user(try state.channels.get(channel), caller.id, caller.role)
 }
 
 // They may name the sender's channels with other banks.
@@ -102,7 +102,9 @@ pub fn Reader.new(caller: http.SignedIn<Text>) -> Reader {
   Reader { user_id: caller.id, role: caller.role }
 }
 
-pub fn Reader.part_in(self, channel: Channel) -> Part? { part_in(channel, @user_id, @role) }
+pub fn part_of_reader(channel: Channel, reader: Reader) -> Part? {
+  part_of_user(channel, reader.user_id, reader.role)
+}
 
 // What a void file would wait for comes from its prerequisites, and from other parties' files.
 pub fn Reader.may_follow_waits(self) -> Bool { is_operator(@role) }
@@ -151,7 +153,7 @@ pub fn content(
   // A receiver can always get what it has picked up, and a sender what it has sent.
   claim if state.channels.row(id.channel) is some(ends)
       and state.files.row(id)?.revisions.get(revision - 1) is some(asked) {
-    match part_in(ends, caller.id, caller.role) {
+    match part_of_user(ends, caller.id, caller.role) {
       some(:sender) => succeeds
       some(:receiver) => succeeds == asked.status.was_served
       some(:operator) | none => fails

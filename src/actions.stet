@@ -113,7 +113,6 @@ fn act(
   action: Action,
   reason: Reason? = none,
 ) -> Response {
-  // Each action is safe to repeat, and a stored reply could hide how a recall has ended since.
   expiry.write(caller, (state, tx) => {
     tx.allow_when_full()  // Or a full server would hand out a file that was recalled in time.
     act_and_reply(edit state, tx, id, revision, action, reason)

@@ -53,7 +53,7 @@ data ChannelView is Json {
 
 data ChannelPage is Json { channels: List<ChannelView>, next: Text? }
 
-fn view_of(state: State, name: Name, caller: SignedIn<Text>) -> ChannelView {
+fn stored_view(state: State, name: Name, caller: SignedIn<Text>) -> ChannelView {
   spec turn = turns.turn_in(state, name)
   claim if succeeds {
     (result.state is :idle) == (turn is :idle) and (result.state is :ready) == (turn is :due(_))
@@ -92,8 +92,8 @@ fn view_of(state: State, name: Name, caller: SignedIn<Text>) -> ChannelView {
   }
 }
 
-fn view_at(state: State, name: Name, caller: SignedIn<Text>, now: Moment) -> ChannelView {
-  view = view_of(state, name, caller)
+fn current_view(state: State, name: Name, caller: SignedIn<Text>, now: Moment) -> ChannelView {
+  view = stored_view(state, name, caller)
   explanations.check_current(state, name, Reader(caller), now)
   view
 }
@@ -114,7 +114,7 @@ fn view_if_wanted(
     if state_at(turn) != wanted { return none }
   }
 
-  view_at(state, name, caller, now)
+  current_view(state, name, caller, now)
 }
 
 fn list_channels(caller: SignedIn<Text>, request: Request, asked: Later<Filter>) -> ChannelPage {
@@ -141,5 +141,5 @@ fn list_channels(caller: SignedIn<Text>, request: Request, asked: Later<Filter>)
 }
 
 fn show_channel(caller: SignedIn<Text>, request: Request, channel: Name) -> ChannelView {
-  expiry.read(request, (state, now) => view_at(state, channel, caller, now))
+  expiry.read(request, (state, now) => current_view(state, channel, caller, now))
 }

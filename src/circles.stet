@@ -63,7 +63,7 @@ pub fn would_wait_for_itself(state: State, id: FileId, prerequisites: [FileId]) 
 
   // Earlier searches took a missing or waiting file to wait for those before it, so that's only
   // news for one that was out or settled.
-  if not needs_its_turn(state, id) { reach(state, id, edit reached, edit to_follow) }
+  if not is_missing_or_waiting(state, id) { reach(state, id, edit reached, edit to_follow) }
   while to_follow.pop() is some(needed) {
     invariant if state.files.row(id) is none and prerequisites.is_empty() { to_follow.is_empty() }
     invariant is_search(state.files, id, prerequisites, reached, seen, to_follow)
@@ -128,7 +128,7 @@ fn visit(state: State, id: FileId, edit seen: Set<FileId>, edit to_follow: List<
 
 // A file that's settled, or only needs its answer, has had its turn. One that hasn't been deposited
 // will need it.
-fn needs_its_turn(state: State, id: FileId) -> Bool {
+fn is_missing_or_waiting(state: State, id: FileId) -> Bool {
   claim result == is_to_come(state.files, id)
 
   file = state.files.get(id) else return true

@@ -39,10 +39,10 @@ fn list_cutoffs(caller: SignedIn<Text>, request: Request, asked: Later<Paging>) 
   expiry.read(request, (state, now) => {
     page = if access.is_operator(caller.role) {
       all = state.cutoffs.all().from(since).before(until)
-      all.page(paging.from, paging.limit, (key, _) => view_of(state, caller, key, now))
+      all.page(paging.from, paging.limit, (key, _) => listed_revision(state, caller, key, now))
     } else {
       own = state.cutoffs.all_with_key(it => it.user, caller.id).from(since).before(until)
-      own.page(paging.from, paging.limit, (key, _) => view_of(state, caller, key, now))
+      own.page(paging.from, paging.limit, (key, _) => listed_revision(state, caller, key, now))
     }
 
     CutoffPage { revisions: page.items, next: page.next }
@@ -50,14 +50,14 @@ fn list_cutoffs(caller: SignedIn<Text>, request: Request, asked: Later<Paging>) 
 }
 
 // The table only finds a revision. What the caller may see is decided as it is for the file.
-pub fn view_of(
+pub fn listed_revision(
   state: State,
   caller: SignedIn<Text>,
   key: ListingKey,
   now: Moment,
 ) -> RevisionView? {
   (_, channel, number, revision) = key
-  part = try access.part_of(state, caller, channel)
+  part = try access.part_of_caller(state, caller, channel)
   id = FileId { channel, number }
   file = state.stored_file(id)
   if not access.may_know_of(part, file.revisions[revision - 1].status) { return none }

@@ -35,7 +35,7 @@ spec fn agrees_with_history(file: File, ending: Ending) -> Bool {
 
 // Whether it's a true account of the latest revision, or for a receiver, of the latest that it
 // picked up.
-pub spec fn is_right_for(file: File, part: Part?, told: Ending?) -> Bool {
+pub spec fn is_latest_known(file: File, part: Part?, told: Ending?) -> Bool {
   (if told is some(ending) { agrees_with_history(file, ending) }) and match part {
     none => told is none
     some(:operator) | some(:sender) =>
@@ -50,7 +50,7 @@ pub spec fn is_right_for(file: File, part: Part?, told: Ending?) -> Bool {
 // Returns how the latest revision that `part` may know of ended. So a receiver gets the last one
 // that it picked up, and can't tell whether others followed.
 pub fn latest_known(file: File, part: Part?) -> Ending? {
-  claim is_right_for(file, part, result)
+  claim is_latest_known(file, part, result)
 
   revision = try views.known_revisions(file, try part).last()
   history = file.revisions[revision - 1].history

@@ -133,7 +133,11 @@ pub spec fn is_stale(state: State, turn: Turn, now: Moment) -> Bool {
 }
 
 // Makes a request's change, after saving each expiry that it meets. Those take changes of their
-// own, since a refusal such as `expired` saves nothing. It doesn't look at an idempotency key.
+// own, since a refusal such as `expired` saves nothing.
+//
+// This and the next function use `database.change`, which ignores an idempotency key. Their
+// requests are safe to repeat, and a stored reply could offer a file that has been settled since,
+// or hide how a recall has ended.
 pub fn write(
   caller: SignedIn<Text>,
   change: saved_state.Edit<State, Response, Overdue>,

@@ -93,7 +93,7 @@ pub spec fn explains(state: State, holdup: Holdup, given: Explanation) -> Bool {
       } else {
         // If what it needs can never be sent, only its own recall ends the wait.
         is_final = given.cause is :prerequisite_void
-          and not mailbox.has_room(state, holdup.higher else needed)
+          and not mailbox.has_revisions_left(state, holdup.higher else needed)
         channel = if is_final { id.channel } else { needed.channel }
         state.channels.row(channel) is some(ends) and given.waiting_on == ends.sender
       }
@@ -107,7 +107,11 @@ spec fn tells_ending(state: State, turn: Turn, reader: Reader, given: Explanatio
   turn is :held(_, needed)
     and state.files.row(needed) is some(file)
     and state.channels.row(needed.channel) is some(ends)
-    and endings.is_right_for(file, access.part_in(ends, reader.user_id, reader.role), given.ended)
+    and endings.is_latest_known(
+      file,
+      access.part_of_user(ends, reader.user_id, reader.role),
+      given.ended,
+    )
 }
 
 spec fn cause_of_waiting_for(state: State, needed: FileId) -> Cause {
@@ -130,7 +134,7 @@ fn follow_waits(state: State, channel: Name, reader: Reader) -> List<Holdup> {
   // It starts at this channel, and goes on for as long as the file that's awaited is pending.
   claim (result.first()?.turn else Turn.idle) == turns.turn_in(state, channel)
   claim every holdup in result {
-    holdup.turn is not :idle and is_right_for(state, holdup, reader)
+    holdup.turn is not :idle and names_true_blocker(state, holdup, reader)
   }
 
   claim every at in 1..result.size { leads_to(state, result[at - 1], result[at].turn) }
@@ -167,7 +171,7 @@ fn follow_waits(state: State, channel: Name, reader: Reader) -> List<Holdup> {
 
 // A pending file is at the front of its channel, or waits for the one that is.
 proof fn next_front_is_awaited(state: State, holdup: Holdup, reader: Reader, next: Turn) {
-  require is_right_for(state, holdup, reader), leads_to(state, holdup, next)
+  require names_true_blocker(state, holdup, reader), leads_to(state, holdup, next)
   require holdup.turn is :held(id, needed) and circles.waits_for(state.files, id, needed)
 
   claim if (holdup.turn, next) is (:held(id, _), :held(front, _)) {
@@ -182,11 +186,11 @@ proof fn next_front_is_awaited(state: State, holdup: Holdup, reader: Reader, nex
 
 // Only an operator is told of a higher number, which a void prerequisite really waits for.
 // Whichever of the two an operator is told to have sent again, that closes no circle.
-spec fn is_right_for(state: State, holdup: Holdup, reader: Reader) -> Bool {
+spec fn names_true_blocker(state: State, holdup: Holdup, reader: Reader) -> Bool {
   :held(_, needed) = holdup.turn else return holdup.higher is none
   if reader.role < 1
       or not circles.is_void(state.files, needed)
-      or not mailbox.has_room(state, needed) {
+      or not mailbox.has_revisions_left(state, needed) {
     return holdup.higher is none
   }
 
@@ -197,7 +201,7 @@ spec fn is_right_for(state: State, holdup: Holdup, reader: Reader) -> Bool {
 }
 
 pub fn holdup_at(state: State, turn: Turn, reader: Reader) -> Holdup {
-  claim result.turn == turn and is_right_for(state, result, reader)
+  claim result.turn == turn and names_true_blocker(state, result, reader)
 
   :held(_, needed) = turn else return Holdup { turn }
   if not reader.may_follow_waits() { return Holdup { turn } }
@@ -212,7 +216,7 @@ pub fn holdup_at(state: State, turn: Turn, reader: Reader) -> Holdup {
 fn panic_at_circle() -> never { panic("files wait for each other in a circle") }
 
 pub fn explain_holdup(state: State, holdup: Holdup, reader: Reader) -> Explanation {
-  claim if is_right_for(state, holdup, reader) { explains(state, holdup, result) }
+  claim if names_true_blocker(state, holdup, reader) { explains(state, holdup, result) }
   claim tells_ending(state, holdup.turn, reader, result)
 
   match holdup.turn {
@@ -261,7 +265,7 @@ fn explain_held(
     return about(state, id, :prerequisite_pending, needed, none, words)
   }
 
-  ended = endings.latest_known(prerequisite, reader.part_in(ends))
+  ended = endings.latest_known(prerequisite, access.part_of_reader(ends, reader))
   (waiting_on, advice) = way_out(state, id, needed, higher)
   words = "waits for {needed.text()}, {ended?.words() else "which came to nothing"}, {advice}"
   about(state, id, :prerequisite_void, needed, waiting_on, words, ended)

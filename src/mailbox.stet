@@ -166,7 +166,7 @@ fn has_all(state: State, channel: Name, start: Number, end: Number) -> Bool {
 pub const max_revisions = 100
 
 // Whether new bytes can still be sent under this number.
-pub spec fn has_room(state: State, id: FileId) -> Bool {
+pub spec fn has_revisions_left(state: State, id: FileId) -> Bool {
   file = state.files.row(id) else return true
   file.revisions.size < 100
 }
@@ -224,7 +224,7 @@ pub fn correct(
   claim if (old state).files.row(id) is some(was) and not has_bytes(was, content) {
     succeeds
       == (revision == was.revisions.size + 1
-        and has_room(old state, id)
+        and has_revisions_left(old state, id)
         and not revisions.has_passed(cutoff, now)
         and not circles.would_wait_for_itself(old state, id, was.prerequisites))
   }
@@ -309,7 +309,7 @@ pub fn reoffer(
       == ((old state).files.row(id) is some(was)
         and revision == was.revisions.size
         and was.revisions[revision - 1].status is :expired | :withdrawn | :rejected | :recalled
-        and has_room(old state, id)
+        and has_revisions_left(old state, id)
         and not revisions.has_passed(cutoff, now)
         and not circles.would_wait_for_itself(old state, id, was.prerequisites))
   }

@@ -35,12 +35,12 @@ spec fn look_alike(one: File, other: File) -> Bool {
 
 spec fn is_stranger(state: State, user_id: Str, id: FileId) -> Bool {
   ends = state.channels.row(id.channel) else return true
-  access.part_in(ends, user_id, 0) is none
+  access.part_of_user(ends, user_id, 0) is none
 }
 
 spec fn is_receiver(state: State, user_id: Str, id: FileId) -> Bool {
   state.channels.row(id.channel) is some(ends)
-    and access.part_in(ends, user_id, 0) is some(:receiver)
+    and access.part_of_user(ends, user_id, 0) is some(:receiver)
 }
 
 // The two states differ only in what this party may not know about the file. A stranger may know
@@ -75,8 +75,8 @@ pub fn showing_keeps_secrets(
 ) -> ProofOnly<Bool> fails nothing {
   claim if caller.role == 0 and differ_in_secret(one, other, caller.id, id) { result }
 
-  first = outcome(() => reading.view_of(one, caller, id))
-  second = outcome(() => reading.view_of(other, caller, id))
+  first = outcome(() => reading.file_for_caller(one, caller, id))
+  second = outcome(() => reading.file_for_caller(other, caller, id))
   if (one.files.get(id), other.files.get(id)) is (some(file), some(other_file)) {
     proof listing_keeps_secrets(id, file, other_file)
   }
@@ -97,8 +97,8 @@ pub fn listing_cutoffs_keeps_secrets(
     result
   }
 
-  first = outcome(() => cutoff_list.view_of(one, caller, key, now))
-  second = outcome(() => cutoff_list.view_of(other, caller, key, now))
+  first = outcome(() => cutoff_list.listed_revision(one, caller, key, now))
+  second = outcome(() => cutoff_list.listed_revision(other, caller, key, now))
   proof_only(identical(first, second))
 }
 
@@ -161,7 +161,7 @@ pub fn explaining_keeps_secrets(
   claim if reader.role == 0
       and is_receiver(one, reader.user_id, needed)
       and differ_in_secret(one, other, reader.user_id, needed)
-      and mailbox.has_room(one, needed) == mailbox.has_room(other, needed)
+      and mailbox.has_revisions_left(one, needed) == mailbox.has_revisions_left(other, needed)
       and identical(one.channels, other.channels)
       and one.files.row(id) == other.files.row(id) {
     result

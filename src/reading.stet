@@ -44,13 +44,13 @@ fn list_files(
 fn show_file(caller: SignedIn<Text>, request: Request, channel: Name, number: Number) -> FileView {
   id = FileId { channel, number }
   expiry.read(request, (state, now) => {
-    view = view_of(state, caller, id)
+    view = file_for_caller(state, caller, id)
     expiry.check_file(state, id, now)
     view
   })
 }
 
-pub fn view_of(state: State, caller: SignedIn<Text>, id: FileId) -> FileView {
+pub fn file_for_caller(state: State, caller: SignedIn<Text>, id: FileId) -> FileView {
   (_, part) = access.admit(state, id.channel, caller)
   views.file_view(id, error.found(state.files.get(id)), part)
 }

@@ -1,4 +1,4 @@
-// The routes that a channel's receiver uses.
+// The route by which a receiver picks a file up. Its answers are in actions.stet.
 import json { Json }
 import server/http { Response, SignedIn }
 import server/saved_state { Tx }
@@ -18,7 +18,6 @@ data PickupView is Json { is_repeat: Bool, file: RevisionView }
 
 // The receiver doesn't name a file, so it can't ask for one out of turn.
 fn pick_up(caller: SignedIn<Text>, channel: Name) -> Response {
-  // A stored reply could offer a file that has been settled since.
   expiry.write_with_expiries(caller, (state, tx) => {
     tx.allow_when_full()  // A file has to be picked up before it can be answered.
     pick_up_and_reply(edit state, tx, channel)

@@ -1,4 +1,4 @@
-// The routes that a channel's sender uses.
+// The routes by which a sender adds a revision. Its recall is in actions.stet.
 import json { Json }
 import server/attachments
 import server/http { Request, Response, SignedIn }

@@ -71,7 +71,7 @@ pub FileIndexes is store.Indexes<FileId, File> {
   }
 }
 
-// Most files add nothing, and then take no room in the index.
+// Most files add nothing, and then take no memory in the index.
 fn add_to_totals(edit totals: store.Index<Text>, channel: Text, amount: Size) {
   if amount == 0 { return }
   totals.add_amount(channel, amount)
@@ -168,7 +168,7 @@ pub State is saved_state.Stored {
 
     moves_are_allowed = files.all_changes(before.files, (id, was, now) => {
       file = now else return false
-      stored_files.may_change(was, file, access.part_for(before, tx, id.channel), tx.now)
+      stored_files.may_change(was, file, access.part_of_author(before, tx, id.channel), tx.now)
     })
 
     kept_moves = tx.keeps_rule("a file expires, or changes as its ends may", moves_are_allowed)
@@ -176,7 +176,9 @@ pub State is saved_state.Stored {
 
     waits_are_own = files.all_changes(before.files, (_, was, now) => {
       (none, some(file)) = (was, now) else return true
-      file.prerequisites.all(needed => access.part_for(before, tx, needed.channel) is not none)
+      file.prerequisites.all(
+        needed => access.part_of_author(before, tx, needed.channel) is not none
+      )
     })
 
     kept_waits = tx.keeps_rule("a file waits only in its sender's channels", waits_are_own)

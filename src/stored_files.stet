@@ -117,8 +117,8 @@ pub fn File.reoffered_bytes(self) -> Size {
 }
 
 // What a revision is to the receiver. An original comes in its number's first turn. A reversal
-// takes the place of the revision that it holds. A resubmission reopens a number that was rejected
-// or recalled, so there's nothing to undo, but higher numbers may have gone ahead of it.
+// takes the place of the revision that it holds. A resubmission reopens a number that expired, or
+// was rejected or recalled, so there's nothing to undo, but higher numbers may have gone ahead.
 pub type Kind = original | reversal(Number) | resubmission
 
 // A revision that's out may yet be accepted, so what follows it counts as a reversal. That's final
@@ -126,7 +126,7 @@ pub type Kind = original | reversal(Number) | resubmission
 pub fn File.kind_of(self, revision: Number) -> Kind {
   require revision <= @revisions.size
 
-  // A correction is silent exactly when nothing before it was served or recalled.
+  // A correction is silent exactly when nothing before it was served, was recalled or expired.
   claim (result is :original) == every at in 0..revision - 1 { @revisions[at].status is :replaced }
 
   // Whatever is accepted or out is reversed, or else was reversed by a later one.
