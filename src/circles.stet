@@ -1,4 +1,5 @@
-// Finds files that would wait for each other forever.
+// Finds files that would wait for each other forever. The definitions that its claims rest on come
+// first, and then the searches. Their invariants and lemmas are in proofs/.
 part proofs/awaiting, proofs/circles
 
 import server/store
@@ -40,6 +41,47 @@ spec data Group { ids: List<FileId> }
 pub spec fn has_no_circle(files: Files) -> Bool {
   opaque
   every group: Group { not is_deadlock(files, group.ids) }
+}
+
+spec fn is_way(files: Files, ids: [FileId], start: FileId, end: FileId) -> Bool {
+  ids.has(start) and every id in ids {
+    waits_for(files, id, end) or any other in ids { waits_for(files, id, other) }
+  }
+}
+
+// Whether one or more waits lead from `start` to `end`, or else into a circle.
+pub spec fn awaits(files: Files, start: FileId, end: FileId) -> Bool {
+  opaque
+  any group: Group { is_way(files, group.ids, start, end) }
+}
+
+pub spec fn is_void(files: Files, id: FileId) -> Bool {
+  files.row(id) is some(file) and every each in file.revisions {
+    each.status is :rejected | :withdrawn | :recalled | :replaced | :expired
+  }
+}
+
+// Whether a new revision of `id` would hold `other` up.
+spec fn would_hold_up(files: Files, id: FileId, other: FileId) -> Bool {
+  other.channel == id.channel and other.number >= id.number and may_need_turn(files, other)
+}
+
+// Whether a new revision of this void file would close no circle.
+pub spec fn may_go_again(files: Files, id: FileId) -> Bool {
+  every other: FileId {
+    not (awaits(files, id, other) and would_hold_up(files, id, other))
+  }
+}
+
+pub spec fn is_highest_awaited(files: Files, id: FileId, found: FileId?) -> Bool {
+  (if found is some(higher) {
+    higher != id and would_hold_up(files, id, higher) and awaits(files, id, higher)
+  })
+    and every other: FileId {
+      if has_no_circle(files) and awaits(files, id, other) and would_hold_up(files, id, other) {
+        found is some(higher) and other.number <= higher.number
+      }
+    }
 }
 
 // Returns whether a waiting file at `id` with these prerequisites would wait for itself.
