@@ -7,8 +7,10 @@ import server/auth
 import server/config
 import server/http
 import server/saved_state { Tx }
+import server/store { ByIndex, InMemory, Iter, Page, SavedKey }
 import ./explanations { Explanation }
 import ./names { FileId, Name, Number }
+import ./paging { Paging }
 import ./revisions { Status }
 import ./state { Channel, database, State }
 
@@ -87,6 +89,18 @@ pub fn may_send(
 
 pub fn part_of_caller(state: State, caller: http.SignedIn<Text>, channel: Name) -> Part? {
   part_of_user(try state.channels.get(channel), caller.id, caller.role)
+}
+
+// Returns a page of `all` the rows for an operator, and of its `own` for a party.
+pub fn page_for<K: SavedKey, V: Copy + Owned, Item: Owned, E>(
+  caller: http.SignedIn<Text>,
+  paging: Paging,
+  take all: Iter<K, V>,
+  take own: Iter<K, V, InMemory, ByIndex<K>>,
+  to_item: fn(K, V) -> Item? fails E,
+) -> Page<Item> fails E {
+  if is_operator(caller.role) { return all.page(paging.from, paging.limit, to_item) }
+  own.page(paging.from, paging.limit, to_item)
 }
 
 // They may name the sender's channels with other banks.

@@ -1,5 +1,6 @@
 // The routes that open channels and show how they stand.
 import error
+import format { Flat }
 import json { Json }
 import server/http { Created, Later, Reply, Request, Response, SignedIn, Staff }
 import server/verbs { Verbs }
@@ -7,8 +8,7 @@ import ./access { Reader }
 import ./expiry
 import ./explanations { Explanation, Holdup }
 import ./names { Name }
-import ./paging { PageSize }
-import ./queries
+import ./paging { Paging, read_list_query }
 import ./state { Channel, database, State }
 import ./turns { Turn }
 
@@ -98,7 +98,7 @@ fn current_view(state: State, name: Name, caller: SignedIn<Text>, now: Moment) -
   view
 }
 
-data Filter is http.Query { state: ChannelState? = none, from: Text = "", limit: PageSize = 50 }
+data Filter is http.Query { state: ChannelState? = none, paging: Flat<Paging> }
 
 fn view_if_wanted(
   state: State,
@@ -118,23 +118,12 @@ fn view_if_wanted(
 }
 
 fn list_channels(caller: SignedIn<Text>, request: Request, asked: Later<Filter>) -> ChannelPage {
-  filter = queries.read_for_list(request, asked, "state, from, limit")
+  filter = read_list_query(request, asked)
   expiry.read(request, (state, now) => {
-    page = if access.is_operator(caller.role) {
-      all = state.channels.all()
-      all.page(
-        filter.from,
-        filter.limit,
-        (name, _) => view_if_wanted(state, name, caller, filter, now),
-      )
-    } else {
-      own = state.channels.all_with_key(it => it.user, caller.id)
-      own.page(
-        filter.from,
-        filter.limit,
-        (name, _) => view_if_wanted(state, name, caller, filter, now),
-      )
-    }
+    (all, own) = (state.channels.all(), state.channels.all_with_key(it => it.user, caller.id))
+    page = access.page_for(caller, filter.paging.value, all, own, (name, _) => {
+      view_if_wanted(state, name, caller, filter, now)
+    })
 
     ChannelPage { channels: page.items, next: page.next }
   })

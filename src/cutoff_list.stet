@@ -1,12 +1,13 @@
 // The day's list, of the revisions that have a cut-off. It has a table of its own, since a page of
 // an index on files couldn't tell one of a file's revisions from another, or who may see it.
+import format { Flat }
 import json { Json }
 import server/http { Later, Request, SignedIn }
 import server/verbs { Verbs }
 import ./access
 import ./expiry
 import ./names { FileId, Number }
-import ./paging { Paging }
+import ./paging { Paging, Parameters, read_list_query }
 import ./queries
 import ./state { Listing, ListingKey, State }
 import ./views { RevisionView }
@@ -29,21 +30,33 @@ pub fn relist(edit state: State, id: FileId, revision: Number) {
 
 data CutoffPage is Json { revisions: List<RevisionView>, next: Text? }
 
-fn list_cutoffs(caller: SignedIn<Text>, request: Request, asked: Later<Paging>) -> CutoffPage {
-  paging = queries.read_for_list(request, asked, "since, until, from, limit")
-  query = queries.query_of(request)
+// Every cut-off was once in the future, so none is before the epoch.
+data Filter { since: Moment = Moment.epoch(), until: Moment? = none, paging: Flat<Paging> }
 
-  // Every cut-off was once in the future.
-  since = queries.time_in(query, "since") else Moment.epoch()
-  until = queries.time_in(query, "until")
+// `read_filter` reads the times, so that they take the same forms as a cut-off.
+Filter is http.Query {
+  skip since
+  skip until
+}
+
+Filter is Parameters
+
+fn read_filter(request: Request, asked: Later<Filter>) -> Filter {
+  var filter = read_list_query(request, asked)
+  query = queries.query_of(request)
+  if queries.time_in(query, "since") is some(since) { filter.since = since }
+  filter.until = queries.time_in(query, "until")
+  filter
+}
+
+fn list_cutoffs(caller: SignedIn<Text>, request: Request, asked: Later<Filter>) -> CutoffPage {
+  Filter { since, until, paging } = read_filter(request, asked)
   expiry.read(request, (state, now) => {
-    page = if access.is_operator(caller.role) {
-      all = state.cutoffs.all().from(since).before(until)
-      all.page(paging.from, paging.limit, (key, _) => listed_revision(state, caller, key, now))
-    } else {
-      own = state.cutoffs.all_with_key(it => it.user, caller.id).from(since).before(until)
-      own.page(paging.from, paging.limit, (key, _) => listed_revision(state, caller, key, now))
-    }
+    all = state.cutoffs.all().from(since).before(until)
+    own = state.cutoffs.all_with_key(it => it.user, caller.id).from(since).before(until)
+    page = access.page_for(caller, paging.value, all, own, (key, _) => {
+      listed_revision(state, caller, key, now)
+    })
 
     CutoffPage { revisions: page.items, next: page.next }
   })

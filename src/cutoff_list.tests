@@ -76,6 +76,9 @@ test "the bounds are times, and may leave nothing between them" {
       expect paylo.get("/cutoffs?{query}").status() == 400
     }
 
+    expect paylo.get("/cutoffs?since=%ff").body == paylo.get("/cutoffs?since=today").body
+    expect paylo.get("/cutoffs?since=today&limit=0").text_at("field") == "limit"
+
     expect listed(paylo.get("/cutoffs?since=2099-01-01T00:00:00Z&until=2098-01-01T00:00:00Z")) == ""
     expect listed(paylo.get("/cutoffs?since=0000-01-01T00:00:00Z&until=9999-12-31T23:59:59Z"))
       == "payouts:1/1"

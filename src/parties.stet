@@ -6,8 +6,7 @@ import server/auth
 import server/http { Created, Later, Reply, Request, Response, Staff }
 import server/verbs { Verbs }
 import ./names { Name }
-import ./paging { Paging }
-import ./queries
+import ./paging { Paging, read_list_query }
 import ./state { ApiKey, database, Party }
 
 pub fn add_routes(edit router: http.Router<Text>) {
@@ -32,7 +31,7 @@ data PartyView is Json { name: Text, added_at: Moment, keys: List<KeyView> }
 data PartyPage is Json { parties: List<PartyView>, next: Text? }
 
 fn list_parties(_: Staff<Text>, request: Request, asked: Later<Paging>) -> PartyPage {
-  paging = queries.read_for_list(request, asked, "from, limit")
+  paging = read_list_query(request, asked)
   database.read(request, state => {
     page = state.parties.all().page(paging.from, paging.limit, (name, party) => {
       keys = state.keys.all().under(name).map(row => {

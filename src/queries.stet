@@ -1,9 +1,9 @@
 // Reads queries. A typed one alone would ignore a misspelled name, and a file would then go out too
-// early or too late, or a list would show what wasn't asked for.
+// early or too late.
 import error
 import time
 import url
-import server/http { Later, Request }
+import server/http { Request }
 import ./names { FileId }
 
 const max_prerequisites = 32
@@ -11,16 +11,6 @@ const max_prerequisites = 32
 pub fn query_of(request: Request) -> List<url.Param> {
   query = request.target().cut('?').1 else return []
   url.parse_query(query)
-}
-
-// Reads a list's query, which may have only the parameters in `taken`, such as "from, limit".
-pub fn read_for_list<T: http.Input>(request: Request, asked: Later<T>, taken: Literal) -> T {
-  error.check(
-    query_of(request).all(parameter => taken.split_text(", ").has(parameter.name)),
-    "the only parameters are {taken}",
-    code: "bad_query",
-  )
-  asked.read()
 }
 
 pub spec fn are_named_in(query: [url.Param], ids: [FileId]) -> Bool {

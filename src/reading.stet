@@ -7,8 +7,7 @@ import server/verbs { Verbs }
 import ./access
 import ./expiry
 import ./names { FileId, Name, Number }
-import ./paging { Paging }
-import ./queries
+import ./paging { Paging, read_list_query }
 import ./state { database, State }
 import ./views { FileView }
 
@@ -27,7 +26,7 @@ fn list_files(
   channel: Name,
   asked: Later<Paging>,
 ) -> FilePage {
-  paging = queries.read_for_list(request, asked, "from, limit")
+  paging = read_list_query(request, asked)
   expiry.read(request, (state, now) => {
     (_, part) = access.admit(state, channel, caller)
     (first, last) = (FileId { channel, number: 1 }, FileId { channel, number: Int.max_value() })
