@@ -4,9 +4,9 @@ import server/http { Response, SignedIn }
 import server/saved_state { Tx }
 import server/verbs { Verbs }
 import ./access
-import ./expiry
 import ./mailbox
 import ./names { FileId, Name, Number }
+import ./overdue
 import ./revisions { Action, Reason }
 import ./state { State }
 import ./views
@@ -113,7 +113,7 @@ fn act(
   action: Action,
   reason: Reason? = none,
 ) -> Response {
-  expiry.write(caller, (state, tx) => {
+  overdue.save_then_write(caller, (state, tx) => {
     tx.allow_when_full()  // Or a full server would hand out a file that was recalled in time.
     act_and_reply(edit state, tx, id, revision, action, reason)
   })

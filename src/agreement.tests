@@ -4,7 +4,7 @@ import random
 import server/attachments { fake_file }
 import ./access { Reader }
 import ./endings { Ending }
-import ./expiry { Overdue }
+import ./expiry
 import ./explanations { Explanation }
 import ./mailbox
 import ./model {
@@ -13,6 +13,7 @@ import ./model {
   receiver_of, revision_of, sender_of, Sent, under, Why,
 }
 import ./names { FileId }
+import ./overdue { Overdue }
 import ./revisions { Action, Reason }
 import ./state { Channel, ListingKey, State }
 import ./views

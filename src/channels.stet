@@ -5,9 +5,9 @@ import json { Json }
 import server/http { Created, Later, Reply, Request, Response, SignedIn, Staff }
 import server/verbs { Verbs }
 import ./access { Reader }
-import ./expiry
 import ./explanations { Explanation, Holdup }
 import ./names { Name }
+import ./overdue
 import ./paging { Paging, read_list_query }
 import ./state { Channel, database, State }
 import ./turns { Turn }
@@ -110,7 +110,7 @@ fn view_if_wanted(
   // An explanation may search a long backlog, so a channel that's left out doesn't get one.
   if filter.state is some(wanted) {
     turn = turns.turn_in(state, name)
-    expiry.check_turn(state, turn, now)
+    overdue.check_turn(state, turn, now)
     if state_at(turn) != wanted { return none }
   }
 
@@ -119,7 +119,7 @@ fn view_if_wanted(
 
 fn list_channels(caller: SignedIn<Text>, request: Request, asked: Later<Filter>) -> ChannelPage {
   filter = read_list_query(request, asked)
-  expiry.read(request, (state, now) => {
+  overdue.wait_then_read(request, (state, now) => {
     (all, own) = (state.channels.all(), state.channels.all_with_key(it => it.user, caller.id))
     page = access.page_for(caller, filter.paging.value, all, own, (name, _) => {
       view_if_wanted(state, name, caller, filter, now)
@@ -130,5 +130,5 @@ fn list_channels(caller: SignedIn<Text>, request: Request, asked: Later<Filter>)
 }
 
 fn show_channel(caller: SignedIn<Text>, request: Request, channel: Name) -> ChannelView {
-  expiry.read(request, (state, now) => current_view(state, channel, caller, now))
+  overdue.wait_then_read(request, (state, now) => current_view(state, channel, caller, now))
 }

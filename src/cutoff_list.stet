@@ -5,8 +5,8 @@ import json { Json }
 import server/http { Later, Request, SignedIn }
 import server/verbs { Verbs }
 import ./access
-import ./expiry
 import ./names { FileId, Number }
+import ./overdue
 import ./paging { Paging, Parameters, read_list_query }
 import ./queries
 import ./state { Listing, ListingKey, State }
@@ -51,7 +51,7 @@ fn read_filter(request: Request, asked: Later<Filter>) -> Filter {
 
 fn list_cutoffs(caller: SignedIn<Text>, request: Request, asked: Later<Filter>) -> CutoffPage {
   Filter { since, until, paging } = read_filter(request, asked)
-  expiry.read(request, (state, now) => {
+  overdue.wait_then_read(request, (state, now) => {
     all = state.cutoffs.all().from(since).before(until)
     own = state.cutoffs.all_with_key(it => it.user, caller.id).from(since).before(until)
     page = access.page_for(caller, paging.value, all, own, (key, _) => {
@@ -74,6 +74,6 @@ pub fn listed_revision(
   id = FileId { channel, number }
   file = state.stored_file(id)
   if not access.may_know_of(part, file.revisions[revision - 1].status) { return none }
-  if file.revisions[revision - 1].is_overdue(now) { fail expiry.Overdue { id } }
+  overdue.check_revision(id, file.revisions[revision - 1], now)
   views.revision_view(id, file, revision)
 }

@@ -6,6 +6,7 @@ import ./endings { Ending }
 import ./expiry
 import ./mailbox
 import ./names { FileId, Name }
+import ./overdue
 import ./revisions { Event }
 import ./state { State }
 import ./turns { Turn }
@@ -57,12 +58,12 @@ pub fn explain(state: State, channel: Name, reader: Reader) -> List<Explanation>
 
 // Fails if an expiry that isn't saved yet would change the channel's explanation.
 pub fn check_current(state: State, channel: Name, reader: Reader, now: Moment) {
-  overdue = expiry.last_overdue(state, now) else return
+  if not expiry.is_any_overdue(state, now) { return }  // This saves a second search.
   for holdup in follow_waits(state, channel, reader) {
-    expiry.check_turn(state, holdup.turn, now)
+    overdue.check_turn(state, holdup.turn, now)
 
     // The wait for a higher number may run through any file, and an expiry can only end it.
-    if holdup.higher is not none { fail expiry.Overdue { id: overdue } }
+    if holdup.higher is not none { overdue.check_every_file(state, now) }
   }
 }
 

@@ -4,8 +4,9 @@ import server/attachments
 import ./access
 import ./circles
 import ./cutoff_list
-import ./expiry { Overdue }
+import ./expiry
 import ./names { FileId, Name, Number }
+import ./overdue
 import ./revisions { Action, Event, Reason, Revision, Status }
 import ./state { State }
 import ./stored_files { File }
@@ -115,9 +116,9 @@ fn refuse_circle(state: State, id: FileId, prerequisites: [FileId]) {
 
 // Fails if a new revision would be refused for a circle, which an unsaved expiry may have broken.
 pub fn check_circle_is_current(state: State, id: FileId, prerequisites: [FileId], now: Moment) {
-  overdue = expiry.last_overdue(state, now) else return
+  if not expiry.is_any_overdue(state, now) { return }  // This saves a second search.
   waits: List<FileId> = state.files.get(id)?.prerequisites else copy prerequisites
-  if circles.would_wait_for_itself(state, id, waits) { fail Overdue { id: overdue } }
+  if circles.would_wait_for_itself(state, id, waits) { overdue.check_every_file(state, now) }
 }
 
 fn close_gap(edit state: State, name: Name) {
@@ -394,7 +395,7 @@ pub fn pick_up(edit state: State, channel: Name, now: Moment) -> Pickup? {
   }
 
   // A file whose turn it is does go out, and only a first pickup changes anything.
-  claim fails == expiry.is_stale(old state, turns.turn_in(old state, channel), now)
+  claim fails == overdue.is_stale(old state, turns.turn_in(old state, channel), now)
   claim if succeeds {
     (result is not none) == (turns.turn_in(old state, channel) is :due(_) | :out(_))
   }
@@ -403,7 +404,7 @@ pub fn pick_up(edit state: State, channel: Name, now: Moment) -> Pickup? {
   claim if circles.has_no_circle(old state.files) { circles.has_no_circle(state.files) }
 
   turn = turns.turn_in(state, channel)
-  expiry.check_turn(state, turn, now)
+  overdue.check_turn(state, turn, now)
   (id, is_repeat) = match turn {
     :due(id) => (id, false)
     :out(id) => (id, true)
@@ -478,7 +479,7 @@ pub fn act(
   var file = error.found(state.files.get(id))
   status = error.found(file.revisions.get(revision - 1)).status
   if not access.may_know_of(action.by, status) { fail error.not_found() }
-  if file.revisions[revision - 1].is_overdue(now) { fail Overdue { id } }
+  overdue.check_revision(id, file.revisions[revision - 1], now)
   next = revisions.status_after(action, status) else fail refusal_for(status)
   if next == status { return }
   file.record(revision, Event { status: next, at: now, reason })

@@ -7,10 +7,10 @@ import ./access { Reader }
 import ./actions
 import ./cutoff_list
 import ./endings
-import ./expiry { Overdue }
 import ./explanations
 import ./mailbox
 import ./names { FileId, Number }
+import ./overdue { Overdue }
 import ./reading
 import ./revisions { Action, Reason, Revision }
 import ./sending

@@ -5,8 +5,8 @@ import server/attachments
 import server/http { Later, Request, SignedIn }
 import server/verbs { Verbs }
 import ./access
-import ./expiry
 import ./names { FileId, Name, Number }
+import ./overdue
 import ./paging { Paging, read_list_query }
 import ./state { database, State }
 import ./views { FileView }
@@ -27,12 +27,12 @@ fn list_files(
   asked: Later<Paging>,
 ) -> FilePage {
   paging = read_list_query(request, asked)
-  expiry.read(request, (state, now) => {
+  overdue.wait_then_read(request, (state, now) => {
     (_, part) = access.admit(state, channel, caller)
     (first, last) = (FileId { channel, number: 1 }, FileId { channel, number: Int.max_value() })
     rows = state.files.all().from(first).through(last).reversed()
     page = rows.page(paging.from, paging.limit, (id, file) => {
-      if file.is_overdue(now) { fail expiry.Overdue { id } }
+      overdue.check_revision(id, file.latest(), now)  // No other can be waiting.
       some(views.file_view(id, file, part))
     })
 
@@ -42,9 +42,9 @@ fn list_files(
 
 fn show_file(caller: SignedIn<Text>, request: Request, channel: Name, number: Number) -> FileView {
   id = FileId { channel, number }
-  expiry.read(request, (state, now) => {
+  overdue.wait_then_read(request, (state, now) => {
     view = file_for_caller(state, caller, id)
-    expiry.check_file(state, id, now)
+    overdue.check_file(state, id, now)
     view
   })
 }

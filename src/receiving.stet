@@ -4,9 +4,9 @@ import server/http { Response, SignedIn }
 import server/saved_state { Tx }
 import server/verbs { Verbs }
 import ./access
-import ./expiry
 import ./mailbox
 import ./names { Name }
+import ./overdue
 import ./state { State }
 import ./views { RevisionView }
 
@@ -18,7 +18,7 @@ data PickupView is Json { is_repeat: Bool, file: RevisionView }
 
 // The receiver doesn't name a file, so it can't ask for one out of turn.
 fn pick_up(caller: SignedIn<Text>, channel: Name) -> Response {
-  expiry.write_with_expiries(caller, (state, tx) => {
+  overdue.save_within_write(caller, (state, tx) => {
     tx.allow_when_full()  // A file has to be picked up before it can be answered.
     pick_up_and_reply(edit state, tx, channel)
   })

@@ -8,11 +8,12 @@ import server/verbs { Verbs }
 import ./access
 import ./expiry
 import ./mailbox { Outcome, Receipt }
+import ./memory { Room }
 import ./names { FileId, Name, Number }
+import ./overdue
 import ./queries { query_of }
 import ./quotas
 import ./revisions { Reason }
-import ./room { Room }
 import ./state { database, State }
 import ./views { RevisionView }
 
@@ -85,9 +86,9 @@ fn reoffer(
   id = FileId { channel, number }
   cutoff = queries.cutoff_alone_in(query_of(request))
   wait_out_circle(caller, request, id, [])
-  memory = Room.measure()
-  expiry.write(caller, (state, tx) => {
-    memory.admit(reoffer_and_reply(edit state, tx, id, revision, body.reason, cutoff))
+  room = Room.measure()
+  overdue.save_then_write(caller, (state, tx) => {
+    room.admit(reoffer_and_reply(edit state, tx, id, revision, body.reason, cutoff))
   })
 }
 
@@ -107,7 +108,7 @@ pub fn reoffer_and_reply(
   }
 
   access.require_part(state, tx, id.channel, :sender)
-  expiry.check_file(state, id, tx.now)
+  overdue.check_file(state, id, tx.now)
   receipt = mailbox.reoffer(edit state, id, revision, reason, tx.now, cutoff)
   if receipt.outcome is not :unchanged { quotas.check(state, tx, uploaded: 0) }
   reply_with(state, id, receipt)
@@ -125,7 +126,7 @@ fn receive(
 ) {
   prerequisites: [FileId] = if purpose is :deposit(named) { named } else { [] }
   wait_out_circle(caller, request, id, prerequisites)
-  memory = Room.measure()
+  room = Room.measure()
   attachments.receive(
     request,
     // The number and the bytes identify a repeat. A reused key mustn't hide that the bytes differ.
@@ -135,7 +136,7 @@ fn receive(
     edit out,
     database,
     (state, tx) => quota_owner(state, tx, id.channel),
-    (state, tx, content) => memory.admit(
+    (state, tx, content) => room.admit(
       store_and_reply(edit state, tx, id, purpose, content, cutoff)
     ),
   )
@@ -144,7 +145,7 @@ fn receive(
 // A circle may run through more overdue files than one change can save, and an upload's change
 // can't be tried again. So this waits beforehand, for those that were overdue when it was asked.
 fn wait_out_circle(caller: SignedIn<Text>, request: Request, id: FileId, prerequisites: [FileId]) {
-  expiry.read(request, (state, now) => {
+  overdue.wait_then_read(request, (state, now) => {
     if not access.may_send(state, caller, id.channel, prerequisites) { return }
     mailbox.check_circle_is_current(state, id, prerequisites, now)
   })

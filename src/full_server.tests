@@ -1,5 +1,6 @@
 // What still works once deposits are refused for lack of room. A scene's shortage of memory leaves
 // none for actions, so test/full_server.py tries those.
+import runtime
 import server/scenarios { Reply, TestClient, main_host, power_loss, start }
 import ./revisions { Action }
 import ./scenes {
