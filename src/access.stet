@@ -8,6 +8,7 @@ import server/config
 import server/http
 import server/saved_state { Tx }
 import server/store { ByIndex, InMemory, Iter, Page, SavedKey }
+import ./admission { Prerequisites }
 import ./explanations { Explanation }
 import ./names { FileId, Name, Number }
 import ./paging { Paging }
@@ -81,10 +82,12 @@ pub fn may_send(
   state: State,
   caller: http.SignedIn<Text>,
   channel: Name,
-  prerequisites: [FileId],
+  prerequisites: Prerequisites,
 ) -> Bool {
-  part_of_caller(state, caller, channel) is some(:sender)
-    and prerequisites.all(id => part_of_caller(state, caller, id.channel) is not none)
+  part_of_caller(state, caller, channel) is some(:sender) and match prerequisites {
+    :named(ids) => ids.all(id => part_of_caller(state, caller, id.channel) is not none)
+    :stored => true
+  }
 }
 
 pub fn part_of_caller(state: State, caller: http.SignedIn<Text>, channel: Name) -> Part? {

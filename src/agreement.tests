@@ -3,6 +3,7 @@ import error
 import random
 import server/attachments { fake_file }
 import ./access { Reader }
+import ./admission { Prerequisites }
 import ./endings { Ending }
 import ./expiry
 import ./explanations { Explanation }
@@ -37,8 +38,8 @@ fn caught_up<T>(
   }
 }
 
-fn prepare_to_send(edit state: State, id: FileId, after: [FileId], now: Moment) {
-  caught_up(edit state, now, current => mailbox.check_circle_is_current(current, id, after, now))
+fn prepare_to_send(edit state: State, id: FileId, after: Prerequisites, now: Moment) {
+  caught_up(edit state, now, current => admission.check_circle_is_current(current, id, after, now))
   expiry.expire(edit state, id, now)
 }
 
@@ -82,7 +83,7 @@ fn step(edit state: State, edit model: List<Sent>, edit rng: random.Rng, now: Mo
   match rng.below(11) {
     0 | 1 => {
       after = List.filled_by(rng.below(3), _ => draw_id(edit rng))
-      prepare_to_send(edit state, id, after, now)
+      prepare_to_send(edit state, id, :named(after), now)
       outcome = "{mailbox.deposit(edit state, id, content, after, now, cutoff).outcome}" catch e {
         refusal(e)
       }
@@ -91,7 +92,7 @@ fn step(edit state: State, edit model: List<Sent>, edit rng: random.Rng, now: Mo
     }
     2 => {
       revision = max(1, under(model, id).size + [1, 1, 1, 0, 2][rng.below(5)])
-      prepare_to_send(edit state, id, [], now)
+      prepare_to_send(edit state, id, :stored, now)
       outcome = "{mailbox.correct(edit state, id, revision, content, now, cutoff).outcome}" catch e {
         refusal(e)
       }
@@ -101,7 +102,7 @@ fn step(edit state: State, edit model: List<Sent>, edit rng: random.Rng, now: Mo
     3 | 4 | 5 => step_pickup(edit state, edit model, id.channel, now)
     6 => {
       revision = max(1, under(model, id).size + [0, 0, 0, -1, 1][rng.below(5)])
-      prepare_to_send(edit state, id, [], now)
+      prepare_to_send(edit state, id, :stored, now)
       outcome = "{mailbox.reoffer(edit state, id, revision, "again", now, cutoff).outcome}" catch e {
         refusal(e)
       }
@@ -167,7 +168,7 @@ fn expect_advice_works(state: State, last: Explanation, now: Moment) {
   }
 
   expect last.waiting_on == sender_of(id.channel)
-  prepare_to_send(edit tried, id, [], now)
+  prepare_to_send(edit tried, id, :stored, now)
   if tried.files.get(id) is some(file) {
     expect mailbox.reoffer(edit tried, id, file.revisions.size, "as asked", now) succeeds
   } else {

@@ -16,6 +16,8 @@ pub type Outcome = deposited | unchanged | replaced | reversal | resubmission
 
 pub data Receipt { outcome: Outcome, revision: Number }
 
+pub fn Receipt.is_new_revision(self) -> Bool { @outcome is not :unchanged }
+
 pub spec fn revision_at(state: State, id: FileId, revision: Int) -> Revision? {
   state.files.row(id)?.revisions.get(revision - 1)
 }
@@ -112,13 +114,6 @@ fn refuse_circle(state: State, id: FileId, prerequisites: [FileId]) {
   if circles.would_wait_for_itself(state, id, prerequisites) {
     fail error.conflict("that file would end up waiting for itself", code: "circular_wait")
   }
-}
-
-// Fails if a new revision would be refused for a circle, which an unsaved expiry may have broken.
-pub fn check_circle_is_current(state: State, id: FileId, prerequisites: [FileId], now: Moment) {
-  if not expiry.is_any_overdue(state, now) { return }  // This saves a second search.
-  waits: List<FileId> = state.files.get(id)?.prerequisites else copy prerequisites
-  if circles.would_wait_for_itself(state, id, waits) { overdue.check_every_file(state, now) }
 }
 
 fn close_gap(edit state: State, name: Name) {

@@ -1,26 +1,14 @@
 // How memory is shared out as it fills, so that recalls, answers and expiries can still be saved.
-import error
 import runtime
-import server/http { Response }
 
 // The store refuses most changes from 75% of the limit, and those three from 77%. But saving many
 // expiries can take more than the difference, so new revisions stop sooner.
 const percent_for_revisions = 71
 
-// A change can't ask about memory, so this is measured before it.
-pub type Room { is_full: Bool }
-
-pub fn Room.measure() -> Room {
-  is_full = runtime.read(:memory_long_lived) is some(used)
+pub fn is_full_for_revisions() -> Bool {
+  runtime.read(:memory_long_lived) is some(used)
     and runtime.read(:memory_limit) is some(limit)
     and used >= limit / 100 * percent_for_revisions
-  Room { is_full }
-}
-
-// Fails the change if it has added a revision that there's no room for. A resend adds none.
-pub fn Room.admit(self, take reply: Response) -> Response {
-  if @is_full and reply.status == 201 { fail error.new(507, "memory is full", code: "memory") }
-  reply
 }
 
 const largest_batch = 500  // Other writers wait for a batch.

@@ -5,6 +5,7 @@ import server/http { SignedIn }
 import server/saved_state { Tx }
 import ./access { Reader }
 import ./actions
+import ./admission { Admission }
 import ./cutoff_list
 import ./endings
 import ./explanations
@@ -137,6 +138,7 @@ pub fn reoffering_keeps_secrets(
   edit one: State,
   edit other: State,
   tx: Tx,
+  admission: Admission,
   id: FileId,
   revision: Number,
   reason: Reason,
@@ -144,8 +146,11 @@ pub fn reoffering_keeps_secrets(
 ) -> ProofOnly<Bool> fails nothing {
   claim if tx.role == 0 and differ_in_secret(old one, old other, tx.user_id, id) { result }
 
-  first = outcome(() => sending.reoffer_and_reply(edit one, tx, id, revision, reason, cutoff))
-  second = outcome(() => sending.reoffer_and_reply(edit other, tx, id, revision, reason, cutoff))
+  first =
+    outcome(() => sending.reoffer_and_reply(edit one, tx, admission, id, revision, reason, cutoff))
+  second = outcome(
+    () => sending.reoffer_and_reply(edit other, tx, admission, id, revision, reason, cutoff)
+  )
   proof_only(identical(first, second))
 }
 

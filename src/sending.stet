@@ -6,13 +6,12 @@ import server/rules
 import server/saved_state { Tx }
 import server/verbs { Verbs }
 import ./access
+import ./admission { Admission }
 import ./expiry
 import ./mailbox { Outcome, Receipt }
-import ./memory { Room }
 import ./names { FileId, Name, Number }
 import ./overdue
 import ./queries { query_of }
-import ./quotas
 import ./revisions { Reason }
 import ./state { database, State }
 import ./views { RevisionView }
@@ -85,16 +84,16 @@ fn reoffer(
 
   id = FileId { channel, number }
   cutoff = queries.cutoff_alone_in(query_of(request))
-  wait_out_circle(caller, request, id, [])
-  room = Room.measure()
+  admission = Admission.begin(caller, request, id, :stored)
   overdue.save_then_write(caller, (state, tx) => {
-    room.admit(reoffer_and_reply(edit state, tx, id, revision, body.reason, cutoff))
+    reoffer_and_reply(edit state, tx, admission, id, revision, body.reason, cutoff)
   })
 }
 
 pub fn reoffer_and_reply(
   edit state: State,
   tx: Tx,
+  admission: Admission,
   id: FileId,
   revision: Number,
   reason: Reason,
@@ -110,7 +109,7 @@ pub fn reoffer_and_reply(
   access.require_part(state, tx, id.channel, :sender)
   overdue.check_file(state, id, tx.now)
   receipt = mailbox.reoffer(edit state, id, revision, reason, tx.now, cutoff)
-  if receipt.outcome is not :unchanged { quotas.check(state, tx, uploaded: 0) }
+  admission.finish(state, tx, receipt, uploaded: 0)
   reply_with(state, id, receipt)
 }
 
@@ -124,9 +123,11 @@ fn receive(
   purpose: Purpose,
   cutoff: Moment?,
 ) {
-  prerequisites: [FileId] = if purpose is :deposit(named) { named } else { [] }
-  wait_out_circle(caller, request, id, prerequisites)
-  room = Room.measure()
+  admission = Admission.begin(caller, request, id, match purpose {
+    :deposit(prerequisites) => :named(prerequisites)
+    :correction(_) => :stored
+  })
+
   attachments.receive(
     request,
     // The number and the bytes identify a repeat. A reused key mustn't hide that the bytes differ.
@@ -136,19 +137,16 @@ fn receive(
     edit out,
     database,
     (state, tx) => quota_owner(state, tx, id.channel),
-    (state, tx, content) => room.admit(
-      store_and_reply(edit state, tx, id, purpose, content, cutoff)
+    (state, tx, content) => store_and_reply(
+      edit state,
+      tx,
+      admission,
+      id,
+      purpose,
+      content,
+      cutoff,
     ),
   )
-}
-
-// A circle may run through more overdue files than one change can save, and an upload's change
-// can't be tried again. So this waits beforehand, for those that were overdue when it was asked.
-fn wait_out_circle(caller: SignedIn<Text>, request: Request, id: FileId, prerequisites: [FileId]) {
-  overdue.wait_then_read(request, (state, now) => {
-    if not access.may_send(state, caller, id.channel, prerequisites) { return }
-    mailbox.check_circle_is_current(state, id, prerequisites, now)
-  })
 }
 
 // This refuses anyone but the sender before the body is read.
@@ -162,6 +160,7 @@ data ReceiptView is Json { outcome: Outcome, file: RevisionView }
 fn store_and_reply(
   edit state: State,
   tx: Tx,
+  admission: Admission,
   id: FileId,
   purpose: Purpose,
   content: attachments.File,
@@ -191,7 +190,7 @@ fn store_and_reply(
     :correction(revision) => mailbox.correct(edit state, id, revision, content, tx.now, cutoff)
   }
 
-  if receipt.outcome is not :unchanged { quotas.check(state, tx, uploaded: content.blob.size) }
+  admission.finish(state, tx, receipt, uploaded: content.blob.size)
   reply_with(state, id, receipt)
 }
 
