@@ -7,6 +7,7 @@ import ./admission { Prerequisites }
 import ./endings { Ending }
 import ./expiry
 import ./explanations { Explanation }
+import ./holdups
 import ./mailbox
 import ./model {
   channels, Ended, find_due, find_out, highest, highest_ahead_of, is_deadlocked, model_act,
@@ -179,7 +180,7 @@ fn expect_advice_works(state: State, last: Explanation, now: Moment) {
 // Every channel with an unsettled file is explained, down to a party that can act.
 fn expect_explained(state: State, model: [Sent], channel: Text, now: Moment) {
   var shown = copy state
-  caught_up(edit shown, now, current => explanations.check_current(current, channel, staff, now))
+  caught_up(edit shown, now, current => holdups.check_current(current, channel, staff, now))
   chain = explanations.explain(shown, channel, staff)
   if chain.last() is some(last) { expect_advice_works(shown, last, now) }
   expect model_explain(model, channel) == chain.map(each => Why {

@@ -5,7 +5,8 @@ import json { Json }
 import server/http { Created, Later, Reply, Request, Response, SignedIn, Staff }
 import server/verbs { Verbs }
 import ./access { Reader }
-import ./explanations { Explanation, Holdup }
+import ./explanations { Explanation }
+import ./holdups { Holdup }
 import ./names { Name }
 import ./overdue
 import ./paging { Paging, read_list_query }
@@ -94,7 +95,7 @@ fn stored_view(state: State, name: Name, caller: SignedIn<Text>) -> ChannelView 
 
 fn current_view(state: State, name: Name, caller: SignedIn<Text>, now: Moment) -> ChannelView {
   view = stored_view(state, name, caller)
-  explanations.check_current(state, name, Reader(caller), now)
+  holdups.check_current(state, name, Reader(caller), now)
   view
 }
 

@@ -1,12 +1,10 @@
 // Says why a channel isn't moving, and who has to act.
 import json { Json }
 import ./access { Reader }
-import ./circles
 import ./endings { Ending }
-import ./expiry
+import ./holdups { Holdup }
 import ./mailbox
 import ./names { FileId, Name }
-import ./overdue
 import ./revisions { Event }
 import ./state { State }
 import ./turns { Turn }
@@ -34,14 +32,10 @@ pub data Explanation is Json {
   message: Text,
 }
 
-// What one explanation is about. If the turn is held by a void prerequisite, `higher` is the
-// highest number in that file's channel which has to be accepted before it can go again.
-pub data Holdup { turn: Turn, higher: FileId? = none }
-
 // Returns a channel's explanation, and then those of the channels that it's waiting for, down to
 // the one where somebody has to act. It's empty only for a channel whose files are all settled.
 pub fn explain(state: State, channel: Name, reader: Reader) -> List<Explanation> {
-  spec chain = follow_waits(state, channel, reader)
+  spec chain = holdups.follow_waits(state, channel, reader)
   claim result.size == chain.size and every at, each in result { explains(state, chain[at], each) }
   claim every at, each in result { tells_ending(state, chain[at].turn, reader, each) }
   claim every each in result {
@@ -53,18 +47,7 @@ pub fn explain(state: State, channel: Name, reader: Reader) -> List<Explanation>
   claim result.is_empty() == (turns.turn_in(state, channel) is :idle)
   claim if result.last() is some(last) { last.waiting_on is not none }
 
-  follow_waits(state, channel, reader).map(holdup => explain_holdup(state, holdup, reader))
-}
-
-// Fails if an expiry that isn't saved yet would change the channel's explanation.
-pub fn check_current(state: State, channel: Name, reader: Reader, now: Moment) {
-  if not expiry.is_any_overdue(state, now) { return }  // This saves a second search.
-  for holdup in follow_waits(state, channel, reader) {
-    overdue.check_turn(state, holdup.turn, now)
-
-    // The wait for a higher number may run through any file, and an expiry can only end it.
-    if holdup.higher is not none { overdue.check_every_file(state, now) }
-  }
+  holdups.follow_waits(state, channel, reader).map(holdup => explain_holdup(state, holdup, reader))
 }
 
 // Whether it gives the turn's true cause, its files, and the party that can end the wait.
@@ -89,7 +72,7 @@ pub spec fn explains(state: State, holdup: Holdup, given: Explanation) -> Bool {
         } else {
           cause_of_waiting_for(state, needed)
         })
-      and if leads_on(state, holdup) {
+      and if holdups.leads_on(state, holdup) {
         given.waiting_on is none
       } else {
         // If what it needs can never be sent, only its own recall ends the wait.
@@ -115,109 +98,13 @@ spec fn tells_ending(state: State, turn: Turn, reader: Reader, given: Explanatio
     )
 }
 
-spec fn cause_of_waiting_for(state: State, needed: FileId) -> Cause {
+pub spec fn cause_of_waiting_for(state: State, needed: FileId) -> Cause {
   if state.files.row(needed) is none { return :prerequisite_missing }
   if turns.is_settled(state, needed) { :prerequisite_void } else { :prerequisite_pending }
 }
 
-spec fn leads_on(state: State, holdup: Holdup) -> Bool {
-  :held(_, needed) = holdup.turn else return false
-  cause_of_waiting_for(state, holdup.higher else needed) is :prerequisite_pending
-}
-
-spec fn leads_to(state: State, holdup: Holdup, next: Turn) -> Bool {
-  leads_on(state, holdup)
-    and holdup.turn is :held(_, needed)
-    and next == turns.turn_in(state, needed.channel)
-}
-
-fn follow_waits(state: State, channel: Name, reader: Reader) -> List<Holdup> {
-  // It starts at this channel, and goes on for as long as the file that's awaited is pending.
-  claim (result.first()?.turn else Turn.idle) == turns.turn_in(state, channel)
-  claim every holdup in result {
-    holdup.turn is not :idle and names_true_blocker(state, holdup, reader)
-  }
-
-  claim every at in 1..result.size { leads_to(state, result[at - 1], result[at].turn) }
-  claim if result.last() is some(last) { not leads_on(state, last) }
-
-  // It meets a circle only if there is one, which `State.rules` rules out.
-  claim before panic_at_circle() { not circles.has_no_circle(state.files) }
-
-  proof circles.waits_add_up(state.files)
-  proof circles.way_back_is_circle(state.files)
-  var chain = List<Holdup>(), turn = turns.turn_in(state, channel)
-  while turn is not :idle {
-    invariant if chain.last() is some(last) { leads_to(state, last, turn) and turn is not :idle }
-    invariant if turn is :held(front, needed) { circles.waits_for(state.files, front, needed) }
-
-    // So if this turn has come before, its file waits for itself.
-    invariant every earlier in chain {
-      earlier.turn is :held(passed, _)
-        and if turn is :held(front, _) { circles.awaits(state.files, passed, front) }
-    }
-
-    if chain.any(earlier => earlier.turn == turn) { panic_at_circle() }
-    holdup = holdup_at(state, turn, reader)
-    chain.push(holdup)
-    :held(_, needed) = turn else break
-    if state.files.get(holdup.higher else needed)?.is_settled() != false { break }
-    next = turns.turn_in(state, needed.channel)
-    proof next_front_is_awaited(state, holdup, reader, next)
-    turn = next
-  }
-
-  chain
-}
-
-// A pending file is at the front of its channel, or waits for the one that is.
-proof fn next_front_is_awaited(state: State, holdup: Holdup, reader: Reader, next: Turn) {
-  require names_true_blocker(state, holdup, reader), leads_to(state, holdup, next)
-  require holdup.turn is :held(id, needed) and circles.waits_for(state.files, id, needed)
-
-  claim if (holdup.turn, next) is (:held(id, _), :held(front, _)) {
-    circles.awaits(state.files, id, front)
-  }
-
-  (:held(id, needed), :held(front, _)) = (holdup.turn, next) else return
-  circles.waits_add_up(state.files)
-  awaited = holdup.higher else needed
-  prove front == awaited or circles.waits_for(state.files, awaited, front)
-}
-
-// Only an operator is told of a higher number, which a void prerequisite really waits for.
-// Whichever of the two an operator is told to have sent again, that closes no circle.
-spec fn names_true_blocker(state: State, holdup: Holdup, reader: Reader) -> Bool {
-  :held(_, needed) = holdup.turn else return holdup.higher is none
-  if reader.role < 1
-      or not circles.is_void(state.files, needed)
-      or not mailbox.has_revisions_left(state, needed) {
-    return holdup.higher is none
-  }
-
-  circles.is_highest_awaited(state.files, needed, holdup.higher)
-    and if circles.has_no_circle(state.files) {
-      circles.may_go_again(state.files, holdup.higher else needed)
-    }
-}
-
-pub fn holdup_at(state: State, turn: Turn, reader: Reader) -> Holdup {
-  claim result.turn == turn and names_true_blocker(state, result, reader)
-
-  :held(_, needed) = turn else return Holdup { turn }
-  if not reader.may_follow_waits() { return Holdup { turn } }
-  may_be_corrected = state.files.read(needed, file => {
-    file.progress() is :void and file.revisions.size < mailbox.max_revisions
-  })
-
-  if may_be_corrected != true { return Holdup { turn } }
-  Holdup { turn, higher: circles.highest_awaited(state, needed) }
-}
-
-fn panic_at_circle() -> never { panic("files wait for each other in a circle") }
-
 pub fn explain_holdup(state: State, holdup: Holdup, reader: Reader) -> Explanation {
-  claim if names_true_blocker(state, holdup, reader) { explains(state, holdup, result) }
+  claim if holdups.names_true_blocker(state, holdup, reader) { explains(state, holdup, result) }
   claim tells_ending(state, holdup.turn, reader, result)
 
   match holdup.turn {

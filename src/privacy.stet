@@ -9,6 +9,7 @@ import ./admission { Admission }
 import ./cutoff_list
 import ./endings
 import ./explanations
+import ./holdups
 import ./mailbox
 import ./names { FileId, Number }
 import ./overdue { Overdue }
@@ -173,8 +174,8 @@ pub fn explaining_keeps_secrets(
   }
 
   turn = Turn.held(id, needed)
-  first = explanations.explain_holdup(one, explanations.holdup_at(one, turn, reader), reader)
-  second = explanations.explain_holdup(other, explanations.holdup_at(other, turn, reader), reader)
+  first = explanations.explain_holdup(one, holdups.holdup_at(one, turn, reader), reader)
+  second = explanations.explain_holdup(other, holdups.holdup_at(other, turn, reader), reader)
   if (one.files.get(needed), other.files.get(needed)) is (some(file), some(other_file)) {
     proof ending_keeps_secrets(file, other_file)
   }
