@@ -73,13 +73,13 @@ pub spec fn may_go_again(files: Files, id: FileId) -> Bool {
   }
 }
 
-pub spec fn is_highest_awaited(files: Files, id: FileId, found: FileId?) -> Bool {
-  (if found is some(higher) {
-    higher != id and would_hold_up(files, id, higher) and awaits(files, id, higher)
-  })
+// Whether `found` is the highest number that a void file both waits for and would hold up, or the
+// file itself if there's none.
+pub spec fn is_highest_awaited(files: Files, id: FileId, found: FileId) -> Bool {
+  (found == id or (would_hold_up(files, id, found) and awaits(files, id, found)))
     and every other: FileId {
       if has_no_circle(files) and awaits(files, id, other) and would_hold_up(files, id, other) {
-        found is some(higher) and other.number <= higher.number
+        found != id and other.number <= found.number
       }
     }
 }
@@ -124,11 +124,11 @@ pub fn would_wait_for_itself(state: State, id: FileId, prerequisites: [FileId]) 
 }
 
 // Returns the highest number above a void file in its channel that its next revision would wait
-// for. That revision would go ahead of them all, so it's refused as a circle until they're
-// accepted.
-pub fn highest_awaited(state: State, id: FileId) -> FileId? {
+// for, or else the file itself. That revision would go ahead of them all, so it's refused as a
+// circle until they're accepted.
+pub fn highest_awaited(state: State, id: FileId) -> FileId {
   claim is_highest_awaited(state.files, id, result)
-  claim if has_no_circle(state.files) { may_go_again(state.files, result else id) }
+  claim if has_no_circle(state.files) { may_go_again(state.files, result) }
 
   proof waits_add_up(state.files)
   proof way_back_is_circle(state.files)
@@ -145,7 +145,7 @@ pub fn highest_awaited(state: State, id: FileId) -> FileId? {
         and is_covered(state.files, reached, seen, highest))
 
     // An older build's data may have a circle, which no acceptance would end.
-    if needed == id and seen.has(id) { return none }
+    if needed == id and seen.has(id) { return id }
     if not visit(state, needed, edit seen, edit to_follow) { continue }
     if needed.channel == id.channel and needed.number > highest.number { highest = needed }
     reach(state, needed, edit reached, edit to_follow)
@@ -153,7 +153,7 @@ pub fn highest_awaited(state: State, id: FileId) -> FileId? {
 
   proof all_awaited_is_covered(state.files, reached, seen, id)
   proof all_awaited_is_covered(state.files, reached, seen, highest)
-  if highest == id { none } else { highest }
+  highest
 }
 
 // Returns whether a search has to go on to the files before this one, and adds its prerequisites if

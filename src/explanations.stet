@@ -1,12 +1,12 @@
-// Says why a channel isn't moving, and who has to act.
+// Says why a channel isn't moving, and who has to act, from what holdups.stet finds.
 import json { Json }
 import ./access { Reader }
 import ./endings { Ending }
 import ./holdups { Holdup }
 import ./mailbox
 import ./names { FileId, Name }
-import ./revisions { Event }
-import ./state { State }
+import ./revisions { Event, Status }
+import ./state { Channel, State }
 import ./turns { Turn }
 
 pub table Cause          | is_about_prerequisite: Bool {
@@ -30,24 +30,6 @@ pub data Explanation is Json {
   waiting_on: Text?,
   ended: Ending? = none,
   message: Text,
-}
-
-// Returns a channel's explanation, and then those of the channels that it's waiting for, down to
-// the one where somebody has to act. It's empty only for a channel whose files are all settled.
-pub fn explain(state: State, channel: Name, reader: Reader) -> List<Explanation> {
-  spec chain = holdups.follow_waits(state, channel, reader)
-  claim result.size == chain.size and every at, each in result { explains(state, chain[at], each) }
-  claim every at, each in result { tells_ending(state, chain[at].turn, reader, each) }
-  claim every each in result {
-    if each.ended is some(ending) {
-      ending.status is :expired | :withdrawn | :rejected | :recalled
-    }
-  }
-
-  claim result.is_empty() == (turns.turn_in(state, channel) is :idle)
-  claim if result.last() is some(last) { last.waiting_on is not none }
-
-  holdups.follow_waits(state, channel, reader).map(holdup => explain_holdup(state, holdup, reader))
 }
 
 // Whether it gives the turn's true cause, its files, and the party that can end the wait.
@@ -77,7 +59,7 @@ pub spec fn explains(state: State, holdup: Holdup, given: Explanation) -> Bool {
       } else {
         // If what it needs can never be sent, only its own recall ends the wait.
         is_final = given.cause is :prerequisite_void
-          and not mailbox.has_revisions_left(state, holdup.higher else needed)
+          and not mailbox.has_revisions_left(state, holdup.blocker)
         channel = if is_final { id.channel } else { needed.channel }
         state.channels.row(channel) is some(ends) and given.waiting_on == ends.sender
       }
@@ -98,114 +80,117 @@ spec fn tells_ending(state: State, turn: Turn, reader: Reader, given: Explanatio
     )
 }
 
-pub spec fn cause_of_waiting_for(state: State, needed: FileId) -> Cause {
+spec fn cause_of_waiting_for(state: State, needed: FileId) -> Cause {
   if state.files.row(needed) is none { return :prerequisite_missing }
   if turns.is_settled(state, needed) { :prerequisite_void } else { :prerequisite_pending }
+}
+
+// Returns a channel's explanation, and then those of the channels that it's waiting for, down to
+// the one where somebody has to act. It's empty only for a channel whose files are all settled.
+pub fn explain(state: State, channel: Name, reader: Reader) -> List<Explanation> {
+  spec chain = holdups.follow_waits(state, channel, reader)
+  claim result.size == chain.size and every at, each in result { explains(state, chain[at], each) }
+  claim every at, each in result { tells_ending(state, chain[at].turn, reader, each) }
+  claim every each in result {
+    if each.ended is some(ending) {
+      ending.status is :expired | :withdrawn | :rejected | :recalled
+    }
+  }
+
+  claim result.is_empty() == (turns.turn_in(state, channel) is :idle)
+  claim if result.last() is some(last) { last.waiting_on is not none }
+
+  holdups.follow_waits(state, channel, reader).map(holdup => explain_holdup(state, holdup, reader))
 }
 
 pub fn explain_holdup(state: State, holdup: Holdup, reader: Reader) -> Explanation {
   claim if holdups.names_true_blocker(state, holdup, reader) { explains(state, holdup, result) }
   claim tells_ending(state, holdup.turn, reader, result)
 
-  match holdup.turn {
-    :idle => panic("an idle channel has nothing to explain")
-    :due(id) => {
-      receiver = state.stored_channel(id.channel).receiver
-      about(state, id, :awaiting_pickup, none, receiver, "is ready for {receiver} to pick up")
-    }
-    :out(id) => explain_out(state, id)
-    :gap(id, missing) => {
-      sender = state.stored_channel(missing.channel).sender
-      words = "comes after {missing.text()}, which {sender} hasn't deposited"
-      about(state, id, :missing_file, missing, sender, words)
-    }
-    :held(id, needed) => explain_held(state, id, needed, holdup.higher, reader)
-  }
-}
-
-fn explain_out(state: State, id: FileId) -> Explanation {
-  receiver = state.stored_channel(id.channel).receiver
-  if latest_event(state, id).status is :recall_requested {
-    words = "was picked up, and {receiver} hasn't answered the request to recall it"
-    return about(state, id, :awaiting_recall_answer, none, receiver, words)
+  (front, needs) = (holdup.turn.front(), holdup.turn.needs())
+  event = latest_event(state, front)
+  cause = cause_of(holdup, event.status)
+  ended = if cause is :prerequisite_void and needs is some(needed) {
+    ending_for(state, needed, reader)
+  } else {
+    none
   }
 
-  words = "was picked up, and {receiver} hasn't accepted or rejected it"
-  about(state, id, :awaiting_answer, none, receiver, words)
-}
-
-fn explain_held(
-  state: State,
-  id: FileId,
-  needed: FileId,
-  higher: FileId?,
-  reader: Reader,
-) -> Explanation {
-  ends = state.stored_channel(needed.channel)
-  supplier = ends.sender
-  prerequisite = state.files.get(needed) else {
-    words = "waits for {needed.text()}, which {supplier} hasn't deposited"
-    return about(state, id, :prerequisite_missing, needed, supplier, words)
-  }
-
-  if not prerequisite.is_settled() {
-    words = "waits for {needed.text()}, which isn't settled"
-    return about(state, id, :prerequisite_pending, needed, none, words)
-  }
-
-  ended = endings.latest_known(prerequisite, access.part_of_reader(ends, reader))
-  (waiting_on, advice) = way_out(state, id, needed, higher)
-  words = "waits for {needed.text()}, {ended?.words() else "which came to nothing"}, {advice}"
-  about(state, id, :prerequisite_void, needed, waiting_on, words, ended)
-}
-
-// Returns who can end a file's wait for a void one, unless the next explanation tells that, and
-// how.
-fn way_out(state: State, id: FileId, needed: FileId, higher: FileId?) -> (Text?, Text) {
-  sender = state.stored_channel(id.channel).sender
-  supplier = state.stored_channel(needed.channel).sender
-  recall = "{sender} has to recall {id.text()}"
-  first = higher else {
-    if state.stored_file(needed).revisions.size >= mailbox.max_revisions {
-      return (sender, "and can't be corrected again, so {recall}")
-    }
-
-    return (supplier, "so {supplier} has to correct or reoffer that, or {recall}")
-  }
-
-  problem = "and can't go again yet: {first.text()} has to be accepted first"
-  file = state.files.get(first)
-    else return (supplier, "{problem}, so {supplier} has to deposit {first.text()}, or {recall}")
-  if not file.is_settled() { return (none, problem) }
-  if file.revisions.size >= mailbox.max_revisions {
-    return (sender, "{problem}, but has no revisions left, so {recall}")
-  }
-
-  (supplier, "{problem}, so {supplier} has to correct or reoffer {first.text()}, or {recall}")
-}
-
-fn about(
-  state: State,
-  id: FileId,
-  cause: Cause,
-  needs: FileId?,
-  waiting_on: Text?,
-  words: Str,
-  ended: Ending? = none,
-) -> Explanation {
   Explanation {
     cause,
-    file: id.text(),
-    since: latest_event(state, id).at,
+    file: front.text(),
+    since: event.at,
     needs: needs?.text(),
-    waiting_on,
+    waiting_on: holdups.party_to_act(state, holdup),
+    message: message_for(state, holdup, cause, ended),
     ended,
-    message: "{id.text()} {words}.",
   }
+}
+
+// `status` is that of the file at the front.
+fn cause_of(holdup: Holdup, status: Status) -> Cause {
+  match holdup.turn {
+    :idle => panic("an idle channel has nothing to explain")
+    :due(_) => :awaiting_pickup
+    :out(_) if status is :recall_requested => :awaiting_recall_answer
+    :out(_) => :awaiting_answer
+    :gap(_, _) => :missing_file
+    :held(_, needed) if holdup.blocker != needed => :prerequisite_void
+    :held(_, _) => match holdup.standing {
+      :missing => :prerequisite_missing
+      :pending => :prerequisite_pending
+      :correctable | :out_of_revisions => :prerequisite_void
+      :accepted => panic("an accepted file holds nothing up")
+    }
+  }
+}
+
+fn ending_for(state: State, void: FileId, reader: Reader) -> Ending? {
+  part = access.part_of_reader(state.stored_channel(void.channel), reader)
+  endings.latest_known(state.stored_file(void), part)
 }
 
 fn latest_event(state: State, id: FileId) -> Event {
   file = state.stored_file(id)
   revision = file.first_unsettled() else panic("a settled file has the turn")
   file.revisions[revision - 1].history.last() else panic("a revision has no history")
+}
+
+fn message_for(state: State, holdup: Holdup, cause: Cause, ended: Ending?) -> Text {
+  (file, blocker) = (holdup.turn.front().text(), holdup.blocker.text())
+  Channel { sender, receiver, .. } = state.stored_channel(holdup.blocker.channel)
+  match cause {
+    :awaiting_pickup => "{file} is ready for {receiver} to pick up."
+    :awaiting_answer => "{file} was picked up, and {receiver} hasn't accepted or rejected it."
+    :awaiting_recall_answer =>
+      "{file} was picked up, and {receiver} hasn't answered the request to recall it."
+    :missing_file => "{file} comes after {blocker}, which {sender} hasn't deposited."
+    :prerequisite_missing => "{file} waits for {blocker}, which {sender} hasn't deposited."
+    :prerequisite_pending => "{file} waits for {blocker}, which isn't settled."
+    :prerequisite_void => void_message(state, holdup, ended)
+  }
+}
+
+fn void_message(state: State, holdup: Holdup, ended: Ending?) -> Text {
+  :held(id, needed) = holdup.turn else panic("only a held file waits for a void one")
+  (blocker, supplier) = (holdup.blocker.text(), state.stored_channel(needed.channel).sender)
+  how_it_ended = ended?.words() else "which came to nothing"
+  waits = "{id.text()} waits for {needed.text()}, {how_it_ended}"
+  recall = "{state.stored_channel(id.channel).sender} has to recall {id.text()}"
+  if holdup.blocker == needed {
+    return if holdup.standing is :out_of_revisions {
+      "{waits}, and can't be corrected again, so {recall}."
+    } else {
+      "{waits}, so {supplier} has to correct or reoffer that, or {recall}."
+    }
+  }
+
+  stuck = "{waits}, and can't go again yet: {blocker} has to be accepted first"
+  match holdup.standing {
+    :pending => "{stuck}."
+    :missing => "{stuck}, so {supplier} has to deposit {blocker}, or {recall}."
+    :correctable => "{stuck}, so {supplier} has to correct or reoffer {blocker}, or {recall}."
+    :out_of_revisions => "{stuck}, but has no revisions left, so {recall}."
+    :accepted => panic("an accepted file holds nothing up")
+  }
 }

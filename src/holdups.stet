@@ -1,39 +1,49 @@
-// Finds what holds a channel up. explanations.stet puts that into words.
+// Finds what holds a channel up, and who has to act. explanations.stet puts that into words.
 part proofs/holdups
 
 import ./access { Reader }
 import ./circles
 import ./expiry
-import ./explanations { cause_of_waiting_for }
 import ./mailbox
 import ./names { FileId, Name }
 import ./overdue
 import ./state { State }
 import ./turns { Turn }
 
-// What one explanation is about. If the turn is held by a void prerequisite, `higher` is the
-// highest number in that file's channel which has to be accepted before it can go again.
-pub data Holdup { turn: Turn, higher: FileId? = none }
+// How a file stands, for one that waits for it. The last two are both void, but only the first of
+// them can be corrected or reoffered.
+pub type Standing = missing | pending | accepted | correctable | out_of_revisions
+
+// What one step of an explanation is about. `blocker` is the file that has to move first, and
+// `standing` is how that stands. For a held turn it's usually the prerequisite. But a void one may
+// be unable to go again until a higher number in its channel is accepted, and then it's that file.
+pub data Holdup { turn: Turn, blocker: FileId, standing: Standing }
+
+// These four are for claims, and don't share the code's own tests.
+pub spec fn true_standing(state: State, id: FileId) -> Standing {
+  if state.files.row(id) is none { return :missing }
+  if not turns.is_settled(state, id) { return :pending }
+  if not circles.is_void(state.files, id) { return :accepted }
+  if mailbox.has_revisions_left(state, id) { :correctable } else { :out_of_revisions }
+}
 
 // Only an operator is told of a higher number, which a void prerequisite really waits for.
 // Whichever of the two an operator is told to have sent again, that closes no circle.
 pub spec fn names_true_blocker(state: State, holdup: Holdup, reader: Reader) -> Bool {
-  :held(_, needed) = holdup.turn else return holdup.higher is none
-  if reader.role < 1
-      or not circles.is_void(state.files, needed)
-      or not mailbox.has_revisions_left(state, needed) {
-    return holdup.higher is none
+  Holdup { turn, blocker, standing } = holdup
+  standing == true_standing(state, blocker) and match turn {
+    :idle => false
+    :held(_, needed)
+      if reader.role >= 1
+        and true_standing(state, needed) is :correctable => circles.is_highest_awaited(
+          state.files, needed, blocker,
+        ) and if circles.has_no_circle(state.files) { circles.may_go_again(state.files, blocker) }
+    :due(id) | :out(id) | :gap(_, id) | :held(_, id) => blocker == id
   }
-
-  circles.is_highest_awaited(state.files, needed, holdup.higher)
-    and if circles.has_no_circle(state.files) {
-      circles.may_go_again(state.files, holdup.higher else needed)
-    }
 }
 
 pub spec fn leads_on(state: State, holdup: Holdup) -> Bool {
-  :held(_, needed) = holdup.turn else return false
-  cause_of_waiting_for(state, holdup.higher else needed) is :prerequisite_pending
+  holdup.turn is :held(_, _) and true_standing(state, holdup.blocker) is :pending
 }
 
 spec fn leads_to(state: State, holdup: Holdup, next: Turn) -> Bool {
@@ -42,6 +52,7 @@ spec fn leads_to(state: State, holdup: Holdup, next: Turn) -> Bool {
     and next == turns.turn_in(state, needed.channel)
 }
 
+// Returns a channel's holdup, and then those of the channels that it's waiting for.
 pub fn follow_waits(state: State, channel: Name, reader: Reader) -> List<Holdup> {
   // It starts at this channel, and goes on for as long as the file that's awaited is pending.
   claim (result.first()?.turn else Turn.idle) == turns.turn_in(state, channel)
@@ -71,9 +82,8 @@ pub fn follow_waits(state: State, channel: Name, reader: Reader) -> List<Holdup>
     if chain.any(earlier => earlier.turn == turn) { panic_at_circle() }
     holdup = holdup_at(state, turn, reader)
     chain.push(holdup)
-    :held(_, needed) = turn else break
-    if state.files.get(holdup.higher else needed)?.is_settled() != false { break }
-    next = turns.turn_in(state, needed.channel)
+    if not holdup.is_up_to_next_step() { break }
+    next = turns.turn_in(state, holdup.blocker.channel)
     proof next_front_is_awaited(state, holdup, reader, next)
     turn = next
   }
@@ -81,28 +91,59 @@ pub fn follow_waits(state: State, channel: Name, reader: Reader) -> List<Holdup>
   chain
 }
 
+fn panic_at_circle() -> never { panic("files wait for each other in a circle") }
+
 pub fn holdup_at(state: State, turn: Turn, reader: Reader) -> Holdup {
   claim result.turn == turn and names_true_blocker(state, result, reader)
 
-  :held(_, needed) = turn else return Holdup { turn }
-  if not reader.may_follow_waits() { return Holdup { turn } }
-  may_be_corrected = state.files.read(needed, file => {
-    file.progress() is :void and file.revisions.size < mailbox.max_revisions
-  })
+  nearest = turn.needs() else turn.front()
+  standing = standing_of(state, nearest)
+  if turn is :held(_, _) and standing is :correctable and reader.may_follow_waits() {
+    highest = circles.highest_awaited(state, nearest)
+    return Holdup { turn, blocker: highest, standing: standing_of(state, highest) }
+  }
 
-  if may_be_corrected != true { return Holdup { turn } }
-  Holdup { turn, higher: circles.highest_awaited(state, needed) }
+  Holdup { turn, blocker: nearest, standing }
 }
 
-fn panic_at_circle() -> never { panic("files wait for each other in a circle") }
+fn standing_of(state: State, id: FileId) -> Standing {
+  claim result == true_standing(state, id)
 
-// Fails if an expiry that isn't saved yet would change the channel's explanation.
+  found: Standing? = state.files.read(id, file => match file.progress() {
+    :pending => Standing.pending
+    :accepted => :accepted
+    :void if file.revisions.size < mailbox.max_revisions => :correctable
+    :void => :out_of_revisions
+  })
+
+  found else :missing
+}
+
+// A pending blocker moves when its own channel does.
+fn Holdup.is_up_to_next_step(self) -> Bool { @turn is :held(_, _) and @standing is :pending }
+
+// Returns the party that can end a holdup, unless that's up to the next step.
+pub fn party_to_act(state: State, holdup: Holdup) -> Text? {
+  if holdup.is_up_to_next_step() { return none }
+  ends = state.stored_channel(holdup.blocker.channel)
+  match holdup.turn {
+    :idle => none
+    :due(_) | :out(_) => ends.receiver
+    // If what it needs can never be sent, only its own recall ends the wait.
+    :held(id, _) if holdup.standing is :out_of_revisions => state.stored_channel(id.channel).sender
+    :gap(_, _) | :held(_, _) => ends.sender
+  }
+}
+
+// Fails if an expiry that isn't saved yet would change the channel's holdups.
 pub fn check_current(state: State, channel: Name, reader: Reader, now: Moment) {
   if not expiry.is_any_overdue(state, now) { return }  // This saves a second search.
   for holdup in follow_waits(state, channel, reader) {
     overdue.check_turn(state, holdup.turn, now)
 
     // The wait for a higher number may run through any file, and an expiry can only end it.
-    if holdup.higher is not none { overdue.check_every_file(state, now) }
+    if holdup.turn is :held(_, needed) and holdup.blocker != needed {
+      overdue.check_every_file(state, now)
+    }
   }
 }

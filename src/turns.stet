@@ -9,6 +9,21 @@ pub type Turn =
   | gap(FileId, FileId)   // The first is waiting, but the second, before it, hasn't been deposited.
   | held(FileId, FileId)  // The first is next, but its prerequisite, the second, isn't accepted.
 
+pub fn Turn.front(self) -> FileId {
+  match self {
+    :idle => panic("an idle channel has no file at its front")
+    :due(id) | :out(id) | :gap(id, _) | :held(id, _) => id
+  }
+}
+
+// Returns the file that the one at the front is waiting for.
+pub fn Turn.needs(self) -> FileId? {
+  match self {
+    :idle | :due(_) | :out(_) => none
+    :gap(_, needed) | :held(_, needed) => needed
+  }
+}
+
 // These are for claims, and don't share the code's own tests.
 pub spec fn is_settled(state: State, id: FileId) -> Bool {
   state.files.row(id) is some(file) and every each in file.revisions {

@@ -12,6 +12,5 @@ proof fn next_front_is_awaited(state: State, holdup: Holdup, reader: Reader, nex
 
   (:held(id, needed), :held(front, _)) = (holdup.turn, next) else return
   circles.waits_add_up(state.files)
-  awaited = holdup.higher else needed
-  prove front == awaited or circles.waits_for(state.files, awaited, front)
+  prove front == holdup.blocker or circles.waits_for(state.files, holdup.blocker, front)
 }
