@@ -197,12 +197,14 @@ pub proof fn listing_keeps_secrets(id: FileId, one: File, other: File) {
 
   if not look_alike(one, other) { return }
 
-  // Each list has just the revisions that were picked up, in order, so the two are the same.
   known = views.known_revisions(one, :receiver)
+
+  // This list has just the revisions that were picked up, in order.
   prove every revision: Number {
     known.has(revision) == (picked_up(one, revision) is not none)
   }
 
+  // So does the other, and so the two are the same.
   prove every revision: Number {
     views.known_revisions(other, :receiver).has(revision)
       == (picked_up(other, revision) is not none)
