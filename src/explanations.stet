@@ -108,6 +108,7 @@ pub fn explain_holdup(state: State, holdup: Holdup, reader: Reader) -> Explanati
   claim tells_ending(state, holdup.turn, reader, result)
 
   (front, needs) = (holdup.turn.front(), holdup.turn.needs())
+  ends = state.stored_channel(holdup.blocker.channel)
   event = latest_event(state, front)
   cause = cause_of(holdup, event.status)
   ended = if cause is :prerequisite_void and needs is some(needed) {
@@ -121,8 +122,8 @@ pub fn explain_holdup(state: State, holdup: Holdup, reader: Reader) -> Explanati
     file: front.text(),
     since: event.at,
     needs: needs?.text(),
-    waiting_on: holdups.party_to_act(state, holdup),
-    message: message_for(state, holdup, cause, ended),
+    waiting_on: holdups.party_to_act(state, holdup, ends),
+    message: message_for(state, holdup, ends, cause, ended),
     ended,
   }
 }
@@ -156,9 +157,10 @@ fn latest_event(state: State, id: FileId) -> Event {
   file.revisions[revision - 1].history.last() else panic("a revision has no history")
 }
 
-fn message_for(state: State, holdup: Holdup, cause: Cause, ended: Ending?) -> Text {
+// `ends` are those of the blocker's channel.
+fn message_for(state: State, holdup: Holdup, ends: Channel, cause: Cause, ended: Ending?) -> Text {
   (file, blocker) = (holdup.turn.front().text(), holdup.blocker.text())
-  Channel { sender, receiver, .. } = state.stored_channel(holdup.blocker.channel)
+  Channel { sender, receiver, .. } = ends
   match cause {
     :awaiting_pickup => "{file} is ready for {receiver} to pick up."
     :awaiting_answer => "{file} was picked up, and {receiver} hasn't accepted or rejected it."
@@ -167,13 +169,14 @@ fn message_for(state: State, holdup: Holdup, cause: Cause, ended: Ending?) -> Te
     :missing_file => "{file} comes after {blocker}, which {sender} hasn't deposited."
     :prerequisite_missing => "{file} waits for {blocker}, which {sender} hasn't deposited."
     :prerequisite_pending => "{file} waits for {blocker}, which isn't settled."
-    :prerequisite_void => void_message(state, holdup, ended)
+    :prerequisite_void => void_message(state, holdup, sender, ended)
   }
 }
 
-fn void_message(state: State, holdup: Holdup, ended: Ending?) -> Text {
+// `supplier` is the void file's sender.
+fn void_message(state: State, holdup: Holdup, supplier: Str, ended: Ending?) -> Text {
   :held(id, needed) = holdup.turn else panic("only a held file waits for a void one")
-  (blocker, supplier) = (holdup.blocker.text(), state.stored_channel(needed.channel).sender)
+  blocker = holdup.blocker.text()
   how_it_ended = ended?.words() else "which came to nothing"
   waits = "{id.text()} waits for {needed.text()}, {how_it_ended}"
   recall = "{state.stored_channel(id.channel).sender} has to recall {id.text()}"

@@ -7,7 +7,7 @@ import ./expiry
 import ./mailbox
 import ./names { FileId, Name }
 import ./overdue
-import ./state { State }
+import ./state { Channel, State }
 import ./turns { Turn }
 
 // How a file stands, for one that waits for it. The last two are both void, but only the first of
@@ -31,14 +31,16 @@ pub spec fn true_standing(state: State, id: FileId) -> Standing {
 // Whichever of the two an operator is told to have sent again, that closes no circle.
 pub spec fn names_true_blocker(state: State, holdup: Holdup, reader: Reader) -> Bool {
   Holdup { turn, blocker, standing } = holdup
-  standing == true_standing(state, blocker) and match turn {
+  match turn {
     :idle => false
-    :held(_, needed)
-      if reader.role >= 1
-        and true_standing(state, needed) is :correctable => circles.is_highest_awaited(
-          state.files, needed, blocker,
-        ) and if circles.has_no_circle(state.files) { circles.may_go_again(state.files, blocker) }
-    :due(id) | :out(id) | :gap(_, id) | :held(_, id) => blocker == id
+    :due(id) | :out(id) | :gap(_, id) => blocker == id
+    :held(_, needed) => standing == true_standing(state, blocker)
+      and if reader.role >= 1 and true_standing(state, needed) is :correctable {
+        circles.is_highest_awaited(state.files, needed, blocker)
+          and if circles.has_no_circle(state.files) { circles.may_go_again(state.files, blocker) }
+      } else {
+        blocker == needed
+      }
   }
 }
 
@@ -96,14 +98,20 @@ fn panic_at_circle() -> never { panic("files wait for each other in a circle") }
 pub fn holdup_at(state: State, turn: Turn, reader: Reader) -> Holdup {
   claim result.turn == turn and names_true_blocker(state, result, reader)
 
-  nearest = turn.needs() else turn.front()
-  standing = standing_of(state, nearest)
-  if turn is :held(_, _) and standing is :correctable and reader.may_follow_waits() {
-    highest = circles.highest_awaited(state, nearest)
-    return Holdup { turn, blocker: highest, standing: standing_of(state, highest) }
-  }
+  match turn {
+    :idle => panic("nothing holds an idle channel up")
+    :due(id) | :out(id) => Holdup { turn, blocker: id, standing: :pending }
+    :gap(_, missing) => Holdup { turn, blocker: missing, standing: :missing }
+    :held(_, needed) => {
+      standing = standing_of(state, needed)
+      if standing is :correctable and reader.may_follow_waits() {
+        highest = circles.highest_awaited(state, needed)
+        return Holdup { turn, blocker: highest, standing: standing_of(state, highest) }
+      }
 
-  Holdup { turn, blocker: nearest, standing }
+      Holdup { turn, blocker: needed, standing }
+    }
+  }
 }
 
 fn standing_of(state: State, id: FileId) -> Standing {
@@ -122,10 +130,10 @@ fn standing_of(state: State, id: FileId) -> Standing {
 // A pending blocker moves when its own channel does.
 fn Holdup.is_up_to_next_step(self) -> Bool { @turn is :held(_, _) and @standing is :pending }
 
-// Returns the party that can end a holdup, unless that's up to the next step.
-pub fn party_to_act(state: State, holdup: Holdup) -> Text? {
+// Returns the party that can end a holdup, unless that's up to the next step. `ends` are those of
+// the blocker's channel.
+pub fn party_to_act(state: State, holdup: Holdup, ends: Channel) -> Text? {
   if holdup.is_up_to_next_step() { return none }
-  ends = state.stored_channel(holdup.blocker.channel)
   match holdup.turn {
     :idle => none
     :due(_) | :out(_) => ends.receiver
