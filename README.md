@@ -190,8 +190,8 @@ The reply's `outcome` says what the service decided.
 | Otherwise, one was rejected, was recalled or expired | `resubmission` | `resubmission`: there's nothing to undo |
 
 If the unanswered revision is then rejected or recalled, it's no longer reversed. If the reversal
-itself is rejected, is recalled or expires, its original stands. Files that wait for it then go, and
-the next correction reverses it again. So check a reversal before you undo anything.
+itself is rejected, is recalled or expires, its original stands. It then counts as a met
+prerequisite, and the next correction reverses it again. So check a reversal before you undo anything.
 
 ### Reoffers
 
@@ -255,20 +255,20 @@ memory or disk when deposits are first refused.
 These promises are proved, so they hold for every sequence of requests, and not just those that a test
 tried.
 
-1. **No file goes out of turn.** It's picked up only once every lower number is settled and its
-   prerequisites are accepted, and its first pickup is never at or after its cut-off.
+1. **No file goes out of turn.** A revision's first pickup comes after every lower number is settled and
+   its prerequisites are accepted, and before its cut-off.
 2. **A recall and a pickup never both win.** The receiver can't pick up or download a revision that was
    withdrawn. Once it has picked one up, the sender can't take that back without its agreement.
-3. **Nothing is accepted twice under one number.** A resend changes nothing, and a settled revision is
-   never handed out again. One that's still out is handed out again only as a marked repeat.
+3. **The same bytes are never accepted twice under one number.** A resend adds nothing, and a settled
+   revision is never handed out again. One that's still out is handed out again only as a marked repeat.
 4. **Bytes are never swapped.** Other bytes get in only as a new revision, and one that follows an
    accepted revision is marked as a reversal.
 5. **Only a channel's two ends can download its files.** The receiver can do so only after its pickup.
 6. **A history is never rewritten.** Each event stays as it was recorded.
 
 A bank will also ask about some things that are only tested. Those are that what was confirmed
-survives a crash, that a key signs in as its own party, that recalls still work on a full server, and
-that an explanation is worded rightly.
+survives a crash, that each request runs as the party whose key it has, that recalls still work on a
+full server, and that an explanation is worded rightly.
 
 The proofs take the server library's word for storage, uploads, JSON and sign-in, and say nothing of a
 request that panics, or that runs out of time, memory or disk. `stet prove --thorough` checks them,
