@@ -6,7 +6,7 @@ import server/http { Created, Later, Reply, Request, Response, SignedIn, Staff }
 import server/verbs { Verbs }
 import ./access { Reader }
 import ./explanations { Explanation }
-import ./holdups
+import ./holdups { Holdup }
 import ./names { Name }
 import ./overdue
 import ./paging { Paging, read_list_query }
@@ -75,7 +75,9 @@ fn stored_view(state: State, name: Name, caller: SignedIn<Text>) -> ChannelView 
         caller.id == access.user_id_of(ends.receiver)
           and result.why.size == (if turn is :idle | :held(_, _) { 0 } else { 1 })
           and every step in result.why {
-            explanations.explains(state, holdups.holdup_at(state, turn, Reader(caller)), step)
+            (every holdup: Holdup {
+              if holdup.turn == turn { explanations.explains(state, holdup, step) }
+            })
               and step.ended is none
               and (turn is :out(_) or step.since is none)
           }
